@@ -1,0 +1,90 @@
+// The score scale, its four levels, and the cutoffs that divide it among them.
+import json { Json }
+
+pub const top_score = 30
+pub const score_count = top_score + 1
+
+pub type Score = Int where 0 <= it <= top_score
+
+pub table Level | title: Str    | meaning: Str {
+  below_basic   | "Below Basic" | "Rarely finds a method that fits the problem."
+  basic         | "Basic"       | "Often starts well, but gaps and slips spoil the result."
+  proficient    | "Proficient"  | "Uses sound methods, and gets most problems right or nearly so."
+  advanced      | "Advanced"    | "Is accurate, and explains why the methods work."
+}
+
+pub Level is Json
+
+// A boundary is named for the level that begins there.
+pub table Boundary | level: Level {
+  basic            | :basic
+  proficient       | :proficient
+  advanced         | :advanced
+}
+
+pub fn Level.reaches(self, boundary: Boundary) -> Bool { Int(self) >= Int(boundary.level) }
+
+// Each cutoff is the lowest score of its level.
+pub type Cutoffs {
+  pub readonly basic: Score,
+  pub readonly proficient: Score,
+  pub readonly advanced: Score,
+}
+  claim 0 < @basic < @proficient < @advanced
+
+// Turns any three wishes into cutoffs. Where two collide, the higher level's moves up, unless that
+// would leave no room at the top of the scale.
+pub fn Cutoffs.new(basic: Int, proficient: Int, advanced: Int) -> Cutoffs {
+  claim if 0 < basic < proficient < advanced <= top_score {
+    (result.basic, result.proficient, result.advanced) == (basic, proficient, advanced)
+  }
+
+  claim never panics
+
+  first = basic.clamp(1, top_score - 2)
+  second = proficient.clamp(first + 1, top_score - 1)
+  Cutoffs { basic: first, proficient: second, advanced: advanced.clamp(second + 1, top_score) }
+}
+
+pub fn Cutoffs.at(self, boundary: Boundary) -> Score {
+  match boundary {
+    :basic => @basic
+    :proficient => @proficient
+    :advanced => @advanced
+  }
+}
+
+// A run of scores, which includes both of its ends.
+pub data Span { low: Score, high: Score } where low <= high
+
+pub fn Span.has(self, score: Score) -> Bool { @low <= score <= @high }
+
+pub fn Span.label(self) -> Text {
+  if @low == @high { "{@low}" } else { "{@low}–{@high}" }
+}
+
+pub fn Cutoffs.span_of(self, level: Level) -> Span {
+  claim never panics
+
+  match level {
+    :below_basic => Span { low: 0, high: @basic - 1 }
+    :basic => Span { low: @basic, high: @proficient - 1 }
+    :proficient => Span { low: @proficient, high: @advanced - 1 }
+    :advanced => Span { low: @advanced, high: top_score }
+  }
+}
+
+pub fn Cutoffs.level_of(self, score: Score) -> Level {
+  // Every score falls in exactly one level's span, and this is that level.
+  claim every level: Level { @span_of(level).has(score) == (level == result) }
+
+  if score >= @advanced { return :advanced }
+  if score >= @proficient { return :proficient }
+  if score >= @basic { :basic } else { :below_basic }
+}
+
+// No student is placed under another whom they outscored.
+pub proof fn scoring_more_never_hurts(cutoffs: Cutoffs, lower: Score, higher: Score) {
+  require lower <= higher
+  claim Int(cutoffs.level_of(lower)) <= Int(cutoffs.level_of(higher))
+}
