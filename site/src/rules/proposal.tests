@@ -1,0 +1,51 @@
+import ./examples { judged }
+import ./levels { Level, score_count }
+
+fn findings(proposal: Proposal) -> List<Finding> { Boundary.all.map(it => proposal.finding(it)) }
+
+test "a panel that agrees on every score gets its own cutoffs back" (standard: Cutoffs) {
+  calls: List<(Score, Level)> =
+    List.filled_by(score_count, score => (score, standard.level_of(score)))
+  proposal = propose(judged(calls))
+  expect proposal.cutoffs == standard
+  expect findings(proposal).all(finding => finding == :at_crossing)
+}
+
+test "a boundary with nothing on one side is unsupported, and is parked out of the way" {
+  proposal = propose(judged([(10, :basic), (20, :proficient)]))
+  expect findings(proposal) == [:nothing_below, :at_crossing, :nothing_above]
+  expect proposal.cutoffs == Cutoffs(1, 15, 30)
+  expect Boundary.all.map(boundary => proposal.supported(boundary)) == [none, 15, none]
+}
+
+test "no verdicts, one score, or verdicts that run backward support nothing" {
+  backward = judged([(2, :advanced), (15, :basic), (28, :below_basic)])
+  one_score = judged([(15, :advanced), (15, :below_basic)])
+  for verdicts in [judged([]), one_score, backward] {
+    expect not findings(propose(verdicts)).any(finding => finding.is_supported())
+  }
+}
+
+test "a level that the panel never used still gets a score" {
+  proposal = propose(judged([(10, :below_basic), (20, :advanced)]))
+  expect proposal.cutoffs == Cutoffs(15, 16, 17)
+  expect findings(proposal) == [:at_crossing, :moved(15), :moved(15)]
+}
+
+test "a cutoff that is moved past the last judged paper loses its support" {
+  proposal = propose(judged([(14, :below_basic), (16, :advanced)]))
+  expect findings(proposal) == [:at_crossing, :moved(15), :crowded_out]
+}
+
+test "a cutoff that sits at its curve's crossing is always supported" (
+  verdicts: List<Verdict>,
+  boundary: Boundary,
+) {
+  proposal = propose(verdicts)
+  is_at_crossing = Curve(verdicts, boundary).crossing() == proposal.cutoffs.at(boundary)
+  expect is_at_crossing == (proposal.finding(boundary) == :at_crossing)
+}
+
+test "the order of the verdicts makes no difference" (verdicts: List<Verdict>) {
+  expect propose(verdicts) == propose(verdicts.reversed())
+}
