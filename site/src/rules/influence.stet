@@ -1,0 +1,49 @@
+// How much a proposal depends on one panelist, found by fitting again without their verdicts.
+import ./levels { Boundary, Score }
+import ./proposal { Proposal, propose }
+import ./students
+import ./verdicts { Verdict }
+
+// `higher` and `lower` count the panelist's verdicts over and under the level that the whole
+// panel's cutoffs give. `students_moved` is none if a boundary gains or loses its support, since
+// the distance to a placeholder means nothing.
+pub data Influence {
+  key seat: Size,
+  without: Proposal,
+  students_moved: Int?,
+  higher: Size,
+  lower: Size,
+}
+
+pub fn measure(verdicts: [Verdict], whole: Proposal, seat: Size) -> Influence {
+  without = propose(verdicts.filter(verdict => verdict.seat != seat))
+  is_comparable = Boundary.all.all(
+    boundary => whole.finding(boundary).is_supported() == without.finding(boundary).is_supported()
+  )
+  own = verdicts.filter(verdict => verdict.seat == seat)
+  gaps = own.map(it => Int(it.level) - Int(whole.cutoffs.level_of(it.sample.score)))
+  moved = students.changing_level(whole.cutoffs, without.cutoffs)
+  Influence {
+    seat,
+    without,
+    students_moved: if is_comparable { moved } else { none },
+    higher: gaps.count(gap => gap > 0),
+    lower: gaps.count(gap => gap < 0),
+  }
+}
+
+// The most that leaving out any one panelist does to a cutoff, and whose absence does it.
+pub type Dependence = steady | shifts(points: Int, seats: List<Size>) | rests_on(seats: List<Size>)
+
+pub fn dependence(influences: [Influence], boundary: Boundary, cutoff: Score) -> Dependence {
+  needed = influences.filter(it => it.without.supported(boundary) is none)
+  if not needed.is_empty() { return :rests_on(needed.map(it => it.seat)) }
+
+  most = influences.map(it => it.shift(boundary, cutoff)).max() else 0
+  if most == 0 { return :steady }
+  :shifts(most, influences.filter(it => it.shift(boundary, cutoff) == most).map(it => it.seat))
+}
+
+fn Influence.shift(self, boundary: Boundary, cutoff: Score) -> Int {
+  (@without.cutoffs.at(boundary) - cutoff).abs()
+}
