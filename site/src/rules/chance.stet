@@ -1,0 +1,11 @@
+// All of a round's luck comes from its seed, so a reload or an undo brings back the same paper.
+import random
+
+pub type Seed = u32
+
+pub type Purpose = opening | dealing | judging | writing
+
+// Returns the generator for the given occasion of one purpose, which no other occasion shares.
+pub fn dice(seed: Seed, purpose: Purpose, occasion: Int) -> random.Rng {
+  random.stream(seed, occasion * Purpose.all.size + Int(purpose))
+}

@@ -1,0 +1,74 @@
+// Chooses the paper that a panelist reads next.
+import ./chance { Seed, dice }
+import ./curve { Curve }
+import ./levels { Boundary, Score, score_count, top_score }
+import ./verdicts { Sample, Verdict }
+
+// Everyone's first papers come one from each of these ranges, in a shuffled order.
+const opening_ranges: List<(Int, Int)> = [(0, 6), (7, 15), (16, 24), (25, 30)]
+
+// A score that everyone agrees on keeps a few tickets, in case they agreed too soon.
+const least_tickets = 2
+
+pub fn next_sample(seed: Seed, verdicts: [Verdict], seat: Size) -> Sample {
+  // Nobody reads the same paper twice.
+  claim every verdict in verdicts { verdict.seat != seat or verdict.sample != result }
+
+  score = next_score(seed, verdicts, seat)
+  var version: Size = 0
+  for at, verdict in verdicts {
+    invariant every seen in verdicts[..at] {
+      if seen.seat == seat and seen.sample.score == score { seen.sample.version < version }
+    }
+
+    if verdict.seat == seat and verdict.sample.score == score {
+      version = max(version, verdict.sample.version + 1)
+    }
+  }
+
+  Sample { score, version }
+}
+
+fn next_score(seed: Seed, verdicts: [Verdict], seat: Size) -> Score {
+  var rng = dice(seed, :dealing, verdicts.size)
+  var ranges = copy opening_ranges, shuffler = dice(seed, :opening, seat)
+  shuffler.shuffle(edit ranges)
+  if ranges.get(verdicts.count(verdict => verdict.seat == seat)) is some((low, high)) {
+    return rng.between(low, high)
+  }
+
+  held = tickets(verdicts)
+  holder(held, rng.below(held.sum()))
+}
+
+// The next score is drawn by lottery, and holds more tickets the more it divides the panel.
+fn tickets(verdicts: [Verdict]) -> List<Int> {
+  curves = Boundary.all.map(boundary => Curve(verdicts, boundary))
+  List.filled_by(score_count, score => least_tickets + curves.sum(it => division(it, score)))
+}
+
+// The size of the minority at a score, from 0 to 50 percent. Averaging with the neighbors makes
+// both sides of a sharp step count as divided. A curve is taken to be 0 under the scale and 100
+// over it, which sends papers to the end where a boundary that hasn't been found must be.
+fn division(curve: Curve, score: Score) -> Int {
+  under = if score == 0 { 0 } else { curve.at(score - 1).percent() }
+  over = if score == top_score { 100 } else { curve.at(score + 1).percent() }
+  in_favor = (under + curve.at(score).percent() + over) / 3
+  min(in_favor, 100 - in_favor)
+}
+
+// Tickets are numbered in order, so each position wins for just as many numbers as it holds.
+fn holder(held: [Int], ticket: Int) -> Size {
+  require 0 <= ticket < held.sum()
+  claim result < held.size and held[..result].sum() <= ticket < held[..result].sum() + held[result]
+
+  var passed = 0
+  for at, count in held {
+    invariant passed == held[..at].sum() and passed <= ticket
+
+    passed += count
+    if ticket < passed { return at }
+  }
+
+  panic("every ticket has a holder")
+}
