@@ -1,0 +1,118 @@
+// One round of judging. Its verdicts and its seed are private, so the rest of the page can only
+// learn a score from `reveal`.
+import json { Json }
+import ../papers/paper { Paper, make_up }
+import ./chance { Seed, dice }
+import ./levels { Level }
+import ./panel { Panel, max_members }
+import ./queue { next_sample }
+import ./verdicts { Verdict }
+
+pub const papers_a_turn = 4
+
+pub type Round {
+  pub readonly panel: Panel,
+  pub readonly has_ended: Bool,
+  seed: Seed,
+  verdicts: List<Verdict>,
+}
+  claim 1 <= @panel.members.size <= max_members
+  // Panelists take turns in the order of their seats, and nobody is skipped.
+  claim every at, verdict in @verdicts { verdict.seat == at / papers_a_turn % @panel.members.size }
+
+pub Round is Json
+
+// Returns none if the panel has a problem.
+pub fn Round.begin(take panel: Panel, seed: Seed) -> Round? {
+  claim if result is some(round) { not round.has_ended }
+
+  if panel.problem() is not none { return none }
+  var round = Round { panel, has_ended: false, seed, verdicts: [] }
+  round.play_simulated_turns()
+  round
+}
+
+pub fn Round.judged(self) -> Size { @verdicts.size }
+
+pub fn Round.planned(self) -> Int { @panel.members.size * @panel.length.papers_each }
+
+pub fn Round.levels_given_by(self, seat: Size) -> List<Level> {
+  @verdicts.filter(verdict => verdict.seat == seat).map(verdict => verdict.level)
+}
+
+// The paper that is waiting, and whose verdict it's waiting for.
+pub data Desk { seat: Size, paper: Paper }
+
+pub fn Round.desk(self) -> Desk? {
+  claim if @has_ended { result is none }
+
+  if not @wants_more() { return none }
+  seat = @next_seat()
+  Desk { seat, paper: make_up(@seed, next_sample(@seed, @verdicts, seat)).paper }
+}
+
+// The caller says what was on the screen, so that a verdict can't land on a paper nobody read.
+pub fn Round.judge(edit self, seen: Desk, level: Level) {
+  claim @has_ended == old @has_ended
+  claim if @has_ended { identical(self, old self) }
+
+  if @desk() != seen { return }
+  @record(level)
+  @play_simulated_turns()
+}
+
+// Only the latest verdict by a person can be taken back, and only by that person.
+pub fn Round.can_take_back(self, seat: Size) -> Bool {
+  at = @latest_by_a_person() else return false
+  not @has_ended and @verdicts[at].seat == seat
+}
+
+// The simulated turns that followed go too, since their papers were dealt in light of the verdict.
+pub fn Round.take_back(edit self, seat: Size) {
+  claim @has_ended == old @has_ended
+  claim if @has_ended { identical(self, old self) }
+
+  if @can_take_back(seat) and @latest_by_a_person() is some(at) { @verdicts.truncate(at) }
+}
+
+pub fn Round.end(edit self) {
+  claim identical(self, Round { ..old self, has_ended: true })
+
+  @has_ended = true
+}
+
+pub data Revealed { panel: Panel, seed: Seed, verdicts: List<Verdict> }
+
+pub fn Round.reveal(self) -> Revealed? {
+  claim (result is none) == not @has_ended
+
+  if @has_ended { Revealed { panel: @panel, seed: @seed, verdicts: @verdicts } } else { none }
+}
+
+fn Round.wants_more(self) -> Bool { not @has_ended and @judged() < @planned() }
+
+fn Round.next_seat(self) -> Size { @verdicts.size / papers_a_turn % @panel.members.size }
+
+fn Round.latest_by_a_person(self) -> Size? {
+  @verdicts.find_last_where(verdict => @panel.members[verdict.seat].reader == :person)
+}
+
+fn Round.record(edit self, level: Level) {
+  claim @has_ended == old @has_ended
+
+  seat = @next_seat()
+  sample = next_sample(@seed, @verdicts, seat)
+  @verdicts.push(Verdict { seat, sample, level })
+}
+
+fn Round.play_simulated_turns(edit self) {
+  claim @has_ended == old @has_ended
+
+  while @wants_more() {
+    seat = @next_seat()
+    score = next_sample(@seed, @verdicts, seat).score
+    var rng = dice(@seed, :judging, @judged())
+    level = @panel.members[seat].reader.simulate(score, edit rng) else return
+    @record(level)
+  }
+}

@@ -1,0 +1,79 @@
+import ./panel { Length, Panelist, Reader }
+import ./proposal { propose }
+
+fn panel_of(readers: [Reader], length: Length = :short) -> Panel {
+  Panel {
+    members: List.filled_by(readers.size, at => Panelist { name: "P{at}", reader: readers[at] }),
+    length,
+  }
+}
+
+fn round_of(readers: [Reader], seed: Seed = 1, length: Length = :short) -> Round {
+  Round.begin(panel_of(readers, length: length), seed) else panic("the panel is valid")
+}
+
+fn judge_next(edit round: Round, level: Level, times: Int = 1) {
+  for _ in 0..times {
+    if round.desk() is some(desk) { round.judge(desk, level) }
+  }
+}
+
+test "a panel needs one to eight members, whose names differ" {
+  expect panel_of([]).problem() == :nobody
+  expect panel_of(List.filled(9, Reader.person)).problem() == :too_many
+
+  var panel = panel_of([:person, :person])
+  panel.members[1].name = " \u{a0}"
+  expect panel.problem() == :unnamed(1)
+  panel.members[1].name = " p0 "
+  expect panel.problem() == :repeated(1)
+  expect Round.begin(panel, 1) is none
+}
+
+test "simulated colleagues take their turns, and the round waits for each person" {
+  var round = round_of([:strict, :person, :lenient, :person])
+  expect round.judged() == 4 and round.desk()?.seat == 1
+  judge_next(edit round, :basic, times: 4)
+  expect round.judged() == 12 and round.desk()?.seat == 3
+  judge_next(edit round, :advanced, times: 20)
+  expect round.judged() == 48 and round.desk() is none
+  expect round.reveal() is none
+
+  round.end()
+  expect round.reveal()?.verdicts.size == 48
+}
+
+test "a second verdict on the same paper is ignored" {
+  var round = round_of([:person])
+  desk = round.desk() else panic("a paper is waiting")
+  round.judge(desk, :basic)
+  round.judge(desk, :advanced)
+  expect round.levels_given_by(0) == [:basic]
+}
+
+test "taking a verdict back restores the round exactly" (seed: Seed, levels: List<Level>) {
+  var round = round_of([:person, :erratic, :person], seed: seed)
+  for level in levels {
+    desk = round.desk() else return
+    before = copy round
+    round.judge(desk, level)
+
+    var undone = copy round
+    undone.take_back(2 - desk.seat)
+    expect undone == round
+    undone.take_back(desk.seat)
+    expect undone == before
+  }
+}
+
+fn worst_miss(seed: Seed) -> Int {
+  round = round_of(List.filled(6, Reader.moderate), seed: seed, length: :thorough)
+  found = propose(round.verdicts).cutoffs
+  max((found.basic - 9).abs(), max((found.proficient - 17).abs(), (found.advanced - 25).abs()))
+}
+
+test "a simulated panel usually finds the cutoffs that it has in mind, to within a point" {
+  // With seed 4, five of the eight papers that scored 26 happen to be judged short of Advanced.
+  misses = List.filled_by(10, seed => (Int(seed), worst_miss(u32(seed))))
+  expect misses.filter(((_, miss)) => miss > 1) == [(4, 2)]
+}
