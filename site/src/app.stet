@@ -1,15 +1,16 @@
+import ./judging
 import ./study
-import ./views/sheet { Sheet }
+import ./views/room { Room }
 import ./views/welcome { Welcome }
 
 view Page() {
-  <div class="page">
+  <div class="page" on.keydown={judging.press(event)}>
     <header>
       <svg viewBox="0 0 30 22" aria-hidden="true"><path d="M2 20H9L13 11H18L22 2H28"/></svg>
       "Where Passing Begins"
     </header>
     <main>
-      if study.current?.desk() is some(desk) { <Sheet paper={desk.paper}/> } else { <Welcome/> }
+      if study.current is some(round) { <Room round={round}/> } else { <Welcome/> }
     </main>
   </div>
 }

@@ -2,8 +2,9 @@
 import json { Json }
 import storage
 import ./rules/chance { Seed }
+import ./rules/levels { Level }
 import ./rules/panel { Panel, Panelist }
-import ./rules/round { Round }
+import ./rules/round { Desk, Round }
 
 const colleagues: List<Panelist> = [
   Panelist { name: "Ms. Okafor", reader: :moderate },
@@ -29,6 +30,10 @@ pub fn set_draft(panel: Panel) { @saved_draft.set(panel) }
 
 pub fn begin() {
   if Round.begin(@draft, new_seed()) is some(first) { open(first) }
+}
+
+pub fn judge(seen: Desk, level: Level) {
+  @saved.change(it => if edit it.current is some(round) { round.judge(seen, level) })
 }
 
 // Another tab may have begun a round already, and that one is kept.

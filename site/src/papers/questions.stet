@@ -23,6 +23,15 @@ pub table Question | ease: Int | prompt: Str {
   bigger           | -6        | "Sam says that multiplying always makes a number bigger. Is Sam right?"
 }
 
+pub table right_answer(question: Question) -> Str {
+  :granola  => "5/6"
+  :decimals => "0.7"
+  :seats    => "864"
+  :buses    => "4"
+  :cubes    => "24"
+  :bigger   => "No"
+}
+
 // A number line has the places, in hundredths, where the student put 0.65 and 0.7.
 pub type Sketch =
   | bar(parts: Int, shaded: Int)

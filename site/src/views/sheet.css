@@ -35,6 +35,7 @@ li + li { border-top: 1px solid #e6e0d0; }
 }
 
 .prompt { margin: 0; font: 0.98rem/1.3 var(--font-heading); }
+.prompt small { padding: 0.1rem 0.4rem; border-radius: 3px; background: #efeadb; color: #5d574b; font: 0.75rem var(--font-sans); white-space: nowrap; }
 .mark { margin: auto 0 0; color: var(--red-pen); font: italic 1rem var(--font-heading); text-align: end; }
 
 .written { position: relative; font-size: 1.5rem; }

@@ -22,7 +22,12 @@ pub view Sheet(paper: Paper, marks: [Points] = []) {
     <ol>
       for at, answer in paper.answers key at {
         <li>
-          <p class="prompt"><b>"{at + 1}. "</b>{Question.all[at].prompt}</p>
+          question = Question.all[at]
+          <p class="prompt">
+            <b>"{at + 1}. "</b>
+            "{question.prompt} "
+            <small>"Key: {questions.right_answer(question)}"</small>
+          </p>
           <Written answer={answer} hand={paper.hand}/>
           if marks.get(at) is some(points) {
             <p class="mark"><b>"{points}/{full_marks} "</b>{questions.reason(points)}</p>
