@@ -1,27 +1,83 @@
 // What the person at the screen can do while a round is open, by the buttons or by the keys.
+import widgets/dialog
 import widgets/shortcuts
 import ./rules/levels { Level }
+import ./rules/round { Desk }
 import ./study
 
 pub live desk = study.current?.desk()
 
-// The pause keeps a double click from judging a paper that has only just been dealt.
-pub action give(level: Level) {
-  skip if running
+// When several people share the screen, each says that it's them before their turn.
+var signed_in: Size? = none
 
-  study.judge(@desk else return, level)
+live at_screen = study.current?.panel.only_person() else @signed_in
+
+// The paper on the screen, which is none while the screen is being passed on.
+pub live reading = if @desk?.seat == @at_screen { @desk } else { none }
+
+pub live can_take_back = @at_screen is some(seat) and study.current?.can_take_back(seat) == true
+
+// A paper can only be judged once it has been showing for a moment. Otherwise the second half of a
+// double click would judge a paper that nobody has read.
+var settled: Desk? = none
+
+task settle {
+  restart on @reading
+
   Window.scroll("html", 0, 0)
   await sleep(500ms)
+  @settled = @reading
+}
+
+pub fn sign_in(seat: Size) { @signed_in = seat }
+
+pub fn give(level: Level) {
+  if @reading is some(seen) and @settled == seen { study.judge(seen, level) }
+}
+
+pub fn take_back() {
+  if @at_screen is some(seat) { study.take_back(seat) }
+}
+
+pub action end_round() {
+  skip if running
+
+  round = study.current else return
+  left = round.planned() - round.judged()
+  if left > 0 {
+    detail = "That leaves {left.with_noun("paper", "papers")} unread, so a boundary may be "
+      + "unsupported. Once the scores are out, no verdict can be added or changed."
+    if not await dialog.confirm("End the round early?", detail: detail, accept: "End the round") {
+      return
+    }
+  }
+
+  study.end(round)
+  @signed_in = none
+}
+
+type Move = give(Level) | take_back
+
+fn commands() -> List<shortcuts.Command<Move>> {
+  var all: List<shortcuts.Command<Move>> = [
+    shortcuts.Command { id: :take_back, label: "Take back", keys: "mod+z" },
+  ]
+  for level in Level.all {
+    all.push(shortcuts.Command { id: :give(level), label: level.title, keys: key_for(level) })
+  }
+
+  all
 }
 
 var listener = shortcuts.Listener()
 
-live commands =
-  Level.all.map(level => shortcuts.Command { id: level, label: level.title, keys: key_for(level) })
-
 pub fn key_for(level: Level) -> shortcuts.Keys { "{Int(level) + 1}" }
 
 pub fn press(key: KeyEvent) {
-  if key.repeat or @desk is none { return }
-  if @listener.press(key, @commands) is some(level) { give(level) }
+  if key.repeat or study.current?.has_ended != false { return }
+  move = @listener.press(key, commands()) else return
+  match move {
+    :give(level) => give(level)
+    :take_back => take_back()
+  }
 }

@@ -36,6 +36,14 @@ pub fn judge(seen: Desk, level: Level) {
   @saved.change(it => if edit it.current is some(round) { round.judge(seen, level) })
 }
 
+pub fn take_back(seat: Size) {
+  @saved.change(it => if edit it.current is some(round) { round.take_back(seat) })
+}
+
+pub fn end(meant: Round) {
+  @saved.change(it => if edit it.current is some(round) and round.is_same_as(meant) { round.end() })
+}
+
 // Another tab may have begun a round already, and that one is kept.
 fn open(first: Round) {
   @saved.change(it => if it.current is none { it.current = copy first })

@@ -44,6 +44,12 @@ pub fn Panel.problem(self) -> Problem? {
   none
 }
 
+// The seat of the panel's one person, unless it has several or none.
+pub fn Panel.only_person(self) -> Size? {
+  if @members.count(member => member.reader == :person) > 1 { return none }
+  @members.find_where(member => member.reader == :person)
+}
+
 // A simulated colleague has cutoffs in mind, and misreads a paper's score by a few points. This is
 // none for a person, who has to be asked.
 pub fn Reader.simulate(self, score: Score, edit rng: random.Rng) -> Level? {

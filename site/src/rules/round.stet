@@ -32,6 +32,9 @@ pub fn Round.begin(take panel: Panel, seed: Seed) -> Round? {
   round
 }
 
+// Whether these are one round, though it may have moved on in between.
+pub fn Round.is_same_as(self, other: Round) -> Bool { @seed == other.seed }
+
 pub fn Round.judged(self) -> Size { @verdicts.size }
 
 pub fn Round.planned(self) -> Int { @panel.members.size * @panel.length.papers_each }

@@ -4,6 +4,23 @@ aside { display: flex; flex-direction: column; gap: 1.1rem; }
 h1 { margin: 0 0 0.7rem; font-size: 1.5rem; overflow-wrap: anywhere; }
 h1 small { margin-inline-start: 0.4rem; color: var(--muted-foreground); font: 0.95rem var(--font-sans); letter-spacing: 0; }
 
+.folder {
+  position: relative;
+  display: grid;
+  place-items: center;
+  min-height: min(34rem, 65vh);
+  margin-top: 2.6rem;
+  padding: 1.25rem;
+  border-radius: 0 10px 10px;
+  background: linear-gradient(#e9cf98, #e0c285);
+  box-shadow: var(--paper-shadow);
+}
+
+.folder::before { content: ""; position: absolute; inset: -1.6rem 62% 100% 0; border-radius: 10px 24px 0 0; background: #e9cf98; }
+.label { display: grid; gap: 0.8rem; justify-items: center; max-width: 30rem; padding: 2.25rem clamp(1rem, 4vw, 3rem); background: var(--paper); color: var(--print); text-align: center; }
+.label > * { margin: 0; }
+.label h1 { font-size: 2.3rem; line-height: 1.1; outline: 0; }
+
 .piles { display: grid; gap: 0.55rem; }
 .piles h2 { margin: 0.25rem 0 0.15rem; font-size: 1.25rem; }
 
@@ -22,6 +39,7 @@ h1 small { margin-inline-start: 0.4rem; color: var(--muted-foreground); font: 0.
   cursor: pointer;
 }
 
+.pile:disabled { opacity: 0.45; cursor: default; }
 .pile strong { font-size: 1.05rem; }
 .count { color: var(--muted-foreground); font-size: 0.8rem; }
 .meaning { grid-column: 1 / -1; font-size: 0.87rem; font-weight: 400; line-height: 1.35; }
@@ -30,11 +48,11 @@ h1 small { margin-inline-start: 0.4rem; color: var(--muted-foreground); font: 0.
 .roster li { display: grid; grid-template-columns: 1fr 5.5rem 2.4rem; gap: 0.5rem; align-items: center; margin: 0; overflow-wrap: anywhere; }
 .roster li[aria-current=true] { font-weight: 700; }
 .roster small { color: var(--muted-foreground); }
-.roster progress { width: 100%; }
+.roster progress { width: 100%; background: color-mix(in srgb, var(--foreground) 13%, transparent); }
 .done { text-align: end; }
 
 @media (hover: hover) {
-  .pile:hover { background: color-mix(in srgb, var(--level) 18%, var(--card)); }
+  .pile:enabled:hover { background: color-mix(in srgb, var(--level) 18%, var(--card)); }
 }
 
 @media (prefers-reduced-motion: no-preference) {

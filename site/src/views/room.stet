@@ -1,4 +1,5 @@
 // The screen of an open round. Nothing here depends on a score, or on another panelist's verdicts.
+import icons { Icon }
 import widgets/shortcuts
 import ../judging
 import ../rules/levels { Level }
@@ -7,21 +8,50 @@ import ./sheet { Sheet }
 
 pub view Room(round: Round) {
   <div class="room">
-    <div class="stage">
-      if judging.desk is some(desk) {
+    <div>
+      if judging.reading is some(desk) {
         number = round.levels_given_by(desk.seat).size + 1
         <h1 aria-live="polite">
           "{round.panel.members[desk.seat].name} "
           <small>"Paper {number} of {round.panel.length.papers_each}"</small>
         </h1>
         <div class="dealt" key={round.judged()}><Sheet paper={desk.paper}/></div>
+      } else if judging.desk is some(desk) {
+        <Folder eyebrow="Pass the screen on to" title={round.panel.members[desk.seat].name}>
+          <p>"Judge each paper on its own. The others' verdicts stay hidden until the end."</p>
+          <button class="primary" on.click={judging.sign_in(desk.seat)}>"Start my turn"</button>
+        </Folder>
+      } else {
+        <Folder eyebrow="The queue is empty" title="All {round.judged()} verdicts are in">
+          <p>"Once the scores are out, no verdict can be changed."</p>
+          <button class="primary" on.click={judging.end_round()}>"Break the seals"</button>
+        </Folder>
       }
     </div>
     <aside>
-      if judging.desk is some(desk) { <Piles given={round.levels_given_by(desk.seat)}/> }
+      <Piles given={judging.reading.map(desk => round.levels_given_by(desk.seat)) else []}/>
       <Roster round={round}/>
+      <div class="row">
+        <button disabled={not judging.can_take_back} on.click={judging.take_back()}>
+          <Icon name={icons.undo_2}/>"Take back"
+        </button>
+        if judging.desk is not none {
+          <button class="ghost end" on.click={judging.end_round()}>"End early"</button>
+        }
+      </div>
     </aside>
   </div>
+}
+
+// The closed folder that lies on the desk when there's no paper to read.
+view Folder(eyebrow: Str, title: Str, children: view()) {
+  <section class="folder light">
+    <div class="label">
+      <p class="eyebrow">{eyebrow}</p>
+      <h1 tabindex="-1" autofocus>{title}</h1>
+      children()
+    </div>
+  </section>
 }
 
 view Piles(given: [Level]) {
@@ -33,6 +63,7 @@ view Piles(given: [Level]) {
         class="plain pile level-{level.name}"
         aria-label={level.title}
         aria-describedby="meaning-{level.name}"
+        disabled={judging.reading is none}
         on.click={judging.give(level)}
       >
         <span class="key"><shortcuts.KeyCaps keys={judging.key_for(level)}/></span>

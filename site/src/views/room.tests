@@ -50,3 +50,66 @@ test "a reload or a second tab shows the same paper, and both tabs' verdicts cou
   give(tab, :advanced)
   expect other.texts(css(".count")) == ["1 so far", "2 so far"]
 }
+
+test "a press that comes as the round begins judges nothing" {
+  tab = open_with(["Ana"])
+  tab.click("Advanced")
+  expect tab.texts(css(".done")) == ["0/12"]
+}
+
+test "between two people's turns, no paper or verdict shows and the keys do nothing" {
+  tab = open_with(["Ana", "Ben"])
+  tab.click("Start my turn")
+  give(tab, :basic, times: 4)
+  expect tab.texts(css("h1")) == ["Ben"]
+  expect answers(tab).is_empty() and tab.count(css(".count")) == 0
+  wait(1s)
+  tab.press("1")
+  expect tab.texts(css(".done")) == ["4/12", "0/12"]
+
+  // Ana can still take back her last verdict, but Ben can't.
+  expect tab.is_enabled("Take back")
+  tab.click("Start my turn")
+  expect tab.texts(css("h1")) == ["Ben Paper 1 of 12"] and tab.is_disabled("Take back")
+  tab.press("ctrl+z")
+  expect tab.texts(css(".done")) == ["4/12", "0/12"]
+}
+
+test "taking back a verdict brings back its paper, even after the colleagues' turns" {
+  tab = open_tab("/")
+  tab.click("Begin the round")
+  expect tab.is_disabled("Take back")
+  give(tab, :basic, times: 3)
+  fourth = answers(tab)
+  give(tab, :advanced)
+  tab.click("Take back")
+  expect answers(tab) == fourth and tab.texts(css(".count")) == ["3 so far"]
+  tab.press("ctrl+z")
+  expect tab.texts(css(".done")) == ["2/12", "0/12", "0/12", "0/12"]
+}
+
+test "ending early asks first, and the keys judge nothing behind the question" {
+  tab = open_with(["Ana"])
+  give(tab, :basic)
+  tab.click("End early")
+  expect tab.has_text(css("dialog"), "That leaves 11 papers unread")
+  wait(1s)
+  tab.press("2")
+  tab.press("escape")
+  expect tab.texts(css(".done")) == ["1/12"]
+  tab.click("End early")
+  tab.click("End the round")
+  expect tab.count(css(".done")) == 0
+}
+
+test "every paper is sealed, and the last verdict can be taken back until the seals are broken" {
+  tab = open_with(["Ana"])
+  for _ in 0..12 {
+    expect tab.texts(css(".score")) == ["Score sealed"] and tab.count(css(".mark")) == 0
+    give(tab, :basic)
+  }
+
+  expect tab.texts(css("h1")) == ["All 12 verdicts are in"] and tab.is_enabled("Take back")
+  tab.click("Break the seals")
+  expect not tab.is_visible("Take back")
+}

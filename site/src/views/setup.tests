@@ -12,6 +12,7 @@ test "the round can't begin while a name is missing or repeated" {
   expect tab.is_visible("Panelist 5 needs a name that nobody else has.")
   tab.type("Name of panelist 5", "Ana")
   tab.press("enter")
+  tab.click("Start my turn")
   expect tab.count(css(".sheet .written")) == 6
   expect tab.texts(css(".score")) == ["Score sealed"]
 }
