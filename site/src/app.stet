@@ -1,6 +1,7 @@
 import widgets/dialog
 import ./judging
 import ./study
+import ./views/results { Results }
 import ./views/room { Room }
 import ./views/welcome { Welcome }
 
@@ -11,8 +12,10 @@ view Page() {
       "Where Passing Begins"
     </header>
     <main tabindex="-1">
-      if study.current is some(round) {
-        if round.has_ended { <h1>"The round has ended"</h1> } else { <Room round={round}/> }
+      if study.report is some(report) {
+        <Results report={report} key={report.seed}/>
+      } else if study.current is some(round) {
+        <Room round={round}/>
       } else {
         <Welcome/>
       }

@@ -4,6 +4,7 @@ import storage
 import ./rules/chance { Seed }
 import ./rules/levels { Level }
 import ./rules/panel { Panel, Panelist }
+import ./rules/report { Report }
 import ./rules/round { Desk, Round }
 
 const colleagues: List<Panelist> = [
@@ -25,6 +26,7 @@ live saved = storage.slot("passing.study", Study {})
 
 pub live draft = @saved_draft.value
 pub live current = @saved.value.current
+pub live report = @current?.reveal().map(revealed => Report(revealed))
 
 pub fn set_draft(panel: Panel) { @saved_draft.set(panel) }
 

@@ -1,7 +1,9 @@
 // Helpers with which the page tests act as panelists.
+import json
 import test_tabs { BrowserTab, css, open_tab, wait }
 import ../papers/questions { Question, full_marks }
 import ../rules/levels { Level, Score }
+import ../rules/verdicts { Sample, Verdict }
 
 // Begins a round with just these people.
 pub fn open_with(names: [Text]) -> BrowserTab {
@@ -36,4 +38,48 @@ pub fn mark(tab: BrowserTab) -> Score {
   }
 
   score
+}
+
+// Opens the report of a round in which these people gave these verdicts, four to a turn.
+pub fn open_report(names: [Text], calls: [(Score, Level)]) -> BrowserTab {
+  members = names.map(name => json.fill(`{"name": ?, "reader": "person"}`, name)).join(",")
+  var verdicts = List<Verdict>()
+  for at, (score, level) in calls {
+    verdicts.push(Verdict {
+      seat: at / 4 % names.size,
+      sample: Sample { score, version: 0 },
+      level,
+    })
+  }
+
+  saved = `{"current": {"panel": {"members": [`
+    + members
+    + `], "length": "short"}, `
+    + `"has_ended": true, "seed": 1, "verdicts": `
+    + json.encode(verdicts)
+    + "}}"
+  tab = open_tab("/")
+  tab.store(:local, "passing.study", saved)
+  tab
+}
+
+// The figures that the tests expect of this round were worked out apart from the page's code, by
+// the max-min formula. Its cutoffs are 8, 18 and 25.
+pub fn open_worked_example() -> BrowserTab {
+  open_report(
+    ["Ana", "Ben", "Cy"],
+    [
+      (3, :below_basic), (12, :basic), (18, :proficient), (27, :advanced),   // Ana
+      (5, :below_basic), (12, :below_basic), (18, :basic), (28, :advanced),  // Ben
+      (3, :below_basic), (8, :basic), (18, :proficient), (27, :advanced),    // Cy
+      (8, :below_basic), (15, :basic), (22, :proficient), (25, :advanced),   // Ana
+      (15, :basic), (20, :basic), (22, :proficient), (25, :proficient),      // Ben
+      (6, :below_basic), (13, :basic), (15, :proficient), (22, :advanced),   // Cy
+    ],
+  )
+}
+
+// Only Proficient has papers on both sides here, and its cutoff is 15.
+pub fn open_thin_example() -> BrowserTab {
+  open_report(["Ana", "Ben"], [(10, :basic), (20, :proficient)])
 }

@@ -1,0 +1,23 @@
+h1 { margin: 0.3rem 0; font-size: clamp(2.1rem, 4.4vw, 3.5rem); line-height: 1.08; outline: 0; }
+h1 em { color: var(--primary-text); font-style: normal; }
+.lede { margin: 0; font-size: 1.15rem; }
+
+.findings { display: grid; grid-template-columns: repeat(auto-fit, minmax(14rem, 1fr)); gap: 1rem; }
+
+.finding {
+  display: grid;
+  grid-template-columns: 1fr auto;
+  gap: 0.2rem 0.5rem;
+  align-content: start;
+  align-items: center;
+  padding: 0.7rem 1.25rem 1.1rem;
+  border-top: 4px solid var(--level);
+  border-radius: 0 0 var(--radius) var(--radius);
+  background: var(--card);
+}
+
+.finding > * { margin: 0; }
+.finding p { grid-column: 1 / -1; color: var(--muted-foreground); overflow-wrap: anywhere; }
+.finding .cutoff { grid-column: 2; color: var(--level); font: 600 3rem/3.4rem var(--font-heading); }
+.unsupported { border-top-style: dashed; }
+.unsupported .cutoff { color: var(--foreground); font-size: 1.25rem; font-style: italic; font-weight: 400; }

@@ -1,0 +1,70 @@
+// The top of the report: where passing begins, and a card for each boundary.
+import ../rules/influence { dependence }
+import ../rules/levels { Boundary, Score, top_score }
+import ../rules/proposal { Finding, Proposal }
+import ../rules/report { Report }
+import ../rules/students
+
+pub view Headline(proposal: Proposal) {
+  if proposal.supported(:proficient) is some(cutoff) {
+    passing = students.passing(proposal.cutoffs)
+    <h1 tabindex="-1" autofocus>"Passing begins at " <em>"{cutoff}"</em> " out of {top_score}."</h1>
+    <p class="lede">
+      "{passing.with_commas()} of {students.total.with_commas()} students "
+      "({students.percent(passing)}) would be Proficient or Advanced."
+    </p>
+  } else {
+    <h1 tabindex="-1" autofocus>"This round can't say where passing begins."</h1>
+    <p class="lede">"A cutoff needs judged papers on both sides, and Proficient lacks them."</p>
+  }
+}
+
+pub view Findings(report: Report) {
+  <div class="findings">
+    for boundary in Boundary.all { <FindingCard report={report} boundary={boundary}/> }
+  </div>
+}
+
+view FindingCard(report: Report, boundary: Boundary) {
+  live finding = report.proposal.finding(boundary)
+  live cutoff = report.proposal.cutoffs.at(boundary)
+
+  <section class="finding level-{boundary.name}" class.unsupported={not @finding.is_supported()}>
+    <h2>{boundary.level.title}</h2>
+    if @finding.is_supported() {
+      under = report.verdicts.count(verdict => verdict.sample.score < @cutoff)
+      <p class="cutoff">"{@cutoff}"</p>
+      <p>
+        "{under.with_noun("verdict", "verdicts")} on lower scores, {report.verdicts.size - under} from here up."
+      </p>
+      <p>{describe_dependence(report, boundary, @cutoff)}</p>
+    } else {
+      <p class="cutoff">"Unsupported"</p>
+    }
+    if caveat(@finding, boundary.level.title, @cutoff) is some(text) { <p>{text}</p> }
+  </section>
+}
+
+fn describe_dependence(report: Report, boundary: Boundary, cutoff: Score) -> Text {
+  match dependence(report.influences, boundary, cutoff) {
+    :steady => "Stays put without any one panelist."
+    :shifts(points, seats) =>
+      "Moves {points.with_noun("point", "points")} without {any_of(report, seats)}."
+    :rests_on(seats) => "Loses its support without {any_of(report, seats)}."
+  }
+}
+
+fn any_of(report: Report, seats: [Size]) -> Text {
+  seats.map(seat => report.name(seat)).join(" or ")
+}
+
+fn caveat(finding: Finding, level: Str, cutoff: Score) -> Text? {
+  placeholder = "{cutoff} is only a placeholder, so that every score has a level."
+  match finding {
+    :at_crossing => none
+    :moved(from) => "The verdicts point to {from}, but that would leave a level with no scores."
+    :crowded_out => "Making room for the other levels moved it past its evidence. {placeholder}"
+    :nothing_below => "The panel found no score low enough to fall short of {level}. {placeholder}"
+    :nothing_above => "The panel found no score high enough for {level}. {placeholder}"
+  }
+}

@@ -1,0 +1,65 @@
+import test_tabs { css }
+import ../rules/levels { Cutoffs }
+import ./acting { give, mark, open_report, open_thin_example, open_with, open_worked_example }
+
+with test_tabs
+
+test "the report gives each cutoff, its evidence, and who moves it most" {
+  tab = open_worked_example()
+  expect tab.texts(css("h1")) == ["Passing begins at 18 out of 30."]
+  expect tab.is_visible("28,407 of 61,400 students (46.3%) would be Proficient or Advanced.")
+  expect tab.texts(css(".finding p")) == [
+    "8",
+    "4 verdicts on lower scores, 20 from here up.",
+    "Moves 4 points without Cy.",
+    "18",
+    "12 verdicts on lower scores, 12 from here up.",
+    "Moves 3 points without Ana or Ben or Cy.",
+    "25",
+    "19 verdicts on lower scores, 5 from here up.",
+    "Moves 3 points without Ben.",
+  ]
+}
+
+test "a boundary without judged papers on both sides is reported as unsupported" {
+  tab = open_thin_example()
+  expect tab.texts(css(".cutoff")) == ["Unsupported", "15", "Unsupported"]
+  expect tab.has_text(
+    css(".finding.level-basic"),
+    "no score low enough to fall short of Basic. 1 is only",
+  )
+  expect tab.has_text(
+    css(".finding.level-advanced"),
+    "no score high enough for Advanced. 30 is only",
+  )
+  expect tab.is_visible("Loses its support without Ana.")
+}
+
+test "a cutoff that was moved to keep the order says so" {
+  tab = open_report(["Ana"], [(10, :below_basic), (20, :proficient)])
+  expect tab.texts(css(".cutoff")) == ["15", "16", "Unsupported"]
+  expect tab.has_text(css(".finding.level-proficient"), "The verdicts point to 15")
+}
+
+test "a round that ends with no verdicts proposes nothing" {
+  tab = open_with(["Ana"])
+  tab.click("End early")
+  tab.click("End the round")
+  expect tab.texts(css("h1")) == ["This round can't say where passing begins."]
+  expect tab.texts(css(".cutoff")) == ["Unsupported", "Unsupported", "Unsupported"]
+}
+
+test "the cutoffs reproduce every verdict of a panelist who holds to one standard" {
+  tab = open_with(["Ana"])
+  standard = Cutoffs(7, 16, 25)
+  var scores = List<Score>()
+  for _ in 0..12 {
+    scores.push(mark(tab))
+    give(tab, standard.level_of(mark(tab)))
+  }
+
+  tab.click("Break the seals")
+  shown = tab.texts(css(".cutoff")).map(text => text.to_int() else panic("all are supported"))
+  found = Cutoffs(shown[0], shown[1], shown[2])
+  expect scores.all(score => found.level_of(score) == standard.level_of(score))
+}

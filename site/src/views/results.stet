@@ -1,0 +1,22 @@
+// The screen of a finished round.
+import ../rules/report { Report }
+import ./findings { Findings, Headline }
+
+pub view Results(report: Report) {
+  <div class="results">
+    <header>
+      <div>
+        <p class="eyebrow">{provenance(report)}</p>
+        <Headline proposal={report.proposal}/>
+      </div>
+    </header>
+    <Findings report={report}/>
+  </div>
+}
+
+fn provenance(report: Report) -> Text {
+  panelists = report.panel.members.size.with_noun("panelist", "panelists")
+  verdicts = report.verdicts.size.with_noun("verdict", "verdicts")
+  simulated = report.simulated_verdicts()
+  "{panelists} · {verdicts}" + if simulated > 0 { ", {simulated} simulated" } else { "" }
+}
