@@ -31,3 +31,12 @@ h2 { font-size: 1.6rem; }
   letter-spacing: 0.1em;
   text-transform: uppercase;
 }
+
+/* A part of the report. */
+.part { display: grid; grid-template-columns: minmax(0, 1fr); gap: 1rem; padding: clamp(1rem, 3vw, 1.75rem); border-radius: var(--radius); background: var(--card); }
+.part > * { margin: 0; }
+.part hgroup p { max-width: 46rem; }
+
+.by-score { display: grid; grid-auto-flow: column; grid-auto-columns: minmax(0, 1fr); }
+
+.swatch::before { content: ""; display: inline-block; width: 0.75em; height: 0.75em; margin-inline-end: 0.4em; border-radius: 2px; background: var(--level); }

@@ -1,5 +1,7 @@
 // The screen of a finished round.
+import widgets/tooltips
 import ../rules/report { Report }
+import ./curves { Curves }
 import ./findings { Findings, Headline }
 
 pub view Results(report: Report) {
@@ -11,6 +13,8 @@ pub view Results(report: Report) {
       </div>
     </header>
     <Findings report={report}/>
+    <Curves report={report}/>
+    <tooltips.Tooltips/>
   </div>
 }
 
