@@ -54,6 +54,14 @@ pub fn Cutoffs.at(self, boundary: Boundary) -> Score {
   }
 }
 
+// Moves one cutoff, unless that would leave a level with no scores.
+pub fn Cutoffs.nudged(self, boundary: Boundary, points: Int) -> Cutoffs? {
+  var wanted: [Int; 3] = [@basic, @proficient, @advanced]
+  wanted[Int(boundary)] += points
+  [first, second, third] = wanted
+  if 0 < first < second < third <= top_score { Cutoffs(first, second, third) } else { none }
+}
+
 // A run of scores, which includes both of its ends.
 pub data Span { low: Score, high: Score } where low <= high
 

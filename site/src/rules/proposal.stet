@@ -1,6 +1,6 @@
 // The cutoffs that a set of verdicts implies, and whether each one has evidence behind it.
 import ./curve { Curve }
-import ./levels { Boundary, Cutoffs, Score, top_score }
+import ./levels { Boundary, Cutoffs, Level, Score, top_score }
 import ./verdicts { Verdict }
 
 // A cutoff is `moved` off its curve's crossing when that would leave a level with no score, and is
@@ -27,6 +27,16 @@ pub fn Proposal.finding(self, boundary: Boundary) -> Finding {
 // This is none for an unsupported boundary, whose entry in `cutoffs` is only a placeholder.
 pub fn Proposal.supported(self, boundary: Boundary) -> Score? {
   if @finding(boundary).is_supported() { @cutoffs.at(boundary) } else { none }
+}
+
+// Whether the boundaries at both ends of a level are supported.
+pub fn Proposal.is_settled(self, level: Level) -> Bool {
+  match level {
+    :below_basic => @basic.is_supported()
+    :basic => @basic.is_supported() and @proficient.is_supported()
+    :proficient => @proficient.is_supported() and @advanced.is_supported()
+    :advanced => @advanced.is_supported()
+  }
 }
 
 pub fn propose(verdicts: [Verdict]) -> Proposal {

@@ -8,6 +8,7 @@ const by_score: List<Int> = [
 ]
 
 pub const total = 61_400
+pub const most_with_one_score = by_score.max() else 1
 
 pub fn with_score(score: Score) -> Int { by_score[score] }
 

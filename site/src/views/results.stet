@@ -3,6 +3,7 @@ import widgets/tooltips
 import ../rules/report { Report }
 import ./curves { Curves }
 import ./findings { Findings, Headline }
+import ./impact { Impact }
 
 pub view Results(report: Report) {
   <div class="results">
@@ -14,6 +15,7 @@ pub view Results(report: Report) {
     </header>
     <Findings report={report}/>
     <Curves report={report}/>
+    <Impact proposal={report.proposal}/>
     <tooltips.Tooltips/>
   </div>
 }
