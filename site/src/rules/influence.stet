@@ -4,13 +4,14 @@ import ./proposal { Proposal, propose }
 import ./students
 import ./verdicts { Verdict }
 
-// `higher` and `lower` count the panelist's verdicts over and under the level that the whole
+// The last three fields count the panelist's verdicts against the level that the whole
 // panel's cutoffs give. `students_moved` is none if a boundary gains or loses its support, since
 // the distance to a placeholder means nothing.
 pub data Influence {
   key seat: Size,
   without: Proposal,
   students_moved: Int?,
+  matching: Size,
   higher: Size,
   lower: Size,
 }
@@ -27,6 +28,7 @@ pub fn measure(verdicts: [Verdict], whole: Proposal, seat: Size) -> Influence {
     seat,
     without,
     students_moved: if is_comparable { moved } else { none },
+    matching: gaps.count(gap => gap == 0),
     higher: gaps.count(gap => gap > 0),
     lower: gaps.count(gap => gap < 0),
   }

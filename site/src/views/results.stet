@@ -4,6 +4,7 @@ import ../rules/report { Report }
 import ./curves { Curves }
 import ./findings { Findings, Headline }
 import ./impact { Impact }
+import ./panelists { Panelists }
 
 pub view Results(report: Report) {
   <div class="results">
@@ -16,6 +17,7 @@ pub view Results(report: Report) {
     <Findings report={report}/>
     <Curves report={report}/>
     <Impact proposal={report.proposal}/>
+    <Panelists report={report}/>
     <tooltips.Tooltips/>
   </div>
 }
