@@ -17,6 +17,6 @@ polyline { fill: none; stroke: var(--level); stroke-linejoin: round; stroke-line
 .flag { fill: var(--foreground); font-size: 0.9rem; font-weight: 700; text-anchor: middle; }
 
 .tiles { display: flex; flex-direction: column; gap: 2px; padding: 0 12%; }
-.tile { height: 10px; border-radius: 2px; background: var(--level); }
+.tile { height: 10px; min-height: 0; padding: 0; cursor: pointer; border-radius: 2px; background: var(--level); }
 
 .legend { display: flex; flex-wrap: wrap; gap: 0.3rem 1rem; color: var(--muted-foreground); font-size: 0.88rem; }

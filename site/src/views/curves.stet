@@ -3,11 +3,12 @@ import widgets/tabs
 import ../rules/curve { Curve }
 import ../rules/levels { Boundary, Level, score_count, top_score }
 import ../rules/report { Report }
+import ../rules/verdicts { Sample }
 import ./axis { Axis, across }
 
 const choices: List<Boundary?> = [none, :basic, :proficient, :advanced]
 
-pub view Curves(report: Report) {
+pub view Curves(report: Report, on.open: Sample) {
   var chosen: Boundary? = none
   var left_out: Size? = none
 
@@ -40,11 +41,11 @@ pub view Curves(report: Report) {
       <div class="chart">
         <Plot report={report} chosen={@chosen} left_out={@left_out}/>
         <Axis/>
-        <Tiles report={report}/>
+        <Tiles report={report} on.open={on.open(value)}/>
       </div>
     </tabs.Panel>
     <p class="legend">
-      <span>"Each tile is one verdict, under its paper's score:"</span>
+      <span>"Each tile is one verdict, and opens its paper."</span>
       for level in Level.all {
         <span class="swatch level-{level.name}">{level.title}</span>
       }
@@ -110,16 +111,21 @@ view Rings(fitted: Curve) {
   }
 }
 
-view Tiles(report: Report) {
+// The Tab key skips the tiles, since there can be hundreds, and the viewer reaches every paper.
+view Tiles(report: Report, on.open: Sample) {
   <div class="by-score">
     for score in 0..=top_score {
       cast = report.verdicts.filter(verdict => verdict.sample.score == score)
       <div class="tiles" data-score={score}>
         for at, verdict in cast.sorted_by(verdict => Int(verdict.level)) key at {
-          <span
-            class="tile level-{verdict.level.name}"
-            data-tip="{report.name(verdict.seat)} said {verdict.level.title}"
-          ></span>
+          said = "{report.name(verdict.seat)} said {verdict.level.title}"
+          <button
+            class="plain tile level-{verdict.level.name}"
+            tabindex="-1"
+            aria-label="{said} at {score}"
+            data-tip={said}
+            on.click={on.open(verdict.sample)}
+          ></button>
         }
       </div>
     }

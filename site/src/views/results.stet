@@ -1,12 +1,16 @@
 // The screen of a finished round.
 import widgets/tooltips
 import ../rules/report { Report }
+import ../rules/verdicts { Sample }
 import ./curves { Curves }
 import ./findings { Findings, Headline }
 import ./impact { Impact }
 import ./panelists { Panelists }
+import ./unsealed { Unsealed }
 
 pub view Results(report: Report) {
+  var opened: Sample? = none
+
   <div class="results">
     <header>
       <div>
@@ -15,9 +19,10 @@ pub view Results(report: Report) {
       </div>
     </header>
     <Findings report={report}/>
-    <Curves report={report}/>
+    <Curves report={report} on.open={@opened = value}/>
     <Impact proposal={report.proposal}/>
     <Panelists report={report}/>
+    <Unsealed report={report} opened={edit @opened}/>
     <tooltips.Tooltips/>
   </div>
 }

@@ -1,0 +1,38 @@
+import test_tabs { css }
+import ./acting { answers, give, mark, open_with, open_worked_example }
+
+with test_tabs
+
+test "the disputed papers are listed with who said what" {
+  tab = open_worked_example()
+  expect tab.texts(css(".scored")) == ["Scored 8", "Scored 12", "Scored 15", "Scored 18"]
+  tab.click("Scored 18")
+  expect tab.texts(css("dialog .said li")) == ["Basic: Ben", "Proficient: Ana, Cy"]
+  expect tab.is_visible("8 of 13, by score")
+  tab.click("Next paper")
+  expect tab.texts(css(".score")) == ["Score 20"]
+  tab.press("escape")
+  expect tab.count(css(".sheet")) == 0
+}
+
+test "a tile opens the very paper that was judged, and its marks add up to its score" {
+  tab = open_with(["Ana"])
+  give(tab, :basic, times: 11)
+  (last_read, score) = (answers(tab), mark(tab))
+  give(tab, :advanced)
+  tab.click("Break the seals")
+  expect tab.is_visible("No paper was given two different levels.")
+
+  tab.click(css(".tile.level-advanced"))
+  expect answers(tab) == last_read and tab.texts(css(".score")) == ["Score {score}"]
+  marks = tab.texts(css(".mark b")).filter_map(text => text.cut('/').0.to_int())
+  expect marks.size == 6 and marks.sum() == score
+}
+
+test "leafing stops at the first paper and the last" {
+  tab = open_worked_example()
+  tab.click("Leaf through every paper")
+  expect tab.is_disabled("Previous paper")
+  for _ in 0..12 { tab.click("Next paper") }
+  expect tab.is_disabled("Next paper") and tab.texts(css(".score")) == ["Score 28"]
+}
