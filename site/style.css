@@ -33,7 +33,7 @@ h2 { font-size: 1.6rem; }
 }
 
 /* A part of the report. */
-.part { display: grid; grid-template-columns: minmax(0, 1fr); gap: 1rem; padding: clamp(1rem, 3vw, 1.75rem); border-radius: var(--radius); background: var(--card); }
+.part { --background: var(--card); display: grid; grid-template-columns: minmax(0, 1fr); gap: 1rem; padding: clamp(1rem, 3vw, 1.75rem); border-radius: var(--radius); background: var(--card); }
 .part > * { margin: 0; }
 .part hgroup p { max-width: 46rem; }
 

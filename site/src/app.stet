@@ -1,8 +1,8 @@
 import widgets/dialog
 import ./judging
 import ./study
-import ./views/results { Results }
 import ./views/room { Room }
+import ./views/rounds { Rounds }
 import ./views/welcome { Welcome }
 
 view Page() {
@@ -12,8 +12,8 @@ view Page() {
       "Where Passing Begins"
     </header>
     <main tabindex="-1">
-      if study.report is some(report) {
-        <Results report={report} key={report.seed}/>
+      if not study.reports.is_empty() {
+        <Rounds reports={study.reports}/>
       } else if study.current is some(round) {
         <Room round={round}/>
       } else {

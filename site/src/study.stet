@@ -1,6 +1,7 @@
-// The page's state, which is kept in the browser: the panel being set up, and the current round.
+// The page's state, which is kept in the browser: the panel being set up, and its rounds.
 import json { Json }
 import storage
+import widgets/dialog
 import ./rules/chance { Seed }
 import ./rules/levels { Level }
 import ./rules/panel { Panel, Panelist }
@@ -13,7 +14,7 @@ const colleagues: List<Panelist> = [
   Panelist { name: "Mrs. Delgado", reader: :lenient },
 ]
 
-data Study { current: Round? = none }
+data Study { earlier: List<Round> = [], current: Round? = none }
 
 Study is Json
 
@@ -26,12 +27,59 @@ live saved = storage.slot("passing.study", Study {})
 
 pub live draft = @saved_draft.value
 pub live current = @saved.value.current
-pub live report = @current?.reveal().map(revealed => Report(revealed))
+
+// A report for each round so far. While a round is open there are none, since even an earlier one's
+// marked papers would give scores away.
+pub live reports: List<Report> = if @current is some(latest) and latest.has_ended {
+  (@saved.value.earlier + [latest]).filter_map(round => round.reveal()).map(found => Report(found))
+} else {
+  []
+}
 
 pub fn set_draft(panel: Panel) { @saved_draft.set(panel) }
 
 pub fn begin() {
   if Round.begin(@draft, new_seed()) is some(first) { open(first) }
+}
+
+pub fn show_example() {
+  guests = [
+    Panelist { name: "Mr. Tanaka", reader: :erratic },
+    Panelist { name: "Ms. Haddad", reader: :moderate },
+  ]
+  var example = Round.begin(Panel { members: colleagues + guests, length: :standard }, new_seed())
+    else panic("the example's panel is valid")
+  example.end()
+  open(example)
+}
+
+pub fn hold_another_round() {
+  latest = @current else return
+  next = Round.begin(latest.panel, new_seed()) else return
+  @saved.change(it => if latest.has_ended and it.current == latest {
+    it.earlier.push(copy latest)
+    it.current = copy next
+  })
+}
+
+// This asks first, unless only simulated verdicts would be lost.
+pub action start_over() {
+  skip if running
+
+  seen = copy @saved.value
+  if @reports.any(report => report.simulated_verdicts() < report.verdicts.size) {
+    detail = "This erases the panel's verdicts and reports from this browser."
+    is_sure = await dialog.confirm(
+      "Start over?",
+      detail: detail,
+      accept: "Erase them",
+      is_destructive: true,
+    )
+    if not is_sure { return }
+  }
+
+  // If another tab has moved on in the meantime, the answer wasn't about what's saved now.
+  @saved.change(it => if it == seen { it = Study {} })
 }
 
 pub fn judge(seen: Desk, level: Level) {

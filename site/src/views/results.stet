@@ -13,10 +13,8 @@ pub view Results(report: Report) {
 
   <div class="results">
     <header>
-      <div>
-        <p class="eyebrow">{provenance(report)}</p>
-        <Headline proposal={report.proposal}/>
-      </div>
+      <p class="eyebrow">{provenance(report)}</p>
+      <Headline proposal={report.proposal}/>
     </header>
     <Findings report={report}/>
     <Curves report={report} on.open={@opened = value}/>

@@ -10,6 +10,8 @@ figcaption { grid-column: 1 / -1; color: var(--muted-foreground); font: italic 1
 .scrap:nth-of-type(2) { grid-row: 3; rotate: 1deg; }
 .scrap:nth-of-type(3) { grid-area: 2 / 2 / span 2; rotate: 2deg; }
 
+.example { align-self: center; }
+
 .steps {
   display: grid;
   grid-column: 1 / -1;

@@ -3,6 +3,7 @@ import ../papers/questions { Points, Question }
 import ../rules/chance { Seed }
 import ../rules/levels { top_score }
 import ../rules/students
+import ../study
 import ./setup { Setup }
 import ./sheet { Written }
 
@@ -25,7 +26,12 @@ pub view Welcome() {
         }
       </figure>
     </section>
-    <div class="stack"><Setup/></div>
+    <div class="stack">
+      <Setup/>
+      <button class="link example" on.click={study.show_example()}>
+        "Or see a simulated panel's report"
+      </button>
+    </div>
     <ol class="steps">
       <li>
         <h2>"Judge the work"</h2>

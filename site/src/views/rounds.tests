@@ -1,0 +1,56 @@
+import test_tabs { css, open_tab, role }
+import ./acting { give, open_worked_example }
+
+with test_tabs
+
+test "another round hides every score until it ends, and then both reports can be read" {
+  tab = open_worked_example()
+  tab.click("Hold another round")
+  tab.click("Start my turn")
+  expect tab.texts(css(".done")) == ["0/12", "0/12", "0/12"]
+  expect tab.count(css(".cutoff")) == 0 and tab.texts(css(".score")) == ["Score sealed"]
+
+  give(tab, :basic)
+  tab.click("End early")
+  tab.click("End the round")
+  expect tab.attribute(role(:tab, "Round 2: ? · ? · ?"), "aria-selected") == "true"
+  expect tab.is_visible("3 panelists · 1 verdict")
+  tab.click(role(:tab, "Round 1: 8 · 18 · 25"))
+  expect tab.texts(css("output")) == ["from 8", "from 18", "from 25"]
+}
+
+test "a new panel erases people's verdicts only after asking" {
+  tab = open_worked_example()
+  tab.click("New panel")
+  tab.press("escape")
+  expect tab.texts(css(".cutoff")) == ["8", "18", "25"]
+  tab.click("New panel")
+  tab.click("Erase them")
+  tab.reload()
+  expect tab.is_visible("Seat the panel")
+}
+
+test "a question that's left open doesn't erase or end a round that another tab has begun" {
+  tab = open_worked_example()
+  other = open_tab("/")
+  tab.click("New panel")
+  other.click("Hold another round")
+  tab.click("Erase them")
+  expect other.is_visible("Start my turn")
+
+  tab.click("End early")
+  other.click("End early")
+  other.click("End the round")
+  other.click("Hold another round")
+  tab.click("End the round")
+  expect other.is_visible("Start my turn")
+}
+
+test "the example says that it's simulated, and leaves the form as it was" {
+  tab = open_tab("/")
+  tab.type("Name of panelist 1", "Ana")
+  tab.click("Or see a simulated panel's report")
+  expect tab.is_visible("5 panelists · 100 verdicts, 100 simulated")
+  tab.click("New panel")
+  expect tab.value("Name of panelist 1") == "Ana"
+}
