@@ -40,3 +40,8 @@ h2 { font-size: 1.6rem; }
 .by-score { display: grid; grid-auto-flow: column; grid-auto-columns: minmax(0, 1fr); }
 
 .swatch::before { content: ""; display: inline-block; width: 0.75em; height: 0.75em; margin-inline-end: 0.4em; border-radius: 2px; background: var(--level); }
+
+@media print {
+  :root { --desk: white; print-color-adjust: exact; }
+  .part { break-inside: avoid; }
+}

@@ -1,4 +1,5 @@
 // Everything that a finished round found.
+import csv
 import ./chance { Seed }
 import ./influence { Influence, measure }
 import ./panel { Panel }
@@ -31,4 +32,23 @@ pub fn Report.name(self, seat: Size) -> Text { @panel.members[seat].name }
 
 pub fn Report.simulated_verdicts(self) -> Size {
   @verdicts.count(verdict => @panel.members[verdict.seat].reader != :person)
+}
+
+// A row for each verdict, in the order that they were given, so that the fit can be checked
+// elsewhere. A score and a version together name one paper.
+pub fn Report.verdicts_as_csv(self) -> Text {
+  var writer = csv.Writer.for_people(',', columns: [:words])
+  writer.write_row(["Panelist", "Kind", "Score", "Version", "Verdict"])
+  for verdict in @verdicts {
+    (member, sample) = (@panel.members[verdict.seat], verdict.sample)
+    writer.write_row([
+      member.name,
+      member.reader.title,
+      "{sample.score}",
+      "{sample.version + 1}",
+      verdict.level.title,
+    ])
+  }
+
+  "\u{feff}{writer.take_text()}"  // Excel needs this mark to read the names as UTF-8.
 }

@@ -1,4 +1,6 @@
 // The finished rounds' reports, one at a time, and what can be done next.
+import browser
+import icons { Icon }
 import widgets/tabs
 import ../rules/levels { Boundary }
 import ../rules/report { Report }
@@ -11,6 +13,17 @@ pub view Rounds(reports: [Report]) {
   live report = reports[@shown]
 
   <div class="actions">
+    <button
+      class="ghost"
+      on.click={Files.download(
+        File([@report.verdicts_as_csv()], "round-{@shown + 1}-verdicts.csv")
+      )}
+    >
+      <Icon name={icons.download}/>"Verdicts"
+    </button>
+    <button class="ghost wide-only" on.click={Window.print()}>
+      <Icon name={icons.printer}/>"Print"
+    </button>
     <button class="ghost" on.click={study.start_over()}>"New panel"</button>
     <button class="primary" on.click={study.hold_another_round()}>"Hold another round"</button>
   </div>

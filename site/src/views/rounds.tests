@@ -1,3 +1,4 @@
+import csv
 import test_tabs { css, open_tab, role }
 import ./acting { give, open_worked_example }
 
@@ -53,4 +54,21 @@ test "the example says that it's simulated, and leaves the form as it was" {
   expect tab.is_visible("5 panelists · 100 verdicts, 100 simulated")
   tab.click("New panel")
   expect tab.value("Name of panelist 1") == "Ana"
+}
+
+data Line { name: Text, score: Int, verdict: Text }
+
+Line is csv.Csv {
+  name as "Panelist"
+  score as "Score"
+  verdict as "Verdict"
+}
+
+test "the download has every verdict" {
+  tab = open_worked_example()
+  tab.click("Verdicts")
+  [file] = tab.downloads() else panic("there is one download")
+  lines = csv.decode<Line>(file.text(), ',')
+  expect file.name == "round-1-verdicts.csv" and lines.size == 24
+  expect lines[6] == Line { name: "Ben", score: 18, verdict: "Basic" }
 }
