@@ -4,9 +4,8 @@ import ./proposal { Proposal, propose }
 import ./students
 import ./verdicts { Verdict }
 
-// The last three fields count the panelist's verdicts against the level that the whole
-// panel's cutoffs give. `students_moved` is none if a boundary gains or loses its support, since
-// the distance to a placeholder means nothing.
+// The distance to a placeholder means nothing. So `students_moved` is none if it would depend on
+// one, and the last three fields count the panelist's verdicts against supported cutoffs alone.
 pub data Influence {
   key seat: Size,
   without: Proposal,
@@ -18,11 +17,9 @@ pub data Influence {
 
 pub fn measure(verdicts: [Verdict], whole: Proposal, seat: Size) -> Influence {
   without = propose(verdicts.filter(verdict => verdict.seat != seat))
-  is_comparable = Boundary.all.all(
-    boundary => whole.finding(boundary).is_supported() == without.finding(boundary).is_supported()
-  )
-  own = verdicts.filter(verdict => verdict.seat == seat)
-  gaps = own.map(it => Int(it.level) - Int(whole.cutoffs.level_of(it.sample.score)))
+  is_comparable = Boundary.all.all(boundary => can_compare(whole, without, boundary))
+  gaps =
+    verdicts.filter(verdict => verdict.seat == seat).map(verdict => levels_over(verdict, whole))
   moved = students.changing_level(whole.cutoffs, without.cutoffs)
   Influence {
     seat,
@@ -32,6 +29,26 @@ pub fn measure(verdicts: [Verdict], whole: Proposal, seat: Size) -> Influence {
     higher: gaps.count(gap => gap > 0),
     lower: gaps.count(gap => gap < 0),
   }
+}
+
+fn can_compare(a: Proposal, b: Proposal, boundary: Boundary) -> Bool {
+  match (a.supported(boundary), b.supported(boundary)) {
+    (some(_), some(_)) => true
+    (none, none) => a.cutoffs.at(boundary) == b.cutoffs.at(boundary)
+    else => false
+  }
+}
+
+// This is negative if the verdict is lower than the proposal would have it.
+fn levels_over(verdict: Verdict, whole: Proposal) -> Int {
+  var gap = 0
+  for boundary in Boundary.all {
+    cutoff = whole.supported(boundary) else continue
+    if verdict.level.reaches(boundary) { gap += 1 }
+    if verdict.sample.score >= cutoff { gap -= 1 }
+  }
+
+  gap
 }
 
 // The most that leaving out any one panelist does to a cutoff, and whose absence does it.

@@ -26,5 +26,13 @@ test "a cutoff is steady when the others would have put it in the same place" {
 
   found = influences(verdicts, 4)
   expect dependence(found, :proficient, 15) == :steady
-  expect found.map(it => (Int(it.higher), Int(it.lower))) == [(0, 0), (0, 0), (0, 0), (1, 2)]
+
+  // Basic is unsupported here, so the verdict of Below Basic at 14 is under no cutoff.
+  expect found.map(it => (Int(it.higher), Int(it.lower))) == [(0, 0), (0, 0), (0, 0), (1, 1)]
+}
+
+test "a placeholder that jumps from one end of the scale to the other moves nobody" {
+  found = influences(judged([(1, :proficient), (29, :basic)]), 1)[0]
+  expect found.students_moved is none
+  expect found.higher == 0 and found.lower == 0
 }

@@ -39,6 +39,7 @@ pub view Panelists(report: Report) {
     data_table.column("advanced", "Advanced"),
     data_table.column("moved", "Students moved", numeric: true),
   ]
+  live has_cutoffs = Boundary.all.any(boundary => report.proposal.finding(boundary).is_supported())
   live rows = report.influences.map(influence => row_for(report, influence))
   live table = data_table.table(@rows, row => "{row.seat}", @columns)
 
@@ -62,7 +63,7 @@ pub view Panelists(report: Report) {
           <strong>{row.name}</strong>
           if reader != :person { <small class="muted">" {reader.title}"</small> }
         } else if field == "lean" {
-          {describe_lean(influence)}
+          if @has_cutoffs { {describe_lean(influence)} } else { "Can't tell" }
         } else {
           {row.moved?.with_commas() else "Can't tell"}
         }
