@@ -6,7 +6,7 @@
   --font-size: 15px;
   --font-heading: "Iowan Old Style", "Palatino Linotype", Palatino, Charter, "Liberation Serif", serif;
   --radius: 8px;
-  --desk: light-dark(#f4f0e6, #191816);
+  --desk: light-dark(#f4f0e6, #0e0d0b);
   --paper: #fffdf6;
   --print: #2a2723;
   --red-pen: #bd2a20;
@@ -33,8 +33,10 @@ h2 { font-size: 1.6rem; }
 }
 
 /* A part of the report. */
-.part { --background: var(--card); display: grid; grid-template-columns: minmax(0, 1fr); gap: 1rem; padding: clamp(1rem, 3vw, 1.75rem); border-radius: var(--radius); background: var(--card); }
+.part { display: grid; grid-template-columns: minmax(0, 1fr); gap: 1rem; padding: clamp(1rem, 3vw, 1.75rem); border-radius: var(--radius); background: var(--card); }
 .part > * { margin: 0; }
+.part tr { --row-background: var(--card); }
+.part th { background: var(--card); }
 .part hgroup p { max-width: 46rem; }
 
 .by-score { display: grid; grid-auto-flow: column; grid-auto-columns: minmax(0, 1fr); }

@@ -20,6 +20,9 @@ view Page() {
         <Welcome/>
       }
     </main>
+    <footer>
+      "The state, its test and its students are made up. Verdicts stay in this browser."
+    </footer>
     <dialog.ConfirmDialog/>
   </div>
 }

@@ -8,10 +8,10 @@ pub const max_members = 8
 
 pub table Reader | title: Str {
   person         | "Person"
-  lenient        | "Simulated, lenient"
-  moderate       | "Simulated, moderate"
-  strict         | "Simulated, strict"
-  erratic        | "Simulated, erratic"
+  lenient        | "Lenient (simulated)"
+  moderate       | "Moderate (simulated)"
+  strict         | "Strict (simulated)"
+  erratic        | "Erratic (simulated)"
 }
 
 pub table Length | papers_each: Int {

@@ -1,7 +1,7 @@
 .controls { display: flex; flex-wrap: wrap; justify-content: space-between; align-items: center; gap: 0.75rem; }
 .controls select { width: auto; max-width: 100%; }
 
-.chart { padding: 1.5rem 0 0 2.2rem; }
+.chart { padding: 2.25rem 0 0 2.2rem; }
 svg { overflow: visible; }
 .plot { display: block; width: 100%; height: clamp(11rem, 22vw, 16rem); margin-bottom: 0.6rem; }
 

@@ -1,7 +1,7 @@
 // The fitted curves, over a tile for every verdict that they were fitted to.
 import widgets/tabs
 import ../rules/curve { Curve }
-import ../rules/levels { Boundary, Level, score_count, top_score }
+import ../rules/levels { Boundary, Cutoffs, Level, score_count, top_score }
 import ../rules/report { Report }
 import ../rules/verdicts { Sample }
 import ./axis { Axis, across }
@@ -74,16 +74,30 @@ view Plot(report: Report, chosen: Boundary?, left_out: Size?) {
         </svg>
         if chosen is not none { <Rings fitted={fitted}/> }
         if report.proposal.supported(boundary) is some(cutoff) {
-          x = across(F64(cutoff))
-          <line class="drop" x1="{x}%" x2="{x}%" y1="-8" y2="100%"/>
-          <circle class="pin" cx="{x}%" cy="{100 - fitted.at(cutoff).percent()}%" r="6"/>
-          <text class="flag" x="{x}%" y="-14">
-            <tspan class="wide-only">"{boundary.level.title} "</tspan>"{cutoff}"
-          </text>
+          <Flag
+            boundary={boundary}
+            cutoffs={report.proposal.cutoffs}
+            percent={fitted.at(cutoff).percent()}
+          />
         }
       </g>
     }
   </svg>
+}
+
+// When cutoffs are close, the flags drop their names and the middle one is raised.
+view Flag(boundary: Boundary, cutoffs: Cutoffs, percent: Int) {
+  live x = across(cutoffs.at(boundary))
+  live is_crowded =
+    min(cutoffs.proficient - cutoffs.basic, cutoffs.advanced - cutoffs.proficient) < 4
+  live top = if @is_crowded and boundary == :proficient { -26 } else { -8 }
+
+  <line class="drop" x1="{@x}%" x2="{@x}%" y1={@top} y2="100%"/>
+  <circle class="pin" cx="{@x}%" cy="{100 - percent}%" r="6"/>
+  <text class="flag" x="{@x}%" y={@top - 6}>
+    if not @is_crowded { <tspan class="wide-only">"{boundary.level.title} "</tspan> }
+    "{cutoffs.at(boundary)}"
+  </text>
 }
 
 view Line(fitted: Curve, ...polyline) {<polyline points={outline(fitted)} .../>}
@@ -104,7 +118,7 @@ view Rings(fitted: Curve) {
   for point in fitted.votes key point.score {
     <circle
       class="ring"
-      cx="{across(F64(point.score))}%"
+      cx="{across(point.score)}%"
       cy="{100 - point.share.percent()}%"
       r={4.0 * F64(point.share.total).sqrt()}
     />

@@ -8,13 +8,15 @@ import ../rules/students
 pub view Headline(proposal: Proposal) {
   if proposal.supported(:proficient) is some(cutoff) {
     passing = students.passing(proposal.cutoffs)
-    <h1 tabindex="-1" autofocus>"Passing begins at " <em>"{cutoff}"</em> " out of {top_score}."</h1>
+    <h1 id="headline" tabindex="-1">
+      "Passing begins at " <em>"{cutoff}"</em> " out of {top_score}."
+    </h1>
     <p class="lede">
       "{passing.with_commas()} of {students.total.with_commas()} students "
       "({students.percent(passing)}) would be Proficient or Advanced."
     </p>
   } else {
-    <h1 tabindex="-1" autofocus>"This round can't say where passing begins."</h1>
+    <h1 id="headline" tabindex="-1">"This round can't say where passing begins."</h1>
     <p class="lede">"A cutoff needs judged papers on both sides, and Proficient lacks them."</p>
   }
 }
@@ -59,12 +61,13 @@ fn any_of(report: Report, seats: [Size]) -> Text {
 }
 
 fn caveat(finding: Finding, level: Str, cutoff: Score) -> Text? {
-  placeholder = "{cutoff} is only a placeholder, so that every score has a level."
+  placeholder = "A placeholder of {cutoff} stands in, so that every score has a level."
   match finding {
     :at_crossing => none
     :moved(from) => "The verdicts point to {from}, but that would leave a level with no scores."
     :crowded_out => "Making room for the other levels moved it past its evidence. {placeholder}"
-    :nothing_below => "The panel found no score low enough to fall short of {level}. {placeholder}"
-    :nothing_above => "The panel found no score high enough for {level}. {placeholder}"
+    :nothing_below =>
+      "On balance, the panel found no score low enough to fall short of {level}. {placeholder}"
+    :nothing_above => "On balance, the panel found no score high enough for {level}. {placeholder}"
   }
 }

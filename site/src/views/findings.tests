@@ -26,11 +26,11 @@ test "a boundary without judged papers on both sides is reported as unsupported"
   expect tab.texts(css(".cutoff")) == ["Unsupported", "15", "Unsupported"]
   expect tab.has_text(
     css(".finding.level-basic"),
-    "no score low enough to fall short of Basic. 1 is only",
+    "no score low enough to fall short of Basic. A placeholder of 1 stands",
   )
   expect tab.has_text(
     css(".finding.level-advanced"),
-    "no score high enough for Advanced. 30 is only",
+    "no score high enough for Advanced. A placeholder of 30 stands",
   )
   expect tab.is_visible("Loses its support without Ana.")
 }

@@ -33,7 +33,7 @@ fn row_for(report: Report, influence: Influence) -> Row {
 pub view Panelists(report: Report) {
   live columns = [
     data_table.column("name", "Left out"),
-    data_table.column("lean", "Their verdicts, against the proposal"),
+    data_table.column("lean", "Verdicts vs. cutoffs"),
     data_table.column("basic", "Basic"),
     data_table.column("proficient", "Proficient"),
     data_table.column("advanced", "Advanced"),

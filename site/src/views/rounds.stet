@@ -12,6 +12,11 @@ pub view Rounds(reports: [Report]) {
   live shown: Size = if @chosen is some(at) and at < reports.size { at } else { reports.size - 1 }
   live report = reports[@shown]
 
+  task announce {
+    Window.focus("headline")
+    Window.scroll("html", 0, 0)
+  }
+
   <div class="actions">
     <button
       class="ghost"
@@ -25,7 +30,7 @@ pub view Rounds(reports: [Report]) {
       <Icon name={icons.printer}/>"Print"
     </button>
     <button class="ghost" on.click={study.start_over()}>"New panel"</button>
-    <button class="primary" on.click={study.hold_another_round()}>"Hold another round"</button>
+    <button class="primary" on.click={study.hold_another_round()}>"Next round"</button>
   </div>
   if reports.size == 1 {
     <Results report={@report} key={@report.seed}/>

@@ -6,7 +6,7 @@ with test_tabs
 
 test "another round hides every score until it ends, and then both reports can be read" {
   tab = open_worked_example()
-  tab.click("Hold another round")
+  tab.click("Next round")
   tab.click("Start my turn")
   expect tab.texts(css(".done")) == ["0/12", "0/12", "0/12"]
   expect tab.count(css(".cutoff")) == 0 and tab.texts(css(".score")) == ["Score sealed"]
@@ -18,6 +18,7 @@ test "another round hides every score until it ends, and then both reports can b
   expect tab.is_visible("3 panelists · 1 verdict")
   tab.click(role(:tab, "Round 1: 8 · 18 · 25"))
   expect tab.texts(css("output")) == ["from 8", "from 18", "from 25"]
+  expect tab.is_focused(role(:tab, "Round 1: 8 · 18 · 25"))
 }
 
 test "a new panel erases people's verdicts only after asking" {
@@ -35,14 +36,14 @@ test "a question that's left open doesn't erase or end a round that another tab 
   tab = open_worked_example()
   other = open_tab("/")
   tab.click("New panel")
-  other.click("Hold another round")
+  other.click("Next round")
   tab.click("Erase them")
   expect other.is_visible("Start my turn")
 
   tab.click("End early")
   other.click("End early")
   other.click("End the round")
-  other.click("Hold another round")
+  other.click("Next round")
   tab.click("End the round")
   expect other.is_visible("Start my turn")
 }
