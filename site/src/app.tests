@@ -21,3 +21,39 @@ test "the flags of neighboring cutoffs don't overlap" {
   [first, second, third] = tab.bounding_boxes(css(".flag")) else panic("there are three flags")
   expect not first.overlaps(second) and not second.overlaps(third)
 }
+
+test "a saved round that breaks the rules is refused, and a new one can begin" {
+  tab = open_report(["Ana"], [(10, :basic)])
+  saved = tab.stored(:local, "passing.study") else panic("the round was saved")
+  (good, bad) = each((`"score":10`, `"score":31`), (`"seat":0`, `"seat":1`))
+  tab.store(:local, "passing.study", saved.replace(good, bad))
+  tab.reload()
+  expect tab.is_visible("The round that was saved here can't be read.")
+  tab.click("Begin the round")
+  expect tab.texts(css("h1")) == ["You Paper 1 of 12"]
+}
+
+test "the largest round runs to its end" {
+  tab = open_tab("/")
+  tab.type("Kind of panelist 1", "Erratic (simulated)")
+  for number in 5..=8 {
+    tab.click("Add a panelist")
+    tab.type("Name of panelist {number}", "Guest {number}")
+    tab.type("Kind of panelist {number}", "Moderate (simulated)")
+  }
+
+  tab.click("32")
+  tab.click("Begin the round")
+  tab.click("Break the seals")
+  expect tab.count(css(".tile")) == 256
+}
+
+test "random use never breaks the page, or shows a score beside a sealed paper" {
+  set_time_limit(120s)
+  tab = open_tab("/")
+  tab.click(each("Add a panelist", "Begin the round", "Or see a simulated panel's report"))
+  always(
+    () => tab.count(css(".room")) == 0 or tab.count(css(".mark, .cutoff, .score strong")) == 0,
+    () => tab.run_random_steps(60),
+  )
+}

@@ -27,6 +27,7 @@ live saved = storage.slot("passing.study", Study {})
 
 pub live draft = @saved_draft.value
 pub live current = @saved.value.current
+pub live is_unreadable = @saved.is_unreadable
 
 // A report for each round so far. While a round is open there are none, since even an earlier one's
 // marked papers would give scores away.

@@ -27,6 +27,9 @@ pub view Welcome() {
       </figure>
     </section>
     <div class="stack">
+      if study.is_unreadable {
+        <p class="alert warning">"The round that was saved here can't be read."</p>
+      }
       <Setup/>
       <button class="link example" on.click={study.show_example()}>
         "Or see a simulated panel's report"
