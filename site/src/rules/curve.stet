@@ -26,12 +26,19 @@ pub fn Curve.crossing(self) -> Score? {
   none
 }
 
+spec fn is_tally(point: Point, verdicts: [Verdict], boundary: Boundary) -> Bool {
+  point.share.total == verdicts.count(it => it.sample.score == point.score)
+    and point.share.yes
+      == verdicts.count(it => it.sample.score == point.score and Int(it.level) > Int(boundary))
+}
+
 fn count_votes(verdicts: [Verdict], boundary: Boundary) -> List<Point> {
   claim every at in 1..result.size { result[at - 1].score < result[at].score }
+  claim every point in result { is_tally(point, verdicts, boundary) }
 
   var points = List<Point>()
   for score in 0..=top_score {
-    invariant every point in points { point.score < score }
+    invariant every point in points { point.score < score and is_tally(point, verdicts, boundary) }
 
     cast = verdicts.filter(verdict => verdict.sample.score == score)
     yes = cast.count(verdict => verdict.level.reaches(boundary))

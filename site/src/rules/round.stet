@@ -1,5 +1,5 @@
-// One round of judging. Its verdicts and its seed are private, so the rest of the page can only
-// learn a score from `reveal`.
+// One round of judging. Its verdicts and its seed are private, and apart from its saved form, only
+// `reveal` gives out a score.
 import json { Json }
 import ../papers/paper { Paper, make_up }
 import ./chance { Seed, dice }
