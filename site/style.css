@@ -45,5 +45,5 @@ h2 { font-size: 1.6rem; }
 
 @media print {
   :root { --desk: white; print-color-adjust: exact; }
-  .part { break-inside: avoid; }
+  .part { padding-inline: 0; break-inside: avoid; }
 }

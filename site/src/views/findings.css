@@ -2,7 +2,11 @@ h1 { margin: 0.3rem 0; font-size: clamp(2.1rem, 4.4vw, 3.5rem); line-height: 1.0
 h1 em { color: var(--primary-text); font-style: normal; }
 .lede { margin: 0; font-size: 1.15rem; }
 
-.findings { display: grid; grid-template-columns: repeat(auto-fit, minmax(14rem, 1fr)); gap: 1rem; }
+.findings { display: grid; gap: 1rem; }
+
+@media print, (min-width: 54rem) {
+  .findings { grid-template-columns: repeat(3, 1fr); }
+}
 
 .finding {
   display: grid;
@@ -21,3 +25,7 @@ h1 em { color: var(--primary-text); font-style: normal; }
 .finding .cutoff { grid-column: 2; color: var(--level); font: 600 3rem/3.4rem var(--font-heading); }
 .unsupported { border-top-style: dashed; }
 .unsupported .cutoff { color: var(--foreground); font-size: 1.25rem; font-style: italic; font-weight: 400; }
+
+@media print {
+  .finding { padding-inline: 0; }
+}

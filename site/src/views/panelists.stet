@@ -63,7 +63,9 @@ pub view Panelists(report: Report) {
           <strong>{row.name}</strong>
           if reader != :person { <small class="muted">" {reader.title}"</small> }
         } else if field == "lean" {
-          if @has_cutoffs { {describe_lean(influence)} } else { "Can't tell" }
+          <span style.white-space="normal">
+            if @has_cutoffs { {describe_lean(influence)} } else { "Can't tell" }
+          </span>
         } else {
           {row.moved?.with_commas() else "Can't tell"}
         }
