@@ -95,6 +95,16 @@ pub fn end(meant: Round) {
   @saved.change(it => if edit it.current is some(round) and round.is_same_as(meant) { round.end() })
 }
 
+// Goes back to the last report, or to the form, from a round that was begun by mistake.
+pub fn cancel_round() {
+  @saved.change(
+    it => if it.current is some(round)
+        and not (round.has_ended or round.has_heard_from_a_person()) {
+      it.current = it.earlier.pop()
+    }
+  )
+}
+
 // Another tab may have begun a round already, and that one is kept.
 fn open(first: Round) {
   @saved.change(it => if it.current is none { it.current = copy first })

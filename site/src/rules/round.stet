@@ -64,6 +64,8 @@ pub fn Round.judge(edit self, seen: Desk, level: Level) {
   @play_simulated_turns()
 }
 
+pub fn Round.has_heard_from_a_person(self) -> Bool { @latest_by_a_person() is not none }
+
 // Only the latest verdict by a person can be taken back, and only by that person.
 pub fn Round.can_take_back(self, seat: Size) -> Bool {
   at = @latest_by_a_person() else return false

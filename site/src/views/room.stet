@@ -1,9 +1,10 @@
-// The screen of an open round. Nothing here depends on a score, or on another panelist's verdicts.
+// The screen of an open round. It shows no score, and no verdict but the reader's own.
 import icons { Icon }
 import widgets/shortcuts
 import ../judging
 import ../rules/levels { Level }
 import ../rules/round { Round }
+import ../study
 import ./sheet { Sheet }
 
 pub view Room(round: Round) {
@@ -39,6 +40,9 @@ pub view Room(round: Round) {
           <button class="ghost end" on.click={judging.end_round()}>"End early"</button>
         }
       </div>
+      if not round.has_heard_from_a_person() {
+        <button class="link" on.click={study.cancel_round()}>"Cancel this round"</button>
+      }
     </aside>
   </div>
 }

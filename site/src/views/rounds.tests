@@ -73,3 +73,16 @@ test "the download has every verdict" {
   expect file.name == "round-1-verdicts.csv" and lines.size == 24
   expect lines[6] == Line { name: "Ben", score: 18, verdict: "Basic" }
 }
+
+test "a round that was begun by mistake can be canceled, until a person has judged a paper" {
+  tab = open_worked_example()
+  tab.click("Next round")
+  tab.click("Cancel this round")
+  expect tab.texts(css(".cutoff")) == ["8", "18", "25"]
+  expect not tab.is_visible("Round 1: 8 · 18 · 25")
+
+  tab.click("Next round")
+  tab.click("Start my turn")
+  give(tab, :basic)
+  expect not tab.is_visible("Cancel this round")
+}
