@@ -66,6 +66,24 @@ test "taking a verdict back restores the round exactly" (seed: Seed, levels: Lis
   }
 }
 
+test "each verdict is recorded for the panelist and the paper that were at the desk" {
+  var round = round_of([:person, :strict, :person], seed: u32(each(0..5)))
+  while round.desk() is some(desk) {
+    at = round.judged()
+    level = Level.all[at % 3]
+    round.judge(desk, level)
+    recorded = round.verdicts[at]
+    expect recorded.seat == desk.seat and recorded.level == level
+    expect make_up(round.seed, recorded.sample).paper == desk.paper
+  }
+}
+
+test "a lenient panel passes more students than a moderate one, and a strict panel fewer" {
+  readers: List<Reader> = [:lenient, :moderate, :strict]
+  found = readers.map(it => propose(round_of(List.filled(8, it)).verdicts).cutoffs.proficient)
+  expect found[0] < found[1] < found[2]
+}
+
 fn worst_miss(seed: Seed) -> Int {
   round = round_of(List.filled(6, Reader.moderate), seed: seed, length: :thorough)
   found = propose(round.verdicts).cutoffs

@@ -1,5 +1,5 @@
 import test_tabs { BrowserTab, css, role }
-import ./acting { open_thin_example, open_worked_example }
+import ./acting { open_report, open_thin_example, open_worked_example }
 
 with test_tabs
 
@@ -18,6 +18,11 @@ test "each curve is drawn from its own boundary's fit, and is flagged at its cut
   expect drawn(tab, ".level-proficient .whole", [13, 15, 17, 18, 21]) == [0, 33, 44, 50, 75]
   expect drawn(tab, ".level-advanced .whole", [20, 22, 25, 27]) == [0, 33, 50, 100]
   expect tab.texts(css(".flag")) == ["Basic 8", "Proficient 18", "Advanced 25"]
+}
+
+test "a pin sits on its curve" {
+  tab = open_report(["Ana"], [(10, :basic), (15, :proficient)])
+  expect tab.attribute(css(".pin"), "cy") == "40%"  // The curve is at 60% at the cutoff of 13.
 }
 
 test "one curve can be seen with its raw shares, and without a panelist" {

@@ -73,6 +73,8 @@ test "between two people's turns, no paper or verdict shows and the keys do noth
   expect tab.texts(css("h1")) == ["Ben Paper 1 of 12"] and tab.is_disabled("Take back")
   tab.press("ctrl+z")
   expect tab.texts(css(".done")) == ["4/12", "0/12"]
+  give(tab, :advanced)
+  expect tab.texts(css(".count")) == ["1 so far"]
 }
 
 test "taking back a verdict brings back its paper, even after the colleagues' turns" {

@@ -16,6 +16,8 @@ test "another round hides every score until it ends, and then both reports can b
   tab.click("End the round")
   expect tab.attribute(role(:tab, "Round 2: ? · ? · ?"), "aria-selected") == "true"
   expect tab.is_visible("3 panelists · 1 verdict")
+  tab.click("Verdicts")
+  expect csv.decode<Line>(tab.downloads()[0].text(), ',').size == 1
   tab.click(role(:tab, "Round 1: 8 · 18 · 25"))
   expect tab.texts(css("output")) == ["from 8", "from 18", "from 25"]
   expect tab.is_focused(role(:tab, "Round 1: 8 · 18 · 25"))

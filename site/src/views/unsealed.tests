@@ -36,3 +36,13 @@ test "leafing stops at the first paper and the last" {
   for _ in 0..12 { tab.click("Next paper") }
   expect tab.is_disabled("Next paper") and tab.texts(css(".score")) == ["Score 28"]
 }
+
+test "each excerpt is from the paper that it opens" {
+  tab = open_worked_example()
+  excerpts = tab.texts(css(".excerpt .answer"))
+  for at, button in tab.texts(css(".scored")) {
+    tab.click(button)
+    expect answers(tab).has(excerpts[at])
+    tab.click("Close")
+  }
+}
