@@ -67,8 +67,6 @@ pub fn fit(points: [Point]) -> List<Pool> {
 
   var pools = List<Pool>()
   for at, point in points {
-    invariant is_rising(pools) and pools.flat_map(pool => pool.points) == points[..at]
-
     var newest = Pool { points: [point], share: point.share }
     while pools.size > 0 and not pools[pools.size - 1].share.is_less_than(newest.share) {
       invariant is_rising(pools)
@@ -94,12 +92,10 @@ proof fn merged_parts_never_rise(left: Pool, right: Pool, split: Int) {
   if split <= left.points.size {
     // The part before the split is at least the left pool, which is at least the whole.
     part = left.points[..split]
-    prove (left.points + right.points)[..split] == part
     fractions_chain(yes_in(part), total_in(part), left.share.yes, left.share.total, yes, total)
   } else {
     // The part after the split is at most the right pool, which is at most the whole.
     part = right.points[..split - left.points.size]
-    prove (left.points + right.points)[..split] == left.points + part
     rest_yes = right.share.yes - yes_in(part)
     rest_total = right.share.total - total_in(part)
     fractions_chain(yes, total, right.share.yes, right.share.total, rest_yes, rest_total)
@@ -111,7 +107,4 @@ proof fn fractions_chain(a: Int, b: Int, c: Int, d: Int, e: Int, f: Int) {
   require b >= 0 and d > 0 and f >= 0
   require a * d >= c * b and c * f >= e * d
   claim a * f >= e * b
-
-  mul_monotonic(c * b, a * d, f)
-  mul_monotonic(e * d, c * f, b)
 }

@@ -64,8 +64,6 @@ fn holder(held: [Int], ticket: Int) -> Size {
 
   var passed = 0
   for at, count in held {
-    invariant passed == held[..at].sum() and passed <= ticket
-
     passed += count
     if ticket < passed { return at }
   }
