@@ -5,7 +5,7 @@ import widgets/dialog
 import ./rules/chance { Seed }
 import ./rules/levels { Level }
 import ./rules/panel { Panel, Panelist }
-import ./rules/report { Report }
+import ./rules/report { Report, reports_on }
 import ./rules/round { Desk, Round }
 
 const colleagues: List<Panelist> = [
@@ -29,13 +29,8 @@ pub live draft = @saved_draft.value
 pub live current = @saved.value.current
 pub live is_unreadable = @saved.is_unreadable
 
-// A report for each round so far. While a round is open there are none, since even an earlier one's
-// marked papers would give scores away.
-pub live reports: List<Report> = if @current is some(latest) and latest.has_ended {
-  (@saved.value.earlier + [latest]).filter_map(round => round.reveal()).map(found => Report(found))
-} else {
-  []
-}
+pub live reports: List<Report> =
+  @current.map(latest => reports_on(@saved.value.earlier, latest)) else []
 
 pub fn set_draft(panel: Panel) { @saved_draft.set(panel) }
 

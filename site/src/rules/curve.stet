@@ -9,7 +9,9 @@ pub type Curve { pub readonly votes: List<Point>, heights: List<Share> }
 pub fn Curve.new(verdicts: [Verdict], boundary: Boundary) -> Curve {
   votes = count_votes(verdicts, boundary)
   fitted = isotonic.fit(votes).flat_map(leveled)
-  Curve { votes, heights: List.filled_by(score_count, score => height_at(fitted, score)) }
+  var heights = List<Share>()
+  for score in 0..score_count { heights.push(height_at(fitted, score)) }
+  Curve { votes, heights }
 }
 
 pub fn Curve.at(self, score: Score) -> Share { @heights[score] }

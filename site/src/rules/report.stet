@@ -4,7 +4,7 @@ import ./chance { Seed }
 import ./influence { Influence, measure }
 import ./panel { Panel }
 import ./proposal { Proposal, propose }
-import ./round { Revealed }
+import ./round { Revealed, Round }
 import ./verdicts { Verdict }
 
 pub data Report {
@@ -26,6 +26,15 @@ pub fn Report.new(round: Revealed) -> Report {
     proposal: whole,
     influences,
   }
+}
+
+// A report for each round so far. While the latest is open there are none, since even an earlier
+// one's marked papers would give scores away.
+pub fn reports_on(earlier: [Round], latest: Round) -> List<Report> {
+  claim result.is_empty() == not latest.has_ended
+
+  if not latest.has_ended { return [] }
+  (earlier + [latest]).filter_map(round => round.reveal()).map(found => Report(found))
 }
 
 pub fn Report.name(self, seat: Size) -> Text { @panel.members[seat].name }

@@ -94,6 +94,37 @@ pub fn Round.reveal(self) -> Revealed? {
   if @has_ended { Revealed { panel: @panel, seed: @seed, verdicts: @verdicts } } else { none }
 }
 
+// Whatever their seeds and scores, two open rounds in which one panel gave the same levels answer
+// every question alike, apart from what the waiting student wrote.
+pub proof fn hides_its_scores(a: Round, b: Round, seat: Size) {
+  require not a.has_ended and not b.has_ended and a.panel == b.panel
+  require a.verdicts.map(it => it.level) == b.verdicts.map(it => it.level)
+
+  claim a.reveal() is none and b.reveal() is none
+  claim a.judged() == b.judged() and a.planned() == b.planned()
+  claim a.levels_given_by(seat) == b.levels_given_by(seat)
+  claim a.can_take_back(seat) == b.can_take_back(seat)
+  claim a.has_heard_from_a_person() == b.has_heard_from_a_person()
+  claim if a.desk() returns one and b.desk() returns other { differ_only_in_writing(one, other) }
+
+  same_levels_by_seat(a.verdicts, b.verdicts, seat)
+}
+
+// This stops holding if a desk or a paper gains a field that depends on the score.
+spec fn differ_only_in_writing(one: Desk?, other: Desk?) -> Bool {
+  (some(a), some(b)) = (one, other) else return one == other
+  b == Desk { ..a, paper: Paper { ..a.paper, hand: b.paper.hand, answers: b.paper.answers } }
+}
+
+proof fn same_levels_by_seat(a: [Verdict], b: [Verdict], seat: Size) {
+  require a.size == b.size
+  require every at in 0..a.size { a[at].seat == b[at].seat and a[at].level == b[at].level }
+  claim a.filter(it => it.seat == seat).map(it => it.level)
+    == b.filter(it => it.seat == seat).map(it => it.level)
+
+  if a.size > 0 { same_levels_by_seat(a[..a.size - 1], b[..b.size - 1], seat) }
+}
+
 fn Round.wants_more(self) -> Bool { not @has_ended and @judged() < @planned() }
 
 fn Round.next_seat(self) -> Size { @verdicts.size / papers_a_turn % @panel.members.size }
