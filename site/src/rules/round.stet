@@ -19,12 +19,48 @@ pub type Round {
   claim 1 <= @panel.members.size <= max_members
   // Panelists take turns in the order of their seats, and nobody is skipped.
   claim every at, verdict in @verdicts { verdict.seat == at / papers_a_turn % @panel.members.size }
+  // A round keeps its panel and its papers, and nothing in it changes once the scores are out.
+  claim every pub method {
+    @panel == old @panel and @seed == old @seed and if old @has_ended { identical(self, old self) }
+  }
+  claim every pub method except [end] { @has_ended == old @has_ended }
 
 pub Round is Json
 
+spec fn Round.is_person(self, seat: Size) -> Bool { @panel.members.get(seat)?.reader == :person }
+
+// No verdict from this position on is in a person's name.
+spec fn Round.is_simulated_from(self, from: Int) -> Bool {
+  every at, verdict in @verdicts {
+    if at >= from { not @is_person(verdict.seat) }
+  }
+}
+
+// The round has these verdicts first. Any after them were planned, and are on papers that were new
+// to their readers.
+spec fn Round.carries_on_from(self, kept: [Verdict]) -> Bool {
+  kept.size <= @verdicts.size
+    and @verdicts[..kept.size] == kept
+    and every at in kept.size..@verdicts.size {
+      at < @planned() and every earlier in 0..at {
+        @verdicts[earlier].seat != @verdicts[at].seat
+          or @verdicts[earlier].sample != @verdicts[at].sample
+      }
+    }
+}
+
+spec fn Round.waits_only_for_people(self) -> Bool { not @wants_more() or @is_person(@next_seat()) }
+
 // Returns none if the panel has a problem.
 pub fn Round.begin(take panel: Panel, seed: Seed) -> Round? {
-  claim if result is some(round) { not round.has_ended }
+  claim (result is none) == (panel.problem() is not none)
+  claim if result is some(round) {
+    not round.has_ended and round.panel == panel and round.seed == seed
+  }
+
+  claim if result is some(round) {
+    round.carries_on_from([]) and round.is_simulated_from(0) and round.waits_only_for_people()
+  }
 
   if panel.problem() is not none { return none }
   var round = Round { panel, has_ended: false, seed, verdicts: [] }
@@ -47,7 +83,8 @@ pub fn Round.levels_given_by(self, seat: Size) -> List<Level> {
 pub data Desk { seat: Size, paper: Paper }
 
 pub fn Round.desk(self) -> Desk? {
-  claim if @has_ended { result is none }
+  claim (result is none)
+    == (@has_ended or @verdicts.size >= @panel.members.size * @panel.length.papers_each)
 
   if not @wants_more() { return none }
   seat = @next_seat()
@@ -56,26 +93,53 @@ pub fn Round.desk(self) -> Desk? {
 
 // The caller says what was on the screen, so that a verdict can't land on a paper nobody read.
 pub fn Round.judge(edit self, seen: Desk, level: Level) {
-  claim @has_ended == old @has_ended
-  claim if @has_ended { identical(self, old self) }
+  spec is_accepted = old @desk() == seen
+  spec at = old @verdicts.size
+  claim if not is_accepted { identical(self, old self) }
+  claim @carries_on_from(old @verdicts)
+
+  // The round gains this verdict on that paper, and after it only simulated colleagues' verdicts.
+  claim if is_accepted {
+    @verdicts.get(at) is some(given)
+      and given.seat == seen.seat
+      and given.level == level
+      and make_up(@seed, given.sample).paper == seen.paper
+  }
+
+  claim if is_accepted { @is_simulated_from(at + 1) and @waits_only_for_people() }
 
   if @desk() != seen { return }
   @record(level)
   @play_simulated_turns()
 }
 
-pub fn Round.has_heard_from_a_person(self) -> Bool { @latest_by_a_person() is not none }
+pub fn Round.has_heard_from_a_person(self) -> Bool {
+  claim result == not @is_simulated_from(0)
+
+  @latest_by_a_person() is not none
+}
 
 // Only the latest verdict by a person can be taken back, and only by that person.
 pub fn Round.can_take_back(self, seat: Size) -> Bool {
+  claim result
+    == (not @has_ended
+      and @is_person(seat)
+      and any last, verdict in @verdicts { verdict.seat == seat and @is_simulated_from(last + 1) })
+
   at = @latest_by_a_person() else return false
   not @has_ended and @verdicts[at].seat == seat
 }
 
 // The simulated turns that followed go too, since their papers were dealt in light of the verdict.
 pub fn Round.take_back(edit self, seat: Size) {
-  claim @has_ended == old @has_ended
-  claim if @has_ended { identical(self, old self) }
+  claim if not old @can_take_back(seat) { identical(self, old self) }
+
+  // Of people's verdicts, just this seat's latest is lost.
+  claim if old @can_take_back(seat) {
+    @verdicts.is_prefix_of(old @verdicts)
+      and (old @verdicts).get(@verdicts.size)?.seat == seat
+      and (old self).is_simulated_from(@verdicts.size + 1)
+  }
 
   if @can_take_back(seat) and @latest_by_a_person() is some(at) { @verdicts.truncate(at) }
 }
@@ -90,6 +154,9 @@ pub data Revealed { panel: Panel, seed: Seed, verdicts: List<Verdict> }
 
 pub fn Round.reveal(self) -> Revealed? {
   claim (result is none) == not @has_ended
+  claim if result is some(shown) {
+    shown.verdicts == @verdicts and shown.panel == @panel and shown.seed == @seed
+  }
 
   if @has_ended { Revealed { panel: @panel, seed: @seed, verdicts: @verdicts } } else { none }
 }
@@ -134,15 +201,15 @@ fn Round.latest_by_a_person(self) -> Size? {
 }
 
 fn Round.record(edit self, level: Level) {
-  claim @has_ended == old @has_ended
-
   seat = @next_seat()
   sample = next_sample(@seed, @verdicts, seat)
   @verdicts.push(Verdict { seat, sample, level })
 }
 
 fn Round.play_simulated_turns(edit self) {
-  claim @has_ended == old @has_ended
+  claim identical(self, Round { ..old self, verdicts: @verdicts })
+  claim @carries_on_from(old @verdicts) and @is_simulated_from(old @verdicts.size)
+  claim @waits_only_for_people()
 
   while @wants_more() {
     seat = @next_seat()
