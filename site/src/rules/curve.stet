@@ -1,5 +1,5 @@
 // For one boundary, the fitted share of verdicts that put a paper at or above it, score by score.
-import ./isotonic { Point, Pool, Share }
+import ./isotonic { Point, Share }
 import ./levels { Boundary, Score, score_count, top_score }
 import ./verdicts { Verdict }
 
@@ -8,7 +8,7 @@ pub type Curve { pub readonly votes: List<Point>, heights: List<Share> }
 
 pub fn Curve.new(verdicts: [Verdict], boundary: Boundary) -> Curve {
   votes = count_votes(verdicts, boundary)
-  fitted = isotonic.fit(votes).flat_map(leveled)
+  fitted = isotonic.regress(votes)
   var heights = List<Share>()
   for score in 0..score_count { heights.push(height_at(fitted, score)) }
   Curve { votes, heights }
@@ -50,10 +50,6 @@ fn count_votes(verdicts: [Verdict], boundary: Boundary) -> List<Point> {
   }
 
   points
-}
-
-fn leveled(pool: Pool) -> List<Point> {
-  pool.points.map(point => Point { ..point, share: pool.share })
 }
 
 // The curve is straight between judged scores. Past the outermost it stays flat, so it can never

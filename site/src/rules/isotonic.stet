@@ -2,6 +2,8 @@
 // never decides which side of one half a score is on.
 import ./levels { Score }
 
+part proofs/isotonic
+
 // So many votes in favor, out of so many.
 pub data Share { yes: Int, total: Int } where 0 <= yes <= total and total > 0
 
@@ -81,30 +83,51 @@ pub fn fit(points: [Point]) -> List<Pool> {
   pools
 }
 
-proof fn merged_parts_never_rise(left: Pool, right: Pool, split: Int) {
-  require not is_less(left.share, right.share)
-  require 0 <= split <= left.points.size + right.points.size
+// How far these votes are over a share, in parts of that share's total. It's negative if they're
+// under.
+pub spec fn surplus(points: [Point], share: Share) -> Int {
+  yes_in(points) * share.total - share.yes * total_in(points)
+}
 
-  spec yes = left.share.yes + right.share.yes
-  spec total = left.share.total + right.share.total
-  claim is_at_least((left.points + right.points)[..split], yes, total)
-
-  if split <= left.points.size {
-    // The part before the split is at least the left pool, which is at least the whole.
-    part = left.points[..split]
-    fractions_chain(yes_in(part), total_in(part), left.share.yes, left.share.total, yes, total)
-  } else {
-    // The part after the split is at most the right pool, which is at most the whole.
-    part = right.points[..split - left.points.size]
-    rest_yes = right.share.yes - yes_in(part)
-    rest_total = right.share.total - total_in(part)
-    fractions_chain(yes, total, right.share.yes, right.share.total, rest_yes, rest_total)
+// Every run of points that ends at this split is at most the share, and every run that starts there
+// is at least the share.
+pub spec fn divides(points: [Point], split: Int, share: Share) -> Bool {
+  0 <= split <= points.size and every other in 0..=points.size {
+    surplus(points[..split], share) <= surplus(points[..other], share)
   }
 }
 
-// If a/b ≥ c/d and c/d ≥ e/f, then a/b ≥ e/f.
-proof fn fractions_chain(a: Int, b: Int, c: Int, d: Int, e: Int, f: Int) {
-  require b >= 0 and d > 0 and f >= 0
-  require a * d >= c * b and c * f >= e * d
-  claim a * f >= e * b
+// This defines the regression at one point with no mention of pools, as the max-min formula does.
+pub spec fn is_fit(points: [Point], at: Int, share: Share) -> Bool {
+  (any from in 0..=at { divides(points, from, share) })
+    and any to in at + 1..=points.size { divides(points, to, share) }
+}
+
+pub spec fn is_regression(fitted: [Point], points: [Point]) -> Bool {
+  fitted.size == points.size and every at in 0..points.size {
+    fitted[at].score == points[at].score and is_fit(points, at, fitted[at].share)
+  }
+}
+
+// Gives each point the share of its pool.
+pub fn regress(points: [Point]) -> List<Point> {
+  claim is_regression(result, points)
+
+  pools = fit(points)
+  var fitted = List<Point>()
+  for index, pool in pools {
+    invariant fitted.size == points_in(pools[..index]).size and fitted.size <= points.size
+    invariant every at in 0..fitted.size {
+      fitted[at].score == points[at].score and is_fit(points, at, fitted[at].share)
+    }
+
+    proof ends_of_a_pool_divide(pools, index)
+    prove points == points_in(pools[..index]) + pool.points + points_in(pools[index + 1..])
+    prove divides(points, fitted.size, pool.share)
+    prove divides(points, fitted.size + pool.points.size, pool.share)
+    prove every at in fitted.size..fitted.size + pool.points.size { is_fit(points, at, pool.share) }
+    fitted += pool.points.map(point => Point { ..point, share: pool.share })
+  }
+
+  fitted
 }

@@ -7,9 +7,7 @@ fn points_of(votes: [(Int, Int)]) -> List<Point> {
   })
 }
 
-fn fitted(points: [Point]) -> List<Share> {
-  fit(points).flat_map(pool => pool.points.map(_ => pool.share))
-}
+fn fitted(points: [Point]) -> List<Share> { regress(points).map(point => point.share) }
 
 test "a dip is pooled with as many earlier scores as it takes, by weight of votes" {
   points = points_of([(0, 2), (2, 3), (1, 1), (0, 4), (3, 3)])

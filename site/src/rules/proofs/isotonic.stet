@@ -1,0 +1,144 @@
+part of isotonic
+
+proof fn merged_parts_never_rise(left: Pool, right: Pool, split: Int) {
+  require not is_less(left.share, right.share)
+  require 0 <= split <= left.points.size + right.points.size
+
+  spec yes = left.share.yes + right.share.yes
+  spec total = left.share.total + right.share.total
+  claim is_at_least((left.points + right.points)[..split], yes, total)
+
+  if split <= left.points.size {
+    // The part before the split is at least the left pool, which is at least the whole.
+    part = left.points[..split]
+    fractions_chain(yes_in(part), total_in(part), left.share.yes, left.share.total, yes, total)
+  } else {
+    // The part after the split is at most the right pool, which is at most the whole.
+    part = right.points[..split - left.points.size]
+    rest_yes = right.share.yes - yes_in(part)
+    rest_total = right.share.total - total_in(part)
+    fractions_chain(yes, total, right.share.yes, right.share.total, rest_yes, rest_total)
+  }
+}
+
+// If a/b ≥ c/d and c/d ≥ e/f, then a/b ≥ e/f.
+proof fn fractions_chain(a: Int, b: Int, c: Int, d: Int, e: Int, f: Int) {
+  require b >= 0 and d > 0 and f >= 0
+  require a * d >= c * b and c * f >= e * d
+  claim a * f >= e * b
+}
+
+spec fn points_in(pools: [Pool]) -> [Point] { pools.flat_map(pool => pool.points) }
+
+proof fn surplus_adds(a: [Point], b: [Point], share: Share) {
+  claim surplus(a + b, share) == surplus(a, share) + surplus(b, share)
+}
+
+proof fn later_pools_are_no_lower(pools: [Pool], earlier: Int, later: Int) {
+  require is_rising(pools) and 0 <= earlier <= later < pools.size
+  claim not is_less(pools[later].share, pools[earlier].share)
+  decreases later
+
+  if earlier < later {
+    later_pools_are_no_lower(pools, earlier, later - 1)
+    (a, b, c) = (pools[later].share, pools[later - 1].share, pools[earlier].share)
+    fractions_chain(a.yes, a.total, b.yes, b.total, c.yes, c.total)
+  }
+}
+
+// If each of these pools is at least a share, so is every run of points from their start.
+proof fn starts_are_at_least(pools: [Pool], share: Share, split: Int) {
+  require every pool in pools { not is_less(pool.share, share) }
+  require 0 <= split <= points_in(pools).size
+  claim surplus(points_in(pools)[..split], share) >= 0
+
+  if pools.size > 0 {
+    (rest, last) = (pools[..pools.size - 1], pools[pools.size - 1])
+    before = points_in(rest)
+    prove points_in(pools) == before + last.points
+    starts_are_at_least(rest, share, min(split, before.size))
+    if split > before.size {
+      part = last.points[..split - before.size]
+      fractions_chain(
+        yes_in(part),
+        total_in(part),
+        last.share.yes,
+        last.share.total,
+        share.yes,
+        share.total,
+      )
+      surplus_adds(before, part, share)
+      prove points_in(pools)[..split] == before + part
+    }
+  }
+}
+
+// If each of these pools is at most a share, so is every run of points up to their end.
+proof fn ends_are_at_most(pools: [Pool], share: Share, split: Int) {
+  require every pool in pools { not is_less(share, pool.share) }
+  require 0 <= split <= points_in(pools).size
+  claim surplus(points_in(pools), share) <= surplus(points_in(pools)[..split], share)
+
+  if pools.size > 0 {
+    (rest, last) = (pools[..pools.size - 1], pools[pools.size - 1])
+    before = points_in(rest)
+    prove points_in(pools) == before + last.points
+    ends_are_at_most(rest, share, min(split, before.size))
+    surplus_adds(before, last.points, share)
+    if split > before.size {
+      part = last.points[..split - before.size]
+      (yes, total) = (last.share.yes, last.share.total)
+      fractions_chain(
+        share.yes,
+        share.total,
+        yes,
+        total,
+        yes - yes_in(part),
+        total - total_in(part),
+      )
+      surplus_adds(before, part, share)
+      prove points_in(pools)[..split] == before + part
+    }
+  }
+}
+
+proof fn gap_divides(low: [Pool], high: [Pool], share: Share) {
+  require every pool in low { not is_less(share, pool.share) }
+  require every pool in high { not is_less(pool.share, share) }
+  claim divides(points_in(low) + points_in(high), points_in(low).size, share)
+
+  (before, after) = (points_in(low), points_in(high))
+  prove (before + after)[..before.size] == before
+  prove every other in 0..=before.size + after.size {
+    surplus(before, share) <= surplus((before + after)[..other], share)
+  } by {
+    if other <= before.size {
+      ends_are_at_most(low, share, other)
+    } else {
+      starts_are_at_least(high, share, other - before.size)
+      surplus_adds(before, after[..other - before.size], share)
+    }
+  }
+}
+
+proof fn ends_of_a_pool_divide(pools: [Pool], index: Int) {
+  require is_rising(pools) and 0 <= index < pools.size
+
+  spec start = points_in(pools[..index]).size
+  spec share = pools[index].share
+  claim divides(points_in(pools), start, share)
+  claim divides(points_in(pools), start + pools[index].points.size, share)
+
+  prove every at in 0..=index { not is_less(share, pools[at].share) } by {
+    later_pools_are_no_lower(pools, at, index)
+  }
+
+  prove every at in index..pools.size { not is_less(pools[at].share, share) } by {
+    later_pools_are_no_lower(pools, index, at)
+  }
+
+  gap_divides(pools[..index], pools[index..], share)
+  prove points_in(pools) == points_in(pools[..index]) + points_in(pools[index..])
+  gap_divides(pools[..index + 1], pools[index + 1..], share)
+  prove points_in(pools) == points_in(pools[..index + 1]) + points_in(pools[index + 1..])
+}
