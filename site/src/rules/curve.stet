@@ -1,20 +1,66 @@
 // For one boundary, the fitted share of verdicts that put a paper at or above it, score by score.
-import ./isotonic { Point, Share }
+import ./isotonic { Point, Share, is_regression }
 import ./levels { Boundary, Score, score_count, top_score }
 import ./verdicts { Verdict }
 
-pub type Curve { pub readonly votes: List<Point>, heights: List<Share> }
-  claim @heights.size == score_count
+pub type Curve {
+  pub readonly votes: List<Point>,
+  fitted: ProofOnly<List<Point>>,
+  heights: List<Share>,
+}
+  claim @heights.size == score_count and is_by_score(@votes)
+  // The heights are those of the line through the isotonic regression of the votes.
+  claim is_regression(@fitted, @votes)
+  claim every score in 0..score_count { is_on_line(@fitted, score, @heights[score]) }
+
+spec fn is_by_score(points: [Point]) -> Bool {
+  every later in 0..points.size {
+    every earlier in 0..later { points[earlier].score < points[later].score }
+  }
+}
+
+// The line is straight from each point to the next, and flat past the outermost.
+spec fn is_on_line(points: [Point], score: Int, height: Share) -> Bool {
+  (some(first), some(last)) = (points.first(), points.last()) else return height.yes == 0
+  (if score < first.score { height == first.share })
+    and (if score >= last.score { height == last.share })
+    and every at in 1..points.size {
+      if points[at - 1].score <= score < points[at].score {
+        is_between(points[at - 1], points[at], score, height)
+      }
+    }
+}
+
+// With its fractions multiplied out, this says that (height - left) / (score - left.score) is
+// (right - left) / (right.score - left.score).
+spec fn is_between(left: Point, right: Point, score: Int, height: Share) -> Bool {
+  rise(left.share, height) * right.share.total * (right.score - left.score)
+    == rise(left.share, right.share) * height.total * (score - left.score)
+}
+
+spec fn rise(from: Share, to: Share) -> Int { to.yes * from.total - from.yes * to.total }
 
 pub fn Curve.new(verdicts: [Verdict], boundary: Boundary) -> Curve {
+  claim are_the_votes(result.votes, verdicts, boundary)
+
   votes = count_votes(verdicts, boundary)
   fitted = isotonic.regress(votes)
   var heights = List<Share>()
-  for score in 0..score_count { heights.push(height_at(fitted, score)) }
-  Curve { votes, heights }
+  for score in 0..score_count {
+    invariant heights.size == score
+      and every done in 0..score { is_on_line(fitted, done, heights[done]) }
+
+    heights.push(height_at(fitted, score))
+  }
+
+  Curve { votes, fitted: proof_only(fitted), heights }
 }
 
-pub fn Curve.at(self, score: Score) -> Share { @heights[score] }
+pub fn Curve.at(self, score: Score) -> Share {
+  claim is_on_line(@fitted, score, result)
+
+  @heights[score]
+}
 
 // The lowest whole score at which the curve has reached one half.
 pub fn Curve.crossing(self) -> Score? {
@@ -34,12 +80,27 @@ spec fn is_tally(point: Point, verdicts: [Verdict], boundary: Boundary) -> Bool 
       == verdicts.count(it => it.sample.score == point.score and Int(it.level) > Int(boundary))
 }
 
+// There's one point for each judged score, and it counts all of that score's verdicts.
+spec fn are_the_votes(points: [Point], verdicts: [Verdict], boundary: Boundary) -> Bool {
+  is_by_score(points)
+    and (every point in points { is_tally(point, verdicts, boundary) })
+    and every verdict in verdicts {
+      any point in points { point.score == verdict.sample.score }
+    }
+}
+
 fn count_votes(verdicts: [Verdict], boundary: Boundary) -> List<Point> {
-  claim every at in 1..result.size { result[at - 1].score < result[at].score }
-  claim every point in result { is_tally(point, verdicts, boundary) }
+  claim are_the_votes(result, verdicts, boundary)
 
   var points = List<Point>()
-  for score in 0..=top_score {
+  for score in 0..score_count {
+    invariant is_by_score(points)
+    invariant every verdict in verdicts {
+      if verdict.sample.score < score {
+        any point in points { point.score == verdict.sample.score }
+      }
+    }
+
     invariant every point in points { point.score < score and is_tally(point, verdicts, boundary) }
 
     cast = verdicts.filter(verdict => verdict.sample.score == score)
@@ -55,6 +116,9 @@ fn count_votes(verdicts: [Verdict], boundary: Boundary) -> List<Point> {
 // The curve is straight between judged scores. Past the outermost it stays flat, so it can never
 // cross one half where nobody has looked.
 fn height_at(fitted: [Point], score: Score) -> Share {
+  proved require is_by_score(fitted)
+  claim is_on_line(fitted, score, result)
+
   before = fitted.last_where(point => point.score <= score)
   after = fitted.first_where(point => point.score > score)
   match (before, after) {
@@ -66,6 +130,7 @@ fn height_at(fitted: [Point], score: Score) -> Share {
 
 fn between(left: Point, right: Point, score: Score) -> Share {
   require left.score <= score < right.score
+  claim is_between(left, right, score, result)
 
   from_left = left.share.yes * right.share.total * (right.score - score)
   from_right = right.share.yes * left.share.total * (score - left.score)

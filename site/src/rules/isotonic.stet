@@ -15,7 +15,11 @@ pub fn Share.is_less_than(self, other: Share) -> Bool {
 
 pub spec fn is_less(a: Share, b: Share) -> Bool { a.yes * b.total < b.yes * a.total }
 
-pub fn Share.reaches_half(self) -> Bool { @yes >= @total - @yes }
+pub fn Share.reaches_half(self) -> Bool {
+  claim result == (2 * @yes >= @total)
+
+  @yes >= @total - @yes
+}
 
 pub fn Share.percent(self) -> Int {
   claim 0 <= result <= 100
