@@ -1,7 +1,9 @@
 // For one boundary, the fitted share of verdicts that put a paper at or above it, score by score.
-import ./isotonic { Point, Share, is_regression }
+import ./isotonic { Point, Share, has_no_more_yes, is_less, is_regression }
 import ./levels { Boundary, Score, score_count, top_score }
 import ./verdicts { Verdict }
+
+part proofs/curve
 
 pub type Curve {
   pub readonly votes: List<Point>,
@@ -74,6 +76,37 @@ pub fn Curve.crossing(self) -> Score? {
   none
 }
 
+pub proof fn never_falls(curve: Curve, score: Score) {
+  require score > 0
+  claim not is_less(curve.at(score), curve.at(score - 1))
+
+  line_never_falls(curve, score)
+}
+
+// A higher level's curve is never above a lower level's, so it can't cross one half any sooner.
+pub proof fn curves_are_nested(
+  verdicts: [Verdict],
+  lower: Boundary,
+  over: Curve,
+  higher: Boundary,
+  under: Curve,
+) {
+  require Int(lower) <= Int(higher)
+  require are_the_votes(over.votes, verdicts, lower)
+    and are_the_votes(under.votes, verdicts, higher)
+  claim every score in 0..score_count { not is_less(over.at(score), under.at(score)) }
+  claim if under.crossing() is some(later) { over.crossing() is some(sooner) and sooner <= later }
+
+  votes_are_nested(verdicts, lower, over.votes, higher, under.votes)
+  prove every score in 0..score_count { not is_less(over.at(score), under.at(score)) } by {
+    lines_are_nested(under, over, score)
+  }
+
+  if under.crossing() is some(later) {
+    isotonic.shares_chain(half, under.at(later), over.at(later))
+  }
+}
+
 spec fn is_tally(point: Point, verdicts: [Verdict], boundary: Boundary) -> Bool {
   point.share.total == verdicts.count(it => it.sample.score == point.score)
     and point.share.yes
@@ -81,7 +114,7 @@ spec fn is_tally(point: Point, verdicts: [Verdict], boundary: Boundary) -> Bool 
 }
 
 // There's one point for each judged score, and it counts all of that score's verdicts.
-spec fn are_the_votes(points: [Point], verdicts: [Verdict], boundary: Boundary) -> Bool {
+pub spec fn are_the_votes(points: [Point], verdicts: [Verdict], boundary: Boundary) -> Bool {
   is_by_score(points)
     and (every point in points { is_tally(point, verdicts, boundary) })
     and every verdict in verdicts {

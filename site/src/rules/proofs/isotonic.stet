@@ -22,7 +22,7 @@ proof fn merged_parts_never_rise(left: Pool, right: Pool, split: Int) {
 }
 
 // If a/b ≥ c/d and c/d ≥ e/f, then a/b ≥ e/f.
-proof fn fractions_chain(a: Int, b: Int, c: Int, d: Int, e: Int, f: Int) {
+pub proof fn fractions_chain(a: Int, b: Int, c: Int, d: Int, e: Int, f: Int) {
   require b >= 0 and d > 0 and f >= 0
   require a * d >= c * b and c * f >= e * d
   claim a * f >= e * b
@@ -141,4 +141,73 @@ proof fn ends_of_a_pool_divide(pools: [Pool], index: Int) {
   prove points_in(pools) == points_in(pools[..index]) + points_in(pools[index..])
   gap_divides(pools[..index + 1], pools[index + 1..], share)
   prove points_in(pools) == points_in(pools[..index + 1]) + points_in(pools[index + 1..])
+}
+
+// These are votes on the same papers, and the first list never has more of them in favor.
+pub spec fn has_no_more_yes(few: [Point], many: [Point]) -> Bool {
+  few.size == many.size and every at in 0..few.size {
+    few[at].score == many[at].score
+      and few[at].share.total == many[at].share.total
+      and few[at].share.yes <= many[at].share.yes
+  }
+}
+
+proof fn runs_compare(few: [Point], many: [Point]) {
+  require has_no_more_yes(few, many)
+  claim yes_in(few) <= yes_in(many)
+    and total_in(few) == total_in(many)
+    and total_in(few) >= few.size
+
+  if few.size > 0 { runs_compare(few[..few.size - 1], many[..many.size - 1]) }
+}
+
+// The run between the two splits is at least the first share, and at most the second.
+proof fn dividers_are_in_order(
+  few: [Point],
+  from: Int,
+  low: Share,
+  many: [Point],
+  to: Int,
+  high: Share,
+) {
+  require has_no_more_yes(few, many) and from < to
+  require divides(few, from, low) and divides(many, to, high)
+  claim not is_less(high, low)
+
+  run = few[from..to]
+  runs_compare(run, many[from..to])
+  prove few[..to] == few[..from] + run and many[..to] == many[..from] + many[from..to]
+  surplus_adds(few[..from], run, low)
+  surplus_adds(many[..from], many[from..to], high)
+  prove surplus(run, low) >= 0 and surplus(many[from..to], high) <= 0
+  fractions_chain(high.yes, high.total, yes_in(run), total_in(run), low.yes, low.total)
+}
+
+// Neither a later point nor more votes in favor can lower the fit.
+pub proof fn fits_are_in_order(
+  few: [Point],
+  earlier: Int,
+  low: Share,
+  many: [Point],
+  later: Int,
+  high: Share,
+) {
+  require has_no_more_yes(few, many) and earlier <= later
+  require is_fit(few, earlier, low) and is_fit(many, later, high)
+  claim not is_less(high, low)
+
+  prove every from in 0..=earlier {
+    every to in later + 1..=many.size {
+      if divides(few, from, low) and divides(many, to, high) { not is_less(high, low) }
+    }
+  } by {
+    dividers_are_in_order(few, from, low, many, to, high)
+  }
+}
+
+pub proof fn shares_chain(low: Share, middle: Share, high: Share) {
+  require not is_less(middle, low) and not is_less(high, middle)
+  claim not is_less(high, low)
+
+  fractions_chain(high.yes, high.total, middle.yes, middle.total, low.yes, low.total)
 }
