@@ -1,5 +1,5 @@
 // For one boundary, the fitted share of verdicts that put a paper at or above it, score by score.
-import ./isotonic { Point, Share, has_no_more_yes, is_less, is_regression }
+import ./isotonic { Point, Share, divides, has_no_more_yes, is_less, is_regression, surplus }
 import ./levels { Boundary, Score, score_count, top_score }
 import ./verdicts { Verdict }
 
@@ -104,6 +104,50 @@ pub proof fn curves_are_nested(
 
   if under.crossing() is some(later) {
     isotonic.shares_chain(half, under.at(later), over.at(later))
+  }
+}
+
+// The number of verdicts whose papers a cutoff would put on the other side of the boundary.
+pub spec fn overruled(verdicts: [Verdict], boundary: Boundary, cutoff: Int) -> Int {
+  verdicts.count(it => (it.sample.score >= cutoff) != (Int(it.level) > Int(boundary)))
+}
+
+pub spec fn overrules_fewest(verdicts: [Verdict], boundary: Boundary, cutoff: Int) -> Bool {
+  every other in 0..=score_count {
+    overruled(verdicts, boundary, cutoff) <= overruled(verdicts, boundary, other)
+  }
+}
+
+// A paper under the cutoff was judged to fall short, and one at or over it to make the level.
+pub spec fn has_both_sides(verdicts: [Verdict], boundary: Boundary, cutoff: Int) -> Bool {
+  (any low in verdicts {
+    low.sample.score < cutoff and Int(low.level) <= Int(boundary)
+  })
+    and any high in verdicts {
+      high.sample.score >= cutoff and Int(high.level) > Int(boundary)
+    }
+}
+
+// This judges a crossing by the verdicts alone, so it doesn't depend on how the fit is defined.
+pub proof fn crossing_follows_the_verdicts(curve: Curve, verdicts: [Verdict], boundary: Boundary) {
+  require are_the_votes(curve.votes, verdicts, boundary)
+
+  spec cutoff = curve.crossing() else score_count
+  claim overrules_fewest(verdicts, boundary, cutoff)
+  claim if 0 < cutoff < score_count { has_both_sides(verdicts, boundary, cutoff) }
+
+  crossing_divides(curve, cutoff)
+  overruled_is_a_surplus(curve.votes, verdicts, boundary, cutoff)
+  prove every other in 0..=score_count {
+    overruled(verdicts, boundary, cutoff) <= overruled(verdicts, boundary, other)
+  } by {
+    overruled_is_a_surplus(curve.votes, verdicts, boundary, other)
+  }
+
+  if 0 < cutoff < score_count {
+    split = count_under(curve.votes, cutoff)
+    votes_are_verdicts(curve.votes[split - 1], verdicts, boundary)
+    votes_are_verdicts(curve.votes[split], verdicts, boundary)
   }
 }
 

@@ -199,3 +199,82 @@ proof fn scores_line_up(a: [Point], b: [Point]) {
     scores_line_up(a[..a.size - 1], b[..b.size - 1])
   }
 }
+
+proof fn crossing_divides(curve: Curve, cutoff: Int) {
+  require 0 <= cutoff <= score_count
+  require cutoff == 0 or is_less(curve.heights[cutoff - 1], half)
+  require cutoff == score_count or not is_less(curve.heights[cutoff], half)
+
+  spec votes = curve.votes
+  spec split = count_under(votes, cutoff)
+  claim divides(votes, split, half)
+  claim if 0 < cutoff < score_count {
+    0 < split < votes.size
+      and is_less(votes[split - 1].share, half)
+      and not is_less(votes[split].share, half)
+  }
+
+  if split > 0 {
+    low = curve.fitted[split - 1].share
+    line_passes(curve, split - 1, cutoff - 1)
+    if not is_less(low, half) { isotonic.shares_chain(half, low, curve.heights[cutoff - 1]) }
+  }
+
+  if split < votes.size {
+    line_passes(curve, split, cutoff)
+    isotonic.shares_chain(half, curve.heights[cutoff], curve.fitted[split].share)
+  }
+
+  isotonic.step_divides(curve.fitted, votes, split, half)
+}
+
+proof fn votes_are_verdicts(point: Point, verdicts: [Verdict], boundary: Boundary) {
+  require is_tally(point, verdicts, boundary)
+  claim if point.share.yes > 0 {
+    any it in verdicts {
+      it.sample.score == point.score and Int(it.level) > Int(boundary)
+    }
+  }
+
+  claim if point.share.yes < point.share.total {
+    any it in verdicts {
+      it.sample.score == point.score and Int(it.level) <= Int(boundary)
+    }
+  }
+}
+
+// Raising a cutoff past a score overrules its votes in favor, and stops overruling the rest.
+proof fn raising_a_cutoff(verdicts: [Verdict], boundary: Boundary, score: Int) {
+  claim overruled(verdicts, boundary, score + 1) - overruled(verdicts, boundary, score)
+    == 2 * verdicts.count(it => it.sample.score == score and Int(it.level) > Int(boundary))
+      - verdicts.count(it => it.sample.score == score)
+
+  if verdicts.size > 0 {
+    raising_a_cutoff(verdicts[..verdicts.size - 1], boundary, score)
+  }
+}
+
+proof fn overruled_is_a_surplus(
+  votes: [Point],
+  verdicts: [Verdict],
+  boundary: Boundary,
+  cutoff: Int,
+) {
+  require are_the_votes(votes, verdicts, boundary) and cutoff >= 0
+  claim overruled(verdicts, boundary, cutoff)
+    == overruled(verdicts, boundary, 0) + surplus(votes[..count_under(votes, cutoff)], half)
+  decreases cutoff
+
+  if cutoff > 0 {
+    overruled_is_a_surplus(votes, verdicts, boundary, cutoff - 1)
+    raising_a_cutoff(verdicts, boundary, cutoff - 1)
+    at = count_under(votes, cutoff - 1)
+    if at < votes.size and votes[at].score == cutoff - 1 {
+      prove at + 1 == votes.size or votes[at + 1].score >= cutoff
+      prove count_under(votes, cutoff) == at + 1
+    } else {
+      prove count_under(votes, cutoff) == at
+      prove every verdict in verdicts { verdict.sample.score != cutoff - 1 }
+    }
+  }
+}

@@ -211,3 +211,80 @@ pub proof fn shares_chain(low: Share, middle: Share, high: Share) {
 
   fractions_chain(high.yes, high.total, middle.yes, middle.total, low.yes, low.total)
 }
+
+// A split that has fits under a share on its left, and none on its right, divides at that share.
+pub proof fn step_divides(fitted: [Point], points: [Point], split: Int, share: Share) {
+  require is_regression(fitted, points) and 0 <= split <= points.size
+  require split == 0 or is_less(fitted[split - 1].share, share)
+  require split == points.size or not is_less(fitted[split].share, share)
+  claim divides(points, split, share)
+  claim split == 0 or is_less(points[split - 1].share, share)
+  claim split == points.size or not is_less(points[split].share, share)
+
+  if 0 < split < points.size {
+    (low, high) = (fitted[split - 1].share, fitted[split].share)
+    if not is_less(low, high) { shares_chain(share, high, low) }
+    rise_is_a_divider(points, split, low, high)
+  }
+
+  prove split == 0 or divides(points, split, fitted[split - 1].share)
+  prove split == points.size or divides(points, split, fitted[split].share)
+  prove every other in 0..=points.size {
+    surplus(points[..split], share) <= surplus(points[..other], share)
+  } by {
+    if other < split {
+      run_before_is_under(points, other, split, fitted[split - 1].share, share)
+    }
+
+    if other > split {
+      run_after_is_at_least(points, split, other, fitted[split].share, share)
+    }
+  }
+
+  if split > 0 {
+    run_before_is_under(points, split - 1, split, fitted[split - 1].share, share)
+  }
+
+  if split < points.size {
+    run_after_is_at_least(points, split, split + 1, fitted[split].share, share)
+  }
+}
+
+proof fn rise_is_a_divider(points: [Point], split: Int, low: Share, high: Share) {
+  require is_fit(points, split - 1, low) and is_fit(points, split, high) and is_less(low, high)
+  claim divides(points, split, low) and divides(points, split, high)
+
+  prove every from in 0..=split {
+    every to in split..=points.size {
+      if divides(points, from, high) and divides(points, to, low) { from == to }
+    }
+  } by {
+    if from < to { dividers_are_in_order(points, from, high, points, to, low) }
+  }
+}
+
+proof fn run_before_is_under(points: [Point], from: Int, split: Int, low: Share, share: Share) {
+  require 0 <= from < split and divides(points, split, low) and is_less(low, share)
+  claim surplus(points[..split], share) < surplus(points[..from], share)
+
+  run = points[from..split]
+  runs_compare(run, run)
+  prove points[..split] == points[..from] + run
+  surplus_adds(points[..from], run, low)
+  surplus_adds(points[..from], run, share)
+  if surplus(run, share) >= 0 {
+    fractions_chain(low.yes, low.total, yes_in(run), total_in(run), share.yes, share.total)
+  }
+}
+
+proof fn run_after_is_at_least(points: [Point], split: Int, to: Int, high: Share, share: Share) {
+  require split < to <= points.size and divides(points, split, high) and not is_less(high, share)
+  claim surplus(points[..split], share) <= surplus(points[..to], share)
+
+  run = points[split..to]
+  runs_compare(run, run)
+  prove points[..to] == points[..split] + run
+  surplus_adds(points[..split], run, high)
+  surplus_adds(points[..split], run, share)
+  fractions_chain(yes_in(run), total_in(run), high.yes, high.total, share.yes, share.total)
+}
