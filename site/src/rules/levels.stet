@@ -39,6 +39,9 @@ pub fn Cutoffs.new(basic: Int, proficient: Int, advanced: Int) -> Cutoffs {
     (result.basic, result.proficient, result.advanced) == (basic, proficient, advanced)
   }
 
+  claim result.moved_only_for_room(:basic, basic)
+    and result.moved_only_for_room(:proficient, proficient)
+    and result.moved_only_for_room(:advanced, advanced)
   claim never panics
 
   first = basic.clamp(1, top_score - 2)
@@ -46,7 +49,23 @@ pub fn Cutoffs.new(basic: Int, proficient: Int, advanced: Int) -> Cutoffs {
   Cutoffs { basic: first, proficient: second, advanced: advanced.clamp(second + 1, top_score) }
 }
 
+// A cutoff is only over its wish if the level under it is down to one score, and only under its
+// wish if each level from there up is.
+pub spec fn Cutoffs.moved_only_for_room(self, boundary: Boundary, wish: Int) -> Bool {
+  (lowest, highest) = match boundary {
+    :basic => (1, top_score - 2)
+    :proficient => (@basic + 1, top_score - 1)
+    :advanced => (@proficient + 1, top_score)
+  }
+
+  cutoff = @at(boundary)
+  (if cutoff > wish { cutoff == lowest }) and (if cutoff < wish { cutoff == highest })
+}
+
 pub fn Cutoffs.at(self, boundary: Boundary) -> Score {
+  // A student makes a level or better exactly when they score its cutoff or more.
+  claim every score: Score { (score >= result) == (Int(@level_of(score)) > Int(boundary)) }
+
   match boundary {
     :basic => @basic
     :proficient => @proficient

@@ -1,5 +1,5 @@
 // The cutoffs that a set of verdicts implies, and whether each one has evidence behind it.
-import ./curve { Curve }
+import ./curve { Curve, has_both_sides, overrules_fewest }
 import ./levels { Boundary, Cutoffs, Level, Score, top_score }
 import ./verdicts { Verdict }
 
@@ -26,16 +26,39 @@ pub fn Proposal.finding(self, boundary: Boundary) -> Finding {
 
 // This is none for an unsupported boundary, whose entry in `cutoffs` is only a placeholder.
 pub fn Proposal.supported(self, boundary: Boundary) -> Score? {
+  claim if @finding(boundary) is :at_crossing | :moved(_) {
+    result == @cutoffs.at(boundary)
+  } else {
+    result is none
+  }
+
   if @finding(boundary).is_supported() { @cutoffs.at(boundary) } else { none }
 }
 
 // Whether the boundaries at both ends of a level are supported.
 pub fn Proposal.is_settled(self, level: Level) -> Bool {
+  claim result == every boundary in Boundary.all {
+    if Int(level) - 1 <= Int(boundary) <= Int(level) { @supported(boundary) is not none }
+  }
+
   match level {
     :below_basic => @basic.is_supported()
     :basic => @basic.is_supported() and @proficient.is_supported()
     :proficient => @proficient.is_supported() and @advanced.is_supported()
     :advanced => @advanced.is_supported()
+  }
+}
+
+// Only one finding fits any crossing and cutoff.
+spec fn Proposal.follows(self, verdicts: [Verdict], boundary: Boundary, crossing: Score?) -> Bool {
+  cutoff = @cutoffs.at(boundary)
+  was_moved = crossing is some(score) and score > 0 and 1 <= (cutoff - score).abs() <= 2
+  @cutoffs.moved_only_for_room(boundary, crossing else top_score) and match @finding(boundary) {
+    :at_crossing => crossing == cutoff
+    :moved(from) => was_moved and crossing == from
+    :crowded_out => was_moved and not has_both_sides(verdicts, boundary, cutoff)
+    :nothing_below => crossing == 0
+    :nothing_above => crossing is none
   }
 }
 
@@ -53,9 +76,31 @@ pub fn propose(verdicts: [Verdict]) -> Proposal {
     }
   }
 
+  // Each cutoff is at its own curve's crossing, or at most two points away to make room. It's only
+  // unsupported if the curve never crosses, or if that move takes it past its evidence.
+  claim every boundary: Boundary {
+    result.follows(verdicts, boundary, Curve(verdicts, boundary).crossing())
+  }
+
+  // Unless a cutoff had to move, no other would overrule fewer of the panel's verdicts.
+  claim every boundary: Boundary {
+    if result.finding(boundary) == :at_crossing {
+      overrules_fewest(verdicts, boundary, result.cutoffs.at(boundary))
+    }
+  }
+
   basic = Curve(verdicts, :basic).crossing()
   proficient = Curve(verdicts, :proficient).crossing()
   advanced = Curve(verdicts, :advanced).crossing()
+
+  spec low = Curve(verdicts, :basic)
+  spec middle = Curve(verdicts, :proficient)
+  spec high = Curve(verdicts, :advanced)
+  proof curve.curves_are_nested(verdicts, :basic, low, :proficient, middle)
+  proof curve.curves_are_nested(verdicts, :proficient, middle, :advanced, high)
+  proof curve.crossing_follows_the_verdicts(low, verdicts, :basic)
+  proof curve.crossing_follows_the_verdicts(middle, verdicts, :proficient)
+  proof curve.crossing_follows_the_verdicts(high, verdicts, :advanced)
 
   // Every score needs a level even when a boundary wasn't found. So a curve that never reaches half
   // is parked at the top of the scale, as one that starts over half already is at the bottom.
