@@ -75,6 +75,19 @@ pub fn Cutoffs.at(self, boundary: Boundary) -> Score {
 
 // Moves one cutoff, unless that would leave a level with no scores.
 pub fn Cutoffs.nudged(self, boundary: Boundary, points: Int) -> Cutoffs? {
+  spec to = @at(boundary) + points
+  claim (result is not none) == match boundary {
+    :basic => 0 < to < @proficient
+    :proficient => @basic < to < @advanced
+    :advanced => @proficient < to <= top_score
+  }
+
+  claim if result is some(moved) {
+    every other: Boundary {
+      moved.at(other) == if other == boundary { to } else { @at(other) }
+    }
+  }
+
   var wanted: [Int; 3] = [@basic, @proficient, @advanced]
   wanted[Int(boundary)] += points
   [first, second, third] = wanted

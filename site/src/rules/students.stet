@@ -1,5 +1,5 @@
 // How the state's students scored, and where a set of cutoffs would place them.
-import ./levels { Cutoffs, Level, Score, top_score }
+import ./levels { Cutoffs, Level, Score, score_count }
 
 // How many students earned each score, from 0 up. The state is made up.
 const by_score: List<Int> = [
@@ -12,7 +12,14 @@ pub const most_with_one_score = by_score.max() else 1
 
 pub fn with_score(score: Score) -> Int { by_score[score] }
 
+spec fn those_with(is_counted: fn(Score) -> Bool) -> Int {
+  range_list(0, score_count)
+    .sum(score => if Score.of(score) is some(it) and is_counted(it) { by_score[it] } else { 0 })
+}
+
 pub fn in_level(cutoffs: Cutoffs, level: Level) -> Int {
+  claim result == those_with(score => cutoffs.level_of(score) == level)
+
   span = cutoffs.span_of(level)
   by_score[span.low..span.high + 1].sum()
 }
@@ -27,12 +34,16 @@ pub proof fn each_is_counted_once(cutoffs: Cutoffs) {
 
 // To pass is to be Proficient or Advanced.
 pub fn passing(cutoffs: Cutoffs) -> Int {
+  claim result == by_score[cutoffs.proficient..].sum()
+
   in_level(cutoffs, :proficient) + in_level(cutoffs, :advanced)
 }
 
 pub fn changing_level(from: Cutoffs, to: Cutoffs) -> Int {
+  claim result == those_with(score => from.level_of(score) != to.level_of(score))
+
   var count = 0
-  for score in 0..=top_score {
+  for score in 0..score_count {
     if from.level_of(score) != to.level_of(score) { count += with_score(score) }
   }
 
