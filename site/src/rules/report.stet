@@ -15,7 +15,17 @@ pub data Report {
   influences: List<Influence>,
 }
 
+// The report has this round's verdicts, their proposal, and each seat's influence on that.
+spec fn Report.is_on(self, round: Revealed) -> Bool {
+  (@panel, @seed, @verdicts) == (round.panel, round.seed, round.verdicts)
+    and @proposal == propose(round.verdicts)
+    and @influences.size == round.panel.members.size
+    and every seat, found in @influences { found == measure(round.verdicts, @proposal, seat) }
+}
+
 pub fn Report.new(round: Revealed) -> Report {
+  claim result.is_on(round)
+
   whole = propose(round.verdicts)
   influences =
     List.filled_by(round.panel.members.size, seat => measure(round.verdicts, whole, seat))
@@ -32,6 +42,7 @@ pub fn Report.new(round: Revealed) -> Report {
 // one's marked papers would give scores away.
 pub fn reports_on(earlier: [Round], latest: Round) -> List<Report> {
   claim result.is_empty() == not latest.has_ended
+  claim if latest.reveal() is some(shown) { result.last() == Report(shown) }
 
   if not latest.has_ended { return [] }
   (earlier + [latest]).filter_map(round => round.reveal()).map(found => Report(found))
