@@ -10,6 +10,13 @@ pub live desk = study.current?.desk()
 // When several people share the screen, each says that it's them before their turn.
 var signed_in: Size? = none
 
+// That doesn't outlast the round, whether it's ended or canceled, here or in another tab.
+task sign_out {
+  run while study.current?.has_ended != false
+
+  @signed_in = none
+}
+
 live at_screen = study.current?.panel.only_person() else @signed_in
 
 // The paper on the screen, which is none while the screen is being passed on.
@@ -53,7 +60,6 @@ pub action end_round() {
   }
 
   study.end(round)
-  @signed_in = none
 }
 
 type Move = give(Level) | take_back

@@ -1,5 +1,5 @@
 import test_tabs { css }
-import ../rules/levels { Cutoffs }
+import ../rules/levels { Cutoffs, Level }
 import ./acting { give, mark, open_report, open_thin_example, open_with, open_worked_example }
 
 with test_tabs
@@ -62,4 +62,26 @@ test "the cutoffs reproduce every verdict of a panelist who holds to one standar
   shown = tab.texts(css(".cutoff")).map(text => text.to_int() else panic("all are supported"))
   found = Cutoffs(shown[0], shown[1], shown[2])
   expect scores.all(score => found.level_of(score) == standard.level_of(score))
+}
+
+test "a cutoff that was moved past its evidence is only a placeholder" {
+  tab = open_report(["Ana"], [(14, :below_basic), (15, :advanced)])
+  expect tab.texts(css("h1")) == ["This round can't say where passing begins."]
+  expect tab.texts(css(".cutoff")) == ["15", "Unsupported", "Unsupported"]
+  expect tab.has_text(
+    css(".finding.level-proficient"),
+    "past its evidence. A placeholder of 16 stands",
+  )
+  expect tab.texts(css(".flag")) == ["15"]
+}
+
+test "a cutoff that either panelist would have set alone is said to stay put" {
+  turn: List<(Score, Level)> = [(4, :below_basic), (10, :basic), (20, :proficient), (28, :advanced)]
+  tab = open_report(["Ana", "Ben"], turn + turn[..3])
+  expect tab.texts(css(".cutoff")) == ["7", "15", "24"]
+  expect tab.texts(css(".finding p:last-child")) == [
+    "Stays put without any one panelist.",
+    "Stays put without any one panelist.",
+    "Loses its support without Ana.",
+  ]
 }

@@ -1,4 +1,4 @@
-import test_tabs { css, open_tab, wait }
+import test_tabs { BrowserTab, css, open_tab, wait }
 import ./acting { answers, give, mark, open_with }
 
 with test_tabs
@@ -114,4 +114,63 @@ test "every paper is sealed, and the last verdict can be taken back until the se
   expect tab.texts(css("h1")) == ["All 12 verdicts are in"] and tab.is_enabled("Take back")
   tab.click("Break the seals")
   expect not tab.is_visible("Take back")
+}
+
+// Saves what these steps do as if another tab had just taken them, and this one hadn't heard yet.
+fn unheard(tab: BrowserTab, steps: fn()) -> Text? {
+  before = tab.stored(:local, "passing.study")
+  steps()
+  after = tab.stored(:local, "passing.study")
+  expect after != before
+  tab.store(:local, "passing.study", before)
+  wait(1s)
+  tab.store(:local, "passing.study", after, is_heard: false)
+  after
+}
+
+test "when two tabs judge one paper at once, the second verdict doesn't land on the next paper" {
+  tab = open_with(["Ana"])
+  saved = unheard(tab, () => give(tab, :basic))
+  expect tab.texts(css(".done")) == ["0/12"]
+  tab.click("Advanced")
+  expect tab.stored(:local, "passing.study") == saved
+}
+
+test "a tab that hasn't heard that the scores are out can't add a verdict or take one back" {
+  tab = open_with(["Ana"])
+  give(tab, :basic)
+  saved = unheard(tab, () => {
+    tab.click("End early")
+    tab.click("End the round")
+  })
+
+  tab.click(each("Advanced", "Take back"))
+  expect tab.stored(:local, "passing.study") == saved
+}
+
+test "a tab that hasn't heard of a person's verdict can't cancel the round" {
+  tab = open_with(["Ana"])
+  saved = unheard(tab, () => give(tab, :basic))
+  tab.click("Cancel this round")
+  expect tab.stored(:local, "passing.study") == saved
+}
+
+test "a turn that was started in a canceled round doesn't carry over to the next panel" {
+  tab = open_with(["Ana", "Ben"])
+  tab.click("Start my turn")
+  tab.click("Cancel this round")
+  tab.type("Name of panelist 1", "Cy")
+  tab.click("Begin the round")
+  expect tab.texts(css("h1")) == ["Cy"] and answers(tab).is_empty()
+}
+
+test "after a round has ended in either tab, both ask who is at the screen" {
+  tab = open_with(["Ana", "Ben"])
+  other = open_tab("/")
+  tab.click("Start my turn")
+  for button in ["Start my turn", "End early", "End the round", "Next round"] {
+    other.click(button)
+  }
+
+  expect tab.is_visible("Start my turn") and other.is_visible("Start my turn")
 }
