@@ -95,3 +95,28 @@ test "a simulated panel usually finds the cutoffs that it has in mind, to within
   misses = List.filled_by(10, seed => (Int(seed), worst_miss(u32(seed))))
   expect misses.filter(((_, miss)) => miss > 1) == [(4, 2)]
 }
+
+test "every seat's first turn spans the scale, and not just the first seat's" (seed: Seed) {
+  round = round_of([:lenient, :strict, :erratic, :person], seed: seed)
+  for seat in 0..3 {
+    scores = round.verdicts.filter(it => it.seat == seat).map(it => it.sample.score)
+    [a, b, c, d] = scores.sorted() else panic("a turn is four papers")
+    expect a <= 6 < b <= 15 < c <= 24 < d
+  }
+}
+
+test "in a whole round, later papers go mostly to the scores on which the panel disagrees" {
+  // These two readers' standards differ on the scores 6 to 11, 14 to 20 and 22 to 26. Dealing
+  // evenly would send 58% of the papers there.
+  var later = List<Verdict>()
+  for seed in 0..10 {
+    later += round_of(
+      [:lenient, :strict, :lenient, :strict],
+      seed: u32(seed),
+      length: :thorough,
+    ).verdicts[16..]
+  }
+
+  disputed = later.count(it => it.sample.score is 6..=11 | 14..=20 | 22..=26)
+  expect 100 * disputed / later.size >= 70
+}
