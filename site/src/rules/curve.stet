@@ -48,12 +48,7 @@ pub fn Curve.new(verdicts: [Verdict], boundary: Boundary) -> Curve {
   votes = count_votes(verdicts, boundary)
   fitted = isotonic.regress(votes)
   var heights = List<Share>()
-  for score in 0..score_count {
-    invariant heights.size == score
-      and every done in 0..score { is_on_line(fitted, done, heights[done]) }
-
-    heights.push(height_at(fitted, score))
-  }
+  for score in 0..score_count { heights.push(height_at(fitted, score)) }
 
   Curve { votes, fitted: proof_only(fitted), heights }
 }
@@ -101,10 +96,6 @@ pub proof fn curves_are_nested(
   prove every score in 0..score_count { not is_less(over.at(score), under.at(score)) } by {
     lines_are_nested(under, over, score)
   }
-
-  if under.crossing() is some(later) {
-    isotonic.shares_chain(half, under.at(later), over.at(later))
-  }
 }
 
 // The number of verdicts whose papers a cutoff would put on the other side of the boundary.
@@ -138,12 +129,15 @@ pub proof fn crossing_follows_the_verdicts(curve: Curve, verdicts: [Verdict], bo
 
   crossing_divides(curve, cutoff)
   overruled_is_a_surplus(curve.votes, verdicts, boundary, cutoff)
+
+  // What a cutoff overrules grows with the surplus under it, which is least at the crossing.
   prove every other in 0..=score_count {
     overruled(verdicts, boundary, cutoff) <= overruled(verdicts, boundary, other)
   } by {
     overruled_is_a_surplus(curve.votes, verdicts, boundary, other)
   }
 
+  // The two papers are at the nearest judged score on each side.
   if 0 < cutoff < score_count {
     split = count_under(curve.votes, cutoff)
     votes_are_verdicts(curve.votes[split - 1], verdicts, boundary)
@@ -171,7 +165,6 @@ fn count_votes(verdicts: [Verdict], boundary: Boundary) -> List<Point> {
 
   var points = List<Point>()
   for score in 0..score_count {
-    invariant is_by_score(points)
     invariant every verdict in verdicts {
       if verdict.sample.score < score {
         any point in points { point.score == verdict.sample.score }

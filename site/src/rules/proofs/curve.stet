@@ -63,9 +63,6 @@ proof fn scaled_shares_compare(low: Share, a: Int, b: Int, high: Share, c: Int, 
   require b > 0 and d > 0 and a * d <= c * b
   require low.yes * b == a * low.total and high.yes * d == c * high.total
   claim not is_less(high, low)
-
-  isotonic.fractions_chain(high.yes, high.total, c, d, a, b)
-  isotonic.fractions_chain(high.yes, high.total, a, b, low.yes, low.total)
 }
 
 // If a segment from a to b is under one from c to d at both ends, it's under it all the way.
@@ -112,11 +109,6 @@ proof fn line_passes(curve: Curve, at: Int, score: Score) {
   if 0 < next < fitted.size {
     fit_never_falls(curve, next - 1, next)
     segment_stays_within_its_ends(fitted[next - 1], fitted[next], score, height)
-    if at < next {
-      isotonic.shares_chain(point.share, fitted[next - 1].share, height)
-    } else {
-      isotonic.shares_chain(height, fitted[next].share, point.share)
-    }
   }
 }
 
@@ -129,7 +121,6 @@ proof fn line_never_falls(curve: Curve, score: Score) {
   if next < fitted.size and fitted[next].score == score {
     line_passes(curve, next, score - 1)
     line_passes(curve, next, score)
-    isotonic.shares_chain(before, fitted[next].share, height)
   } else if 0 < next < fitted.size {
     fit_never_falls(curve, next - 1, next)
     segment_never_falls(fitted[next - 1], fitted[next], score, before, height)
@@ -170,16 +161,7 @@ proof fn votes_are_nested(
   require are_the_votes(many, verdicts, lower) and are_the_votes(few, verdicts, higher)
   claim has_no_more_yes(few, many)
 
-  prove every point in few {
-    any verdict in verdicts { verdict.sample.score == point.score }
-  }
-
-  prove every point in many {
-    any verdict in verdicts { verdict.sample.score == point.score }
-  }
-
   scores_line_up(few, many)
-  prove every at in 0..few.size { few[at].share.yes <= many[at].share.yes }
 }
 
 proof fn scores_line_up(a: [Point], b: [Point]) {
@@ -194,10 +176,7 @@ proof fn scores_line_up(a: [Point], b: [Point]) {
 
   claim a.size == b.size and every at in 0..a.size { a[at].score == b[at].score }
 
-  if a.size > 0 and b.size > 0 {
-    prove a[a.size - 1].score == b[b.size - 1].score
-    scores_line_up(a[..a.size - 1], b[..b.size - 1])
-  }
+  if a.size > 0 and b.size > 0 { scores_line_up(a[..a.size - 1], b[..b.size - 1]) }
 }
 
 proof fn crossing_divides(curve: Curve, cutoff: Int) {
@@ -214,16 +193,9 @@ proof fn crossing_divides(curve: Curve, cutoff: Int) {
       and not is_less(votes[split].share, half)
   }
 
-  if split > 0 {
-    low = curve.fitted[split - 1].share
-    line_passes(curve, split - 1, cutoff - 1)
-    if not is_less(low, half) { isotonic.shares_chain(half, low, curve.heights[cutoff - 1]) }
-  }
+  if split > 0 { line_passes(curve, split - 1, cutoff - 1) }
 
-  if split < votes.size {
-    line_passes(curve, split, cutoff)
-    isotonic.shares_chain(half, curve.heights[cutoff], curve.fitted[split].share)
-  }
+  if split < votes.size { line_passes(curve, split, cutoff) }
 
   isotonic.step_divides(curve.fitted, votes, split, half)
 }
@@ -270,7 +242,6 @@ proof fn overruled_is_a_surplus(
     raising_a_cutoff(verdicts, boundary, cutoff - 1)
     at = count_under(votes, cutoff - 1)
     if at < votes.size and votes[at].score == cutoff - 1 {
-      prove at + 1 == votes.size or votes[at + 1].score >= cutoff
       prove count_under(votes, cutoff) == at + 1
     } else {
       prove count_under(votes, cutoff) == at

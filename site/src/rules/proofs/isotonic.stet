@@ -22,7 +22,7 @@ proof fn merged_parts_never_rise(left: Pool, right: Pool, split: Int) {
 }
 
 // If a/b ≥ c/d and c/d ≥ e/f, then a/b ≥ e/f.
-pub proof fn fractions_chain(a: Int, b: Int, c: Int, d: Int, e: Int, f: Int) {
+proof fn fractions_chain(a: Int, b: Int, c: Int, d: Int, e: Int, f: Int) {
   require b >= 0 and d > 0 and f >= 0
   require a * d >= c * b and c * f >= e * d
   claim a * f >= e * b
@@ -39,11 +39,7 @@ proof fn later_pools_are_no_lower(pools: [Pool], earlier: Int, later: Int) {
   claim not is_less(pools[later].share, pools[earlier].share)
   decreases later
 
-  if earlier < later {
-    later_pools_are_no_lower(pools, earlier, later - 1)
-    (a, b, c) = (pools[later].share, pools[later - 1].share, pools[earlier].share)
-    fractions_chain(a.yes, a.total, b.yes, b.total, c.yes, c.total)
-  }
+  if earlier < later { later_pools_are_no_lower(pools, earlier, later - 1) }
 }
 
 // If each of these pools is at least a share, so is every run of points from their start.
@@ -55,20 +51,10 @@ proof fn starts_are_at_least(pools: [Pool], share: Share, split: Int) {
   if pools.size > 0 {
     (rest, last) = (pools[..pools.size - 1], pools[pools.size - 1])
     before = points_in(rest)
-    prove points_in(pools) == before + last.points
     starts_are_at_least(rest, share, min(split, before.size))
     if split > before.size {
       part = last.points[..split - before.size]
-      fractions_chain(
-        yes_in(part),
-        total_in(part),
-        last.share.yes,
-        last.share.total,
-        share.yes,
-        share.total,
-      )
       surplus_adds(before, part, share)
-      prove points_in(pools)[..split] == before + part
     }
   }
 }
@@ -97,7 +83,6 @@ proof fn ends_are_at_most(pools: [Pool], share: Share, split: Int) {
         total - total_in(part),
       )
       surplus_adds(before, part, share)
-      prove points_in(pools)[..split] == before + part
     }
   }
 }
@@ -108,7 +93,6 @@ proof fn gap_divides(low: [Pool], high: [Pool], share: Share) {
   claim divides(points_in(low) + points_in(high), points_in(low).size, share)
 
   (before, after) = (points_in(low), points_in(high))
-  prove (before + after)[..before.size] == before
   prove every other in 0..=before.size + after.size {
     surplus(before, share) <= surplus((before + after)[..other], share)
   } by {
@@ -129,6 +113,7 @@ proof fn ends_of_a_pool_divide(pools: [Pool], index: Int) {
   claim divides(points_in(pools), start, share)
   claim divides(points_in(pools), start + pools[index].points.size, share)
 
+  // The pools before this one are no higher, and those after it are no lower.
   prove every at in 0..=index { not is_less(share, pools[at].share) } by {
     later_pools_are_no_lower(pools, at, index)
   }
@@ -138,9 +123,7 @@ proof fn ends_of_a_pool_divide(pools: [Pool], index: Int) {
   }
 
   gap_divides(pools[..index], pools[index..], share)
-  prove points_in(pools) == points_in(pools[..index]) + points_in(pools[index..])
   gap_divides(pools[..index + 1], pools[index + 1..], share)
-  prove points_in(pools) == points_in(pools[..index + 1]) + points_in(pools[index + 1..])
 }
 
 // These are votes on the same papers, and the first list never has more of them in favor.
@@ -176,7 +159,6 @@ proof fn dividers_are_in_order(
 
   run = few[from..to]
   runs_compare(run, many[from..to])
-  prove few[..to] == few[..from] + run and many[..to] == many[..from] + many[from..to]
   surplus_adds(few[..from], run, low)
   surplus_adds(many[..from], many[from..to], high)
   prove surplus(run, low) >= 0 and surplus(many[from..to], high) <= 0
@@ -205,13 +187,6 @@ pub proof fn fits_are_in_order(
   }
 }
 
-pub proof fn shares_chain(low: Share, middle: Share, high: Share) {
-  require not is_less(middle, low) and not is_less(high, middle)
-  claim not is_less(high, low)
-
-  fractions_chain(high.yes, high.total, middle.yes, middle.total, low.yes, low.total)
-}
-
 // A split that has fits under a share on its left, and none on its right, divides at that share.
 pub proof fn step_divides(fitted: [Point], points: [Point], split: Int, share: Share) {
   require is_regression(fitted, points) and 0 <= split <= points.size
@@ -223,12 +198,10 @@ pub proof fn step_divides(fitted: [Point], points: [Point], split: Int, share: S
 
   if 0 < split < points.size {
     (low, high) = (fitted[split - 1].share, fitted[split].share)
-    if not is_less(low, high) { shares_chain(share, high, low) }
     rise_is_a_divider(points, split, low, high)
   }
 
-  prove split == 0 or divides(points, split, fitted[split - 1].share)
-  prove split == points.size or divides(points, split, fitted[split].share)
+  // Every run that ends at the split is under the share, and none that starts there is.
   prove every other in 0..=points.size {
     surplus(points[..split], share) <= surplus(points[..other], share)
   } by {
@@ -268,10 +241,7 @@ proof fn run_before_is_under(points: [Point], from: Int, split: Int, low: Share,
   claim surplus(points[..split], share) < surplus(points[..from], share)
 
   run = points[from..split]
-  runs_compare(run, run)
-  prove points[..split] == points[..from] + run
   surplus_adds(points[..from], run, low)
-  surplus_adds(points[..from], run, share)
   if surplus(run, share) >= 0 {
     fractions_chain(low.yes, low.total, yes_in(run), total_in(run), share.yes, share.total)
   }
@@ -282,9 +252,6 @@ proof fn run_after_is_at_least(points: [Point], split: Int, to: Int, high: Share
   claim surplus(points[..split], share) <= surplus(points[..to], share)
 
   run = points[split..to]
-  runs_compare(run, run)
-  prove points[..to] == points[..split] + run
   surplus_adds(points[..split], run, high)
-  surplus_adds(points[..split], run, share)
   fractions_chain(yes_in(run), total_in(run), high.yes, high.total, share.yes, share.total)
 }
