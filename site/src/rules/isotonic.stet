@@ -23,6 +23,7 @@ pub fn Share.reaches_half(self) -> Bool {
 
 pub fn Share.percent(self) -> Int {
   claim 0 <= result <= 100
+  claim result * @total <= 100 * @yes < (result + 1) * @total
 
   100 * @yes / @total
 }
