@@ -155,6 +155,22 @@ test "a tab that hasn't heard of a person's verdict can't cancel the round" {
   expect tab.stored(:local, "passing.study") == saved
 }
 
+test "a tab that hasn't heard of a verdict can't take it back" {
+  tab = open_with(["Ana"])
+  give(tab, :basic)
+  saved = unheard(tab, () => give(tab, :advanced))
+  tab.click("Take back")
+  expect tab.stored(:local, "passing.study") == saved
+}
+
+test "a tab that hasn't heard that a paper is waiting again can't break the seals" {
+  tab = open_with(["Ana"])
+  give(tab, :basic, times: 12)
+  saved = unheard(tab, () => tab.click("Take back"))
+  tab.click("Break the seals")
+  expect tab.stored(:local, "passing.study") == saved
+}
+
 test "a turn that was started in a canceled round doesn't carry over to the next panel" {
   tab = open_with(["Ana", "Ben"])
   tab.click("Start my turn")
