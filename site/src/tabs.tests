@@ -1,0 +1,51 @@
+// Several tabs share one saved study.
+import test_tabs { BrowserTab, css, open_tab, wait }
+import ./views/acting { give, open_with }
+
+with test_tabs
+
+fn saved(tab: BrowserTab) -> Text? { tab.stored(:local, "passing.study") }
+
+// What's saved after no papers, one and all, then at the report, in the next round and at the end.
+fn stages(tab: BrowserTab) -> List<Text?> {
+  var found: List<Text?> = [saved(tab)]
+  for papers in [1, 11] {
+    give(tab, :basic, times: papers)
+    found.push(saved(tab))
+  }
+
+  for button in ["Break the seals", "Next round"] {
+    tab.click(button)
+    found.push(saved(tab))
+  }
+
+  for button in ["Cancel this round", "New panel", "Erase them"] { tab.click(button) }
+
+  found + [saved(tab)]
+}
+
+fn go_to(tab: BrowserTab, stage: Text?) {
+  tab.store(:local, "passing.study", stage)
+  tab.reload()
+  wait(1s)
+}
+
+test "no button of a tab that's behind changes a study that it hasn't shown" {
+  set_time_limit(120s)
+  tab = open_with(["Ana"])
+  all = stages(tab)
+  shown = all[each(0..6)]
+  go_to(tab, shown)
+  buttons = tab.texts(css(".room button:not([disabled]), .actions button, .begin, .example"))
+  expect buttons.size >= 2
+
+  for newer in all.filter(stage => stage != shown) {
+    for button in buttons {
+      go_to(tab, shown)
+      tab.store(:local, "passing.study", newer, is_heard: false)
+      tab.click(css("button", text: button))
+      if tab.count(css("dialog")) > 0 { tab.click(css("dialog .primary, dialog .danger")) }
+      expect (button, saved(tab)) == (button, newer)
+    }
+  }
+}
