@@ -52,7 +52,7 @@ pub fn show_example() {
 pub fn hold_another_round() {
   latest = @current else return
   next = Round.begin(latest.panel, new_seed()) else return
-  @saved.change(it => if latest.has_ended and it.current == latest {
+  change(it => if latest.has_ended {
     it.earlier.push(copy latest)
     it.current = copy next
   })
@@ -75,34 +75,37 @@ pub action start_over() {
   }
 
   // If another tab has moved on in the meantime, the answer wasn't about what's saved now.
-  @saved.change(it => if it == seen { it = Study {} })
+  change(it => if it == seen { it = Study {} })
 }
 
 pub fn judge(seen: Desk, level: Level) {
-  @saved.change(it => if edit it.current is some(round) { round.judge(seen, level) })
+  change(it => if edit it.current is some(round) { round.judge(seen, level) })
 }
 
 pub fn take_back(seat: Size) {
-  @saved.change(it => if edit it.current is some(round) { round.take_back(seat) })
+  change(it => if edit it.current is some(round) { round.take_back(seat) })
 }
 
 pub fn end(meant: Round) {
-  @saved.change(it => if edit it.current is some(round) and round.is_same_as(meant) { round.end() })
+  change(it => if edit it.current is some(round) and round.is_same_as(meant) { round.end() })
 }
 
 // Goes back to the last report, or to the form, from a round that was begun by mistake.
 pub fn cancel_round() {
-  @saved.change(
-    it => if it.current is some(round)
-        and not (round.has_ended or round.has_heard_from_a_person()) {
-      it.current = it.earlier.pop()
-    }
-  )
+  round = @current else return
+  if round.has_ended or round.has_heard_from_a_person() { return }
+  change(it => it.current = it.earlier.pop())
 }
 
-// Another tab may have begun a round already, and that one is kept.
 fn open(first: Round) {
-  @saved.change(it => if it.current is none { it.current = copy first })
+  change(it => if it.current is none { it.current = copy first })
+}
+
+// Every change goes through here. If another tab has saved since this one last heard, the press was
+// about something else, so it only brings this tab up to date.
+fn change(make_change: pure fn(edit Study)) {
+  shown = copy @saved.value
+  @saved.change(it => if it == shown { make_change(edit it) })
 }
 
 fn new_seed() -> Seed { u32(Random.below(1 << 32)) }

@@ -26,13 +26,13 @@ fn stages(tab: BrowserTab) -> List<Text?> {
 
 fn go_to(tab: BrowserTab, stage: Text?) {
   tab.store(:local, "passing.study", stage)
-  tab.reload()
   wait(1s)
 }
 
 test "no button of a tab that's behind changes a study that it hasn't shown" {
   set_time_limit(120s)
   tab = open_with(["Ana"])
+  tab.set_frame_rate(2)
   all = stages(tab)
   shown = all[each(0..6)]
   go_to(tab, shown)
@@ -48,4 +48,15 @@ test "no button of a tab that's behind changes a study that it hasn't shown" {
       expect (button, saved(tab)) == (button, newer)
     }
   }
+}
+
+test "a tab that can't save isn't taken to be behind, and saves its verdicts once there's room" {
+  tab = open_with(["Ana"])
+  tab.set_storage_full(true)
+  give(tab, :basic, times: 3)
+  expect tab.is_visible("Your changes couldn't be saved on this device.")
+  tab.set_storage_full(false)
+  give(tab, :basic)
+  tab.reload()
+  expect tab.texts(css(".done")) == ["4/12"]
 }

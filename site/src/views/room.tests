@@ -161,6 +161,11 @@ test "a tab that hasn't heard of a verdict can't take it back" {
   saved = unheard(tab, () => give(tab, :advanced))
   tab.click("Take back")
   expect tab.stored(:local, "passing.study") == saved
+
+  // It has now caught up, so a second press works.
+  expect tab.texts(css(".done")) == ["2/12"]
+  tab.click("Take back")
+  expect tab.texts(css(".done")) == ["1/12"]
 }
 
 test "a tab that hasn't heard that a paper is waiting again can't break the seals" {
