@@ -60,3 +60,32 @@ test "a tab that can't save isn't taken to be behind, and saves its verdicts onc
   tab.reload()
   expect tab.texts(css(".done")) == ["4/12"]
 }
+
+fn finish_anas_turn() -> BrowserTab {
+  tab = open_with(["Ana", "Ben"])
+  tab.click("Start my turn")
+  give(tab, :basic, times: 4)
+  tab
+}
+
+test "a turn's last verdict can still be taken back after a reload" {
+  tab = finish_anas_turn()
+  tab.reload()
+  expect tab.is_enabled("Take back")
+  tab.click("Take back")
+  expect tab.texts(css("h1")) == ["Ana Paper 4 of 12"]
+}
+
+test "once the next person has started, no tab can take back the turn before theirs" {
+  tab = finish_anas_turn()
+  open_tab("/").click("Start my turn")
+  expect tab.is_disabled("Take back")
+}
+
+test "a tab that hears of a new round, but missed the end of the last, asks who is at the screen" {
+  tab = open_with(["Ana", "Ben"])
+  newer = saved(tab)
+  for button in ["Cancel this round", "Begin the round", "Start my turn"] { tab.click(button) }
+  tab.store(:local, "passing.study", newer)
+  expect tab.texts(css("h1")) == ["Ana"]
+}
