@@ -89,3 +89,27 @@ test "a tab that hears of a new round, but missed the end of the last, asks who 
   tab.store(:local, "passing.study", newer)
   expect tab.texts(css("h1")) == ["Ana"]
 }
+
+type Step = start_turn | judge_one | judge_a_turn | take_back
+type Steps = List<Step> where it.size <= 8
+
+fn try_step(tab: BrowserTab, step: Step) {
+  match step {
+    :start_turn => if tab.is_visible("Start my turn") { tab.click("Start my turn") }
+    :judge_one => if tab.is_enabled("Basic") { give(tab, :basic) }
+    :judge_a_turn => while tab.is_enabled("Basic") { give(tab, :basic) }
+    :take_back => tab.press("ctrl+z")
+  }
+}
+
+test "whatever has been done, a tab shows just what a newly loaded one does" (steps: Steps) {
+  set_time_limit(120s)
+  tab = open_with(["Ana", "Ben"])
+  other = open_tab("/")
+  for step in steps {
+    try_step(tab, step)
+    expect tab.screen() == other.screen()
+    other.reload()
+    expect tab.screen() == other.screen()
+  }
+}
