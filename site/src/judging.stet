@@ -7,17 +7,7 @@ import ./study
 
 pub live desk = study.current?.desk()
 
-// When several people share the screen, each says that it's them before their turn.
-var signed_in: Size? = none
-
-// That doesn't outlast the round, whether it's ended or canceled, here or in another tab.
-task sign_out {
-  run while study.current?.has_ended != false
-
-  @signed_in = none
-}
-
-live at_screen = study.current?.panel.only_person() else @signed_in
+live at_screen = study.current?.panel.only_person() else study.current?.signed_in
 
 // The paper on the screen, which is none while the screen is being passed on.
 pub live reading = if @desk?.seat == @at_screen { @desk } else { none }
@@ -35,8 +25,6 @@ task settle {
   await sleep(500ms)
   @settled = @reading
 }
-
-pub fn sign_in(seat: Size) { @signed_in = seat }
 
 pub fn give(level: Level) {
   if @reading is some(seen) and @settled == seen { study.judge(seen, level) }

@@ -78,6 +78,10 @@ pub action start_over() {
   change(it => if it == seen { it = Study {} })
 }
 
+pub fn sign_in(seat: Size) {
+  change(it => if edit it.current is some(round) { round.sign_in(seat) })
+}
+
 pub fn judge(seen: Desk, level: Level) {
   change(it => if edit it.current is some(round) { round.judge(seen, level) })
 }

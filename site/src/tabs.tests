@@ -91,7 +91,11 @@ test "a tab that hears of a new round, but missed the end of the last, asks who 
 }
 
 type Step = start_turn | judge_one | judge_a_turn | take_back
-type Steps = List<Step> where it.size <= 8
+
+// This tries to take back a verdict between turns, at the start of one, and in its middle.
+const hesitant_turn: List<Step> = [
+  :take_back, :judge_one, :start_turn, :take_back, :judge_one, :take_back, :judge_a_turn,
+]
 
 fn try_step(tab: BrowserTab, step: Step) {
   match step {
@@ -102,14 +106,27 @@ fn try_step(tab: BrowserTab, step: Step) {
   }
 }
 
-test "whatever has been done, a tab shows just what a newly loaded one does" (steps: Steps) {
+test "all through a round, a tab shows just what another does, even after a reload" {
   set_time_limit(120s)
   tab = open_with(["Ana", "Ben"])
   other = open_tab("/")
-  for step in steps {
+  for step in List.filled(7, hesitant_turn).flatten() {
     try_step(tab, step)
     expect tab.screen() == other.screen()
     other.reload()
     expect tab.screen() == other.screen()
   }
+
+  expect tab.is_visible("Break the seals")
+}
+
+test "an open round that was saved without a sign-in goes on, once someone has started their turn" {
+  tab = finish_anas_turn()
+  before = saved(tab) else panic("the round was saved")
+  expect before.contains(`"signed_in":0,`)
+  tab.store(:local, "passing.study", before.replace(`"signed_in":0,`, ""))
+  tab.reload()
+  tab.click("Start my turn")
+  give(tab, :basic)
+  expect tab.texts(css(".done")) == ["4/12", "1/12"]
 }

@@ -13,6 +13,7 @@ pub const papers_a_turn = 4
 pub type Round {
   pub readonly panel: Panel,
   pub readonly has_ended: Bool,
+  pub readonly signed_in: Size? = none,  // The seat of the last person to start a turn.
   seed: Seed,
   verdicts: List<Verdict>,
 }
@@ -24,6 +25,7 @@ pub type Round {
     @panel == old @panel and @seed == old @seed and if old @has_ended { identical(self, old self) }
   }
   claim every pub method except [end] { @has_ended == old @has_ended }
+  claim every pub method except [sign_in] { @signed_in == old @signed_in }
 
 pub Round is Json
 
@@ -55,7 +57,7 @@ spec fn Round.waits_only_for_people(self) -> Bool { not @wants_more() or @is_per
 pub fn Round.begin(take panel: Panel, seed: Seed) -> Round? {
   claim (result is none) == (panel.problem() is not none)
   claim if result is some(round) {
-    not round.has_ended and round.panel == panel and round.seed == seed
+    not round.has_ended and round.signed_in is none and round.panel == panel and round.seed == seed
   }
 
   claim if result is some(round) {
@@ -89,6 +91,15 @@ pub fn Round.desk(self) -> Desk? {
   if not @wants_more() { return none }
   seat = @next_seat()
   Desk { seat, paper: make_up(@seed, next_sample(@seed, @verdicts, seat)).paper }
+}
+
+// When several people share the screen, each says that it's them before their turn.
+pub fn Round.sign_in(edit self, seat: Size) {
+  spec is_their_turn = old @wants_more() and old @next_seat() == seat
+  claim @signed_in == if is_their_turn { some(seat) } else { old @signed_in }
+  claim identical(self, Round { ..old self, signed_in: @signed_in })
+
+  if @desk()?.seat == seat { @signed_in = seat }
 }
 
 // The caller says what was on the screen, so that a verdict can't land on a paper nobody read.

@@ -20,7 +20,7 @@ pub view Room(round: Round) {
       } else if judging.desk is some(desk) {
         <Folder eyebrow="Pass the screen on to" title={round.panel.members[desk.seat].name}>
           <p>"Judge each paper on its own. The others' verdicts stay hidden until the end."</p>
-          <button class="primary" on.click={judging.sign_in(desk.seat)}>"Start my turn"</button>
+          <button class="primary" on.click={study.sign_in(desk.seat)}>"Start my turn"</button>
         </Folder>
       } else {
         <Folder eyebrow="The queue is empty" title="All {round.judged()} verdicts are in">

@@ -189,9 +189,7 @@ test "after a round has ended in either tab, both ask who is at the screen" {
   tab = open_with(["Ana", "Ben"])
   other = open_tab("/")
   tab.click("Start my turn")
-  for button in ["Start my turn", "End early", "End the round", "Next round"] {
-    other.click(button)
-  }
+  for button in ["End early", "End the round", "Next round"] { other.click(button) }
 
   expect tab.is_visible("Start my turn") and other.is_visible("Start my turn")
 }
