@@ -120,3 +120,15 @@ test "in a whole round, later papers go mostly to the scores on which the panel 
   disputed = later.count(it => it.sample.score is 6..=11 | 14..=20 | 22..=26)
   expect 100 * disputed / later.size >= 70
 }
+
+test "a panelist who is sent to the ends of the scale never reads the same answers twice" {
+  // Someone who calls every paper Basic is dealt mostly 0s and 30s, which have few ways to differ.
+  var round = round_of([:person], seed: u32(each(0..5)), length: :thorough)
+  var papers = Set<List<Text>>()
+  while round.desk() is some(desk) {
+    papers.add(desk.paper.answers.map(answer => answer.words))
+    round.judge(desk, :basic)
+  }
+
+  expect papers.size == 32
+}
