@@ -27,6 +27,11 @@ pub fn make_up(seed: Seed, sample: Sample) -> MarkedPaper {
   MarkedPaper { paper: Paper { hand, answers }, marks }
 }
 
+// Two samples are one paper to a reader if their answers are the same, even in another hand.
+pub spec fn reads_the_same(seed: Seed, a: Sample, b: Sample) -> Bool {
+  make_up(seed, a).paper.answers == make_up(seed, b).paper.answers
+}
+
 // Spreads a score unevenly over the questions, as a real student's would be.
 fn share_out(score: Score, edit rng: random.Rng) -> List<Points> {
   claim result.size == question_count and result.sum(points => Int(points)) == score

@@ -1,4 +1,5 @@
 // Chooses the paper that a panelist reads next.
+import ../papers/paper { reads_the_same }
 import ./chance { Seed, dice }
 import ./curve { Curve }
 import ./levels { Boundary, Score, score_count, top_score }
@@ -12,7 +13,9 @@ const least_tickets = 2
 
 pub fn next_sample(seed: Seed, verdicts: [Verdict], seat: Size) -> Sample {
   // Nobody reads the same paper twice.
-  claim every verdict in verdicts { verdict.seat != seat or verdict.sample != result }
+  claim every verdict in verdicts {
+    verdict.seat != seat or not reads_the_same(seed, verdict.sample, result)
+  }
 
   score = next_score(seed, verdicts, seat)
   var version: Size = 0

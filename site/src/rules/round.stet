@@ -1,7 +1,7 @@
 // One round of judging. Its verdicts and its seed are private, and apart from its saved form, only
 // `reveal` gives out a score.
 import json { Json }
-import ../papers/paper { Paper, make_up }
+import ../papers/paper { Paper, make_up, reads_the_same }
 import ./chance { Seed, dice }
 import ./levels { Level }
 import ./panel { Panel, max_members }
@@ -46,7 +46,7 @@ spec fn Round.carries_on_from(self, kept: [Verdict]) -> Bool {
     and every at in kept.size..@verdicts.size {
       at < @planned() and every earlier in 0..at {
         @verdicts[earlier].seat != @verdicts[at].seat
-          or @verdicts[earlier].sample != @verdicts[at].sample
+          or not reads_the_same(@seed, @verdicts[earlier].sample, @verdicts[at].sample)
       }
     }
 }
