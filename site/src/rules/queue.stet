@@ -1,5 +1,5 @@
 // Chooses the paper that a panelist reads next.
-import ../papers/paper { reads_the_same }
+import ../papers/paper { make_up, reads_the_same }
 import ./chance { Seed, dice }
 import ./curve { Curve }
 import ./levels { Boundary, Score, score_count, top_score }
@@ -17,19 +17,13 @@ pub fn next_sample(seed: Seed, verdicts: [Verdict], seat: Size) -> Sample {
     verdict.seat != seat or not reads_the_same(seed, verdict.sample, result)
   }
 
-  score = next_score(seed, verdicts, seat)
-  var version: Size = 0
-  for at, verdict in verdicts {
-    invariant every seen in verdicts[..at] {
-      if seen.seat == seat and seen.sample.score == score { seen.sample.version < version }
-    }
+  // Even a score of 0 or 30 can be written in 64 ways, which is twice what anyone reads.
+  own = verdicts.filter(verdict => verdict.seat == seat)
+  seen = own.map(verdict => make_up(seed, verdict.sample).paper.answers)
+  var sample = Sample { score: next_score(seed, verdicts, seat), version: 0 }
+  while seen.has(make_up(seed, sample).paper.answers) { sample.version += 1 }
 
-    if verdict.seat == seat and verdict.sample.score == score {
-      version = max(version, verdict.sample.version + 1)
-    }
-  }
-
-  Sample { score, version }
+  sample
 }
 
 fn next_score(seed: Seed, verdicts: [Verdict], seat: Size) -> Score {

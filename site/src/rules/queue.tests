@@ -1,5 +1,6 @@
 import ./examples { judged }
 import ./levels { Cutoffs }
+import ./panel { Length }
 
 // Two panelists judge every score. They differ only on whether 14 to 19 are Proficient.
 fn disputed() -> List<Verdict> {
@@ -53,4 +54,11 @@ test "a paper's place among the first four says nothing about its score" {
   }
 
   expect places.all(count => 70 <= count <= 130)
+}
+
+test "every score has enough different papers for the longest round, so dealing ends" {
+  score = each(0..=top_score)
+  papers = List.filled_by(100, version => make_up(1, Sample { score, version }).paper.answers)
+  different = Set.of(papers.map(answers => answers.map(answer => answer.words))).size
+  expect Length.all.all(length => length.papers_each < different)
 }
