@@ -85,3 +85,15 @@ test "a cutoff that either panelist would have set alone is said to stay put" {
     "Loses its support without Ana.",
   ]
 }
+
+test "the headline doesn't say that papers are missing when they were outvoted" {
+  tab = open_report(["Ana"], [(5, :basic), (12, :proficient), (20, :basic), (25, :basic)])
+  expect tab.texts(css(".lede"))
+    == ["On balance, the panel found no score high enough for Proficient."]
+}
+
+test "a panel that judged nothing isn't said to have found anything" {
+  tab = open_report(["Ana"], [])
+  expect tab.texts(css(".finding.level-basic p:last-child"))
+    == ["No paper was judged. A placeholder of 28 stands in, so that every score has a level."]
+}
