@@ -97,3 +97,32 @@ test "a panel that judged nothing isn't said to have found anything" {
   expect tab.texts(css(".finding.level-basic p:last-child"))
     == ["No paper was judged. A placeholder of 28 stands in, so that every score has a level."]
 }
+
+// Whether the verdicts bear out this reason for having no passing score. It doesn't use the curves.
+fn is_true_reason(reason: Str, calls: [(Score, Level)]) -> Bool {
+  passes = calls.filter(((_, level)) => level is :proficient | :advanced).map(it => it.0)
+  misses = calls.filter(((_, level)) => level is :below_basic | :basic).map(it => it.0)
+  scores = passes + misses
+  if scores.is_empty() { return reason == "No paper was judged." }
+
+  if scores.all(from => passes.count(it => it >= from) < misses.count(it => it >= from)) {
+    reason == "On balance, the panel found no score high enough for Proficient."
+  } else if scores.all(to => passes.count(it => it <= to) >= misses.count(it => it <= to)) {
+    reason == "On balance, the panel found no score low enough to fall short of Proficient."
+  } else {
+    reason == "Making room for the other levels moved Proficient past its evidence."
+  }
+}
+
+test "whenever there's no passing score, the headline and the card give the true reason" {
+  set_time_limit(120s)
+  scores: List<Score> = [14, 15, 20]
+  levels: List<Level?> = [none, :below_basic, :basic, :proficient]
+  given = [each(levels), each(levels), each(levels)]
+  calls = [0, 1, 2].filter_map(at => (scores[at], try given[at]))
+  tab = open_report(["Ana"], calls)
+  if tab.is_visible("This round can't say where passing begins.") {
+    [reason] = tab.texts(css(".lede")) else panic("there is one line under the headline")
+    expect is_true_reason(reason, calls) and tab.has_text(css(".finding.level-proficient"), reason)
+  }
+}
