@@ -1,13 +1,12 @@
 // The top of the report: where passing begins, and a card for each boundary.
 import ../rules/influence { dependence }
 import ../rules/levels { Boundary, Score, top_score }
-import ../rules/proposal { Finding, Proposal }
 import ../rules/report { Report }
 import ../rules/students
 
-pub view Headline(proposal: Proposal) {
-  if proposal.supported(:proficient) is some(cutoff) {
-    passing = students.passing(proposal.cutoffs)
+pub view Headline(report: Report) {
+  if report.proposal.supported(:proficient) is some(cutoff) {
+    passing = students.passing(report.proposal.cutoffs)
     <h1 id="headline" tabindex="-1">
       "Passing begins at " <em>"{cutoff}"</em> " out of {top_score}."
     </h1>
@@ -17,7 +16,7 @@ pub view Headline(proposal: Proposal) {
     </p>
   } else {
     <h1 id="headline" tabindex="-1">"This round can't say where passing begins."</h1>
-    <p class="lede">"A cutoff needs judged papers on both sides, and Proficient lacks them."</p>
+    if caveat(report, :proficient) is some(reason) { <p class="lede">{reason}</p> }
   }
 }
 
@@ -43,7 +42,14 @@ view FindingCard(report: Report, boundary: Boundary) {
     } else {
       <p class="cutoff">"Unsupported"</p>
     }
-    if caveat(@finding, boundary.level.title, @cutoff) is some(text) { <p>{text}</p> }
+    if caveat(report, boundary) is some(text) {
+      <p>
+        {text}
+        if not @finding.is_supported() {
+          " A placeholder of {@cutoff} stands in, so that every score has a level."
+        }
+      </p>
+    }
   </section>
 }
 
@@ -60,14 +66,16 @@ fn any_of(report: Report, seats: [Size]) -> Text {
   seats.map(seat => report.name(seat)).join(" or ")
 }
 
-fn caveat(finding: Finding, level: Str, cutoff: Score) -> Text? {
-  placeholder = "A placeholder of {cutoff} stands in, so that every score has a level."
-  match finding {
+// Why a cutoff isn't at its curve's crossing, or is unsupported.
+fn caveat(report: Report, boundary: Boundary) -> Text? {
+  if report.verdicts.is_empty() { return "No paper was judged." }
+
+  level = boundary.level.title
+  match report.proposal.finding(boundary) {
     :at_crossing => none
     :moved(from) => "The verdicts point to {from}, but that would leave a level with no scores."
-    :crowded_out => "Making room for the other levels moved it past its evidence. {placeholder}"
-    :nothing_below =>
-      "On balance, the panel found no score low enough to fall short of {level}. {placeholder}"
-    :nothing_above => "On balance, the panel found no score high enough for {level}. {placeholder}"
+    :crowded_out => "Making room for the other levels moved {level} past its evidence."
+    :nothing_below => "On balance, the panel found no score low enough to fall short of {level}."
+    :nothing_above => "On balance, the panel found no score high enough for {level}."
   }
 }

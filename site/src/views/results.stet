@@ -14,7 +14,7 @@ pub view Results(report: Report) {
   <div class="results">
     <header>
       <p class="eyebrow">{provenance(report)}</p>
-      <Headline proposal={report.proposal}/>
+      <Headline report={report}/>
     </header>
     <Findings report={report}/>
     <Curves report={report} on.open={@opened = value}/>
