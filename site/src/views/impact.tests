@@ -1,4 +1,4 @@
-import test_tabs { css }
+import test_tabs { css, role, wait }
 import ../rules/levels { Level }
 import ./acting { open_report, open_worked_example }
 
@@ -38,4 +38,12 @@ test "a count that rests on a placeholder says so" {
   expect Level.all.map(level => tab.has_text(css(".total.level-{level.name}"), "unsupported"))
     == [false, false, true, true]
   expect tab.count(css(".uncertain")) == 16
+}
+
+test "the keyboard can find out how many students have a score" {
+  tab = open_worked_example()
+  tab.press_in("Lower the Basic cutoff", "shift+tab")
+  for _ in 0..5 { tab.press("right") }
+  wait(1s)
+  expect tab.texts(role(:tooltip)) == ["955 students scored 5"]
 }
