@@ -1,5 +1,5 @@
 import test_tabs { css, open_tab, wait }
-import ./views/acting { open_report }
+import ./views/acting { open_report, open_worked_example }
 
 with test_tabs
 
@@ -20,6 +20,21 @@ test "the flags of neighboring cutoffs don't overlap" {
   tab = open_report(["Ana"], [(10, :below_basic), (20, :advanced)])
   [first, second, third] = tab.bounding_boxes(css(".flag")) else panic("there are three flags")
   expect not first.overlaps(second) and not second.overlaps(third)
+}
+
+// A tile's tip is left out, since the viewer says the same of every paper.
+test "Tab and the arrows reach every tooltip in the report" {
+  tab = open_worked_example()
+  focused = css("[data-tip]:focus")
+  var reached = Set<Text?>()
+  for _ in 0..40 {
+    tab.press("tab")
+    while tab.count(focused) > 0 and reached.add(tab.attribute(focused, "data-tip")) {
+      tab.press("right")
+    }
+  }
+
+  expect reached.size == tab.count(css("[data-tip]:not(.tile)")) and reached.size > 0
 }
 
 test "a saved round that breaks the rules is refused, and a new one can begin" {
