@@ -1,6 +1,7 @@
 // How many students land in each level, and how that would change with other cutoffs.
 import icons { Icon }
-import ../rules/levels { Boundary, Cutoffs, Level, top_score }
+import widgets/list_keys
+import ../rules/levels { Boundary, Cutoffs, Level, score_count, top_score }
 import ../rules/proposal { Proposal }
 import ../rules/students
 import ./axis { Axis }
@@ -38,15 +39,37 @@ pub view Impact(proposal: Proposal) {
   </section>
 }
 
+// The bars are one stop for the Tab key, and the arrows move between them.
 view Histogram(proposal: Proposal, tried: Cutoffs) {
-  <div class="by-score bars" role="img" aria-label="The number of students with each score">
+  var current: Size = 0
+
+  fn press(key: KeyEvent) {
+    if key.alt or key.ctrl or key.meta { return }
+    move = list_keys.move_for(key.key, :row) else return
+    next = list_keys.item_after(move, @current, score_count, :stop, _ => true) else return
+    key.prevent_default()
+    Window.focus("bar-{next}")
+  }
+
+  <div
+    class="by-score bars"
+    role="group"
+    aria-label="The number of students with each score"
+    on.keydown={press(event)}
+  >
     for score in 0..=top_score {
       (count, level) = (students.with_score(score), tried.level_of(score))
+      label = "{count.with_commas()} students scored {score}"
       <div
+        id="bar-{score}"
         class="bar level-{level.name}"
         class.uncertain={not proposal.is_settled(level)}
         style.height="{100 * count / students.most_with_one_score}%"
-        data-tip="{count.with_commas()} students scored {score}"
+        role="img"
+        aria-label={label}
+        data-tip={label}
+        tabindex={if score == @current { 0 } else { -1 }}
+        on.focus={@current = score}
       ></div>
     }
   </div>
