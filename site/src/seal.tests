@@ -31,10 +31,27 @@ fn open_second_round(readers: [Reader], seed: Seed) -> BrowserTab {
   tab
 }
 
+// Handwriting differs from paper to paper, so it may have just the attributes that draw it.
+fn expect_plain_handwriting(tab: BrowserTab, path: Str) {
+  for name in telling {
+    allowed = match name {
+      "class" => "[class='line'], [class='sketch'], [class='sr-only answer']"
+      "style" => ".line > svg"
+      "aria-label" => ".sketch"
+      else => ":not(*)"
+    }
+
+    expect tab.count(css("{path} [{name}]:not({allowed})")) == 0
+  }
+}
+
 // Lists these attributes of an element and of all that's in it, apart from the handwriting.
 fn attributes(tab: BrowserTab, path: Str, names: [Text]) -> List<Text> {
   var found = names.filter_map(name => "{name}={try tab.attribute(css(path), name)}")
-  if found.any(it => it.starts_with("class=written ")) { return [] }
+  if found.any(it => it.starts_with("class=written ")) {
+    expect_plain_handwriting(tab, path)
+    return found.filter(it => not [0, 1, 2].any(pencil => it == "class=written pencil-{pencil}"))
+  }
 
   for child in 1..=tab.count(css("{path} > *")) {
     found += attributes(tab, "{path} > :nth-child({child})", names)

@@ -42,6 +42,11 @@ pub type Sketch =
 
 pub data Answer { words: Text, sketch: Sketch? }
 
+// A panelist is handed whole answers, so one can't have room for its marks.
+pub proof fn an_answer_is_only_what_was_written(a: Answer, b: Answer) {
+  claim (a == b) == (a.words == b.words and a.sketch == b.sketch)
+}
+
 // Returns the answers that earn these points. Their lengths vary, so length is a poor guide.
 pub fn Question.answers(self, points: Points) -> List<Answer> {
   match self {
