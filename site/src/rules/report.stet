@@ -44,8 +44,27 @@ pub fn reports_on(earlier: [Round], latest: Round) -> List<Report> {
   claim result.is_empty() == not latest.has_ended
   claim if latest.reveal() is some(shown) { result.last() == Report(shown) }
 
-  if not latest.has_ended { return [] }
-  (earlier + [latest]).filter_map(round => round.reveal()).map(found => Report(found))
+  // No finished round is left out, or reported under another's number.
+  claim if latest.has_ended and earlier.all(round => round.has_ended) {
+    result.size == earlier.size + 1 and every at, round in earlier {
+      round.reveal() is some(shown) and result[at] == Report(shown)
+    }
+  }
+
+  last = latest.reveal() else return []
+  var reports = List<Report>()
+  for done, round in earlier {
+    invariant if earlier.all(it => it.has_ended) {
+      reports.size == done and every at in 0..done {
+        earlier[at].reveal() is some(shown) and reports[at] == Report(shown)
+      }
+    }
+
+    if round.reveal() is some(found) { reports.push(Report(found)) }
+  }
+
+  reports.push(Report(last))
+  reports
 }
 
 pub fn Report.name(self, seat: Size) -> Text { @panel.members[seat].name }

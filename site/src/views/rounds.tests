@@ -1,6 +1,6 @@
 import csv
 import test_tabs { css, open_tab, role }
-import ./acting { give, open_worked_example }
+import ./acting { give, open_with, open_worked_example }
 
 with test_tabs
 
@@ -87,4 +87,35 @@ test "a round that was begun by mistake can be canceled, until a person has judg
   tab.click("Start my turn")
   give(tab, :basic)
   expect not tab.is_visible("Cancel this round")
+}
+
+test "every round keeps its place, its report and its own download" {
+  tab = open_with(["Ana"])
+  for number in 1..=4 {
+    if number > 1 { tab.click("Next round") }
+    give(tab, :basic, times: number)
+    for button in ["End early", "End the round"] { tab.click(button) }
+  }
+
+  tab.reload()
+  for number in 1..=4 {
+    tab.click(role(:tab, "Round {number}: ? · ? · ?"))
+    expect tab.count(css(".tile")) == number
+    tab.click("Verdicts")
+    file = tab.downloads()[number - 1]
+    expect file.name == "round-{number}-verdicts.csv"
+    expect csv.decode<Line>(file.text(), ',').size == number
+  }
+}
+
+test "a new panel asks first even if a person's verdicts are outnumbered, or in an earlier round" {
+  tab = open_tab("/")
+  tab.click("Begin the round")
+  give(tab, :basic, times: 4)
+  for button in ["End early", "End the round", "New panel"] { tab.click(button) }
+  expect tab.is_visible("Erase them")
+
+  tab.press("escape")
+  for button in ["Next round", "End early", "End the round", "New panel"] { tab.click(button) }
+  expect tab.is_visible("Erase them")
 }
