@@ -17,9 +17,10 @@ pub fn next_sample(seed: Seed, verdicts: [Verdict], seat: Size) -> Sample {
     verdict.seat != seat or not reads_the_same(seed, verdict.sample, result)
   }
 
-  // Even a score of 0 or 30 can be written in 64 ways, which is twice what anyone reads.
   own = verdicts.filter(verdict => verdict.seat == seat)
   seen = own.map(verdict => make_up(seed, verdict.sample).paper.answers)
+
+  // This ends, since even a 0 or a 30 can be written in 64 ways, and nobody reads over 32 papers.
   var sample = Sample { score: next_score(seed, verdicts, seat), version: 0 }
   while seen.has(make_up(seed, sample).paper.answers) { sample.version += 1 }
 
