@@ -126,3 +126,13 @@ test "whenever there's no passing score, the headline and the card give the true
     expect is_true_reason(reason, calls) and tab.has_text(css(".finding.level-proficient"), reason)
   }
 }
+
+test "students who scored what the panel called Proficient don't fail to make room for Basic" {
+  tab = open_report(["Ana"], [(14, :below_basic), (15, :proficient), (20, :proficient)])
+  expect tab.texts(css("h1")) == ["Passing begins at 15 out of 30."]
+  expect tab.texts(css(".lede"))
+    == ["38,478 of 61,400 students (62.7%) would be Proficient or Advanced."]
+  expect tab.texts(css(".cutoff")) == ["Unsupported", "15", "Unsupported"]
+  expect tab.has_text(css(".finding.level-basic"), "past its evidence. A placeholder of 14 stands")
+  expect tab.has_text(css(".finding.level-advanced"), "A placeholder of 30 stands")
+}
