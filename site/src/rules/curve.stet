@@ -78,6 +78,15 @@ pub proof fn never_falls(curve: Curve, score: Score) {
   line_never_falls(curve, score)
 }
 
+pub proof fn crosses_only_once(curve: Curve, score: Score) {
+  claim curve.at(score).reaches_half() == (score >= (curve.crossing() else score_count))
+
+  if score > 0 {
+    crosses_only_once(curve, score - 1)
+    never_falls(curve, score)
+  }
+}
+
 // A higher level's curve is never above a lower level's, so it can't cross one half any sooner.
 pub proof fn curves_are_nested(
   verdicts: [Verdict],

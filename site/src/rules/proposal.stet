@@ -1,6 +1,6 @@
 // The cutoffs that a set of verdicts implies, and whether each one has evidence behind it.
 import ./curve { Curve, has_both_sides, overrules_fewest }
-import ./levels { Boundary, Cutoffs, Level, Score, top_score }
+import ./levels { Boundary, Cutoffs, Level, Score, score_count, top_score }
 import ./verdicts { Verdict }
 
 // A cutoff is `moved` off its curve's crossing when that would leave a level with no score, and is
@@ -89,6 +89,20 @@ pub fn propose(verdicts: [Verdict]) -> Proposal {
     }
   }
 
+  // No student passes or fails to make room for another level: Proficient's own curve decides. The
+  // exceptions are the two scores at each end, since two levels fail and two pass.
+  claim every score in 2..=top_score - 2 {
+    (result.cutoffs.level_of(score) is :proficient | :advanced)
+      == Curve(verdicts, :proficient).at(score).reaches_half()
+  }
+
+  // By the verdicts alone, passing begins at a score that overrules the fewest of them, or as near
+  // to one as the scale allows.
+  claim any best in 0..=score_count {
+    overrules_fewest(verdicts, :proficient, best)
+      and result.cutoffs.proficient == best.clamp(2, top_score - 1)
+  }
+
   basic = Curve(verdicts, :basic).crossing()
   proficient = Curve(verdicts, :proficient).crossing()
   advanced = Curve(verdicts, :advanced).crossing()
@@ -101,6 +115,11 @@ pub fn propose(verdicts: [Verdict]) -> Proposal {
   proof curve.crossing_follows_the_verdicts(low, verdicts, :basic)
   proof curve.crossing_follows_the_verdicts(middle, verdicts, :proficient)
   proof curve.crossing_follows_the_verdicts(high, verdicts, :advanced)
+  prove every score in 0..=top_score {
+    middle.at(score).reaches_half() == (score >= (proficient else score_count))
+  } by {
+    curve.crosses_only_once(middle, score)
+  }
 
   // Every score needs a level even when a boundary wasn't found. So a curve that never reaches half
   // is parked at the top of the scale, as one that starts over half already is at the bottom.
