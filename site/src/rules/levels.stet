@@ -32,8 +32,8 @@ pub type Cutoffs {
 }
   claim 0 < @basic < @proficient < @advanced
 
-// Turns any three wishes into cutoffs. Where two collide, the higher level's moves up, unless that
-// would leave no room at the top of the scale.
+// Turns any three wishes into cutoffs. Proficient's decides who passes, so where two collide it
+// stays put and the other gives way, unless the scale has no room for that.
 pub fn Cutoffs.new(basic: Int, proficient: Int, advanced: Int) -> Cutoffs {
   claim if 0 < basic < proficient < advanced <= top_score {
     (result.basic, result.proficient, result.advanced) == (basic, proficient, advanced)
@@ -44,17 +44,20 @@ pub fn Cutoffs.new(basic: Int, proficient: Int, advanced: Int) -> Cutoffs {
     and result.moved_only_for_room(:advanced, advanced)
   claim never panics
 
-  first = basic.clamp(1, top_score - 2)
-  second = proficient.clamp(first + 1, top_score - 1)
-  Cutoffs { basic: first, proficient: second, advanced: advanced.clamp(second + 1, top_score) }
+  passing = proficient.clamp(2, top_score - 1)
+  Cutoffs {
+    basic: basic.clamp(1, passing - 1),
+    proficient: passing,
+    advanced: advanced.clamp(passing + 1, top_score),
+  }
 }
 
-// A cutoff is only over its wish if the level under it is down to one score, and only under its
-// wish if each level from there up is.
+// A cutoff is as near to its wish as its room allows. Only the ends of the scale hem Proficient in,
+// and the others have what it leaves them.
 pub spec fn Cutoffs.moved_only_for_room(self, boundary: Boundary, wish: Int) -> Bool {
   (lowest, highest) = match boundary {
-    :basic => (1, top_score - 2)
-    :proficient => (@basic + 1, top_score - 1)
+    :basic => (1, @proficient - 1)
+    :proficient => (2, top_score - 1)
     :advanced => (@proficient + 1, top_score)
   }
 

@@ -7,9 +7,11 @@ test "a cutoff is the lowest score of its level" {
 
 fn listed(cutoffs: Cutoffs) -> List<Int> { [cutoffs.basic, cutoffs.proficient, cutoffs.advanced] }
 
-test "cutoffs that collide are moved apart, and every level keeps a score" {
-  expect listed(Cutoffs(15, 15, 15)) == [15, 16, 17]
+test "cutoffs that collide are moved apart around Proficient, and every level keeps a score" {
+  expect listed(Cutoffs(15, 15, 15)) == [14, 15, 16]
+  expect listed(Cutoffs(15, 15, 20)) == [14, 15, 20]
+  expect listed(Cutoffs(10, 15, 15)) == [10, 15, 16]
   expect listed(Cutoffs(0, 0, 0)) == [1, 2, 3]
   expect listed(Cutoffs(30, 30, 30)) == [28, 29, 30]
-  expect Cutoffs(15, 15, 15).span_of(:basic).label() == "15"
+  expect Cutoffs(15, 15, 15).span_of(:basic).label() == "14"
 }

@@ -28,13 +28,26 @@ test "no verdicts, one score, or verdicts that run backward support nothing" {
 
 test "a level that the panel never used still gets a score" {
   proposal = propose(judged([(10, :below_basic), (20, :advanced)]))
-  expect proposal.cutoffs == Cutoffs(15, 16, 17)
-  expect findings(proposal) == [:at_crossing, :moved(15), :moved(15)]
+  expect proposal.cutoffs == Cutoffs(14, 15, 16)
+  expect findings(proposal) == [:moved(15), :at_crossing, :moved(15)]
 }
 
 test "a cutoff that is moved past the last judged paper loses its support" {
   proposal = propose(judged([(14, :below_basic), (16, :advanced)]))
-  expect findings(proposal) == [:at_crossing, :moved(15), :crowded_out]
+  expect findings(proposal) == [:crowded_out, :at_crossing, :moved(15)]
+
+  mirrored = propose(judged([(13, :below_basic), (14, :below_basic), (15, :advanced)]))
+  expect findings(mirrored) == [:moved(15), :at_crossing, :crowded_out]
+}
+
+test "Proficient moves only to stay within 2 to 29" {
+  low = propose(judged([(0, :below_basic), (1, :advanced), (3, :advanced)]))
+  expect low.cutoffs == Cutoffs(1, 2, 3)
+  expect findings(low) == [:at_crossing, :moved(1), :moved(1)]
+
+  high = propose(judged([(27, :below_basic), (29, :below_basic), (30, :advanced)]))
+  expect high.cutoffs == Cutoffs(28, 29, 30)
+  expect findings(high) == [:moved(30), :moved(30), :at_crossing]
 }
 
 test "a cutoff that sits at its curve's crossing is always supported" (

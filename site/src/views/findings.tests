@@ -37,8 +37,20 @@ test "a boundary without judged papers on both sides is reported as unsupported"
 
 test "a cutoff that was moved to keep the order says so" {
   tab = open_report(["Ana"], [(10, :below_basic), (20, :proficient)])
-  expect tab.texts(css(".cutoff")) == ["15", "16", "Unsupported"]
-  expect tab.has_text(css(".finding.level-proficient"), "The verdicts point to 15")
+  expect tab.texts(css(".cutoff")) == ["14", "15", "Unsupported"]
+  expect tab.has_text(css(".finding.level-basic"), "The verdicts point to 15")
+}
+
+test "when all three cutoffs collide, Basic and Advanced give way" {
+  tab = open_report(
+    ["Ana"],
+    [(12, :below_basic), (14, :below_basic), (15, :advanced), (18, :advanced)],
+  )
+  expect tab.texts(css(".cutoff")) == ["14", "15", "16"]
+  expect Boundary.all.map(it => tab.has_text(css(".finding.level-{it.name}"), "point to 15,"))
+    == [true, false, true]
+  expect tab.texts(css(".total .count"))
+    == ["19,778 32.2%", "3,144 5.1%", "3,277 5.3%", "35,201 57.3%"]
 }
 
 test "a round that ends with no verdicts proposes nothing" {
@@ -66,13 +78,23 @@ test "the cutoffs reproduce every verdict of a panelist who holds to one standar
 
 test "a cutoff that was moved past its evidence is only a placeholder" {
   tab = open_report(["Ana"], [(14, :below_basic), (15, :advanced)])
+  expect tab.texts(css("h1")) == ["Passing begins at 15 out of 30."]
+  expect tab.texts(css(".cutoff")) == ["Unsupported", "15", "Unsupported"]
+  expect tab.has_text(css(".finding.level-advanced"), "its evidence. A placeholder of 16 stands")
+  expect tab.texts(css(".flag")) == ["15"]
+}
+
+test "there's no passing score if the end of the scale moves Proficient past its evidence" {
+  tab = open_report(["Ana"], [(29, :below_basic), (30, :advanced)])
   expect tab.texts(css("h1")) == ["This round can't say where passing begins."]
-  expect tab.texts(css(".cutoff")) == ["15", "Unsupported", "Unsupported"]
+  expect tab.texts(css(".lede"))
+    == ["Making room for the other levels moved Proficient past its evidence."]
+  expect tab.texts(css(".cutoff")) == ["Unsupported", "Unsupported", "30"]
   expect tab.has_text(
     css(".finding.level-proficient"),
-    "past its evidence. A placeholder of 16 stands",
+    "past its evidence. A placeholder of 29 stands",
   )
-  expect tab.texts(css(".flag")) == ["15"]
+  expect tab.texts(css(".flag")) == ["30"]
 }
 
 test "a cutoff that either panelist would have set alone is said to stay put" {
