@@ -16,8 +16,8 @@ pub view Headline(report: Report) {
     </p>
   } else {
     <h1 id="headline" tabindex="-1">"This round can't say where passing begins."</h1>
-    if caveat(report, :proficient) is some(reason) { <p class="lede">{reason}</p> }
   }
+  if caveat(report, :proficient) is some(text) { <p class="lede">{text}</p> }
 }
 
 pub view Findings(report: Report) {

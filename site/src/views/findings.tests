@@ -158,3 +158,12 @@ test "students who scored what the panel called Proficient don't fail to make ro
   expect tab.has_text(css(".finding.level-basic"), "past its evidence. A placeholder of 14 stands")
   expect tab.has_text(css(".finding.level-advanced"), "A placeholder of 30 stands")
 }
+
+test "if the scale has no room and passing has to move, the headline says so as its card does" {
+  tab = open_report(["Ana"], [(27, :basic), (29, :basic), (30, :proficient)])
+  moved = "The verdicts point to 30, but that would leave a level with no scores."
+  expect tab.texts(css("h1")) == ["Passing begins at 29 out of 30."]
+  expect tab.texts(css(".lede"))
+    == ["861 of 61,400 students (1.4%) would be Proficient or Advanced.", moved]
+  expect tab.has_text(css(".finding.level-proficient"), moved)
+}
