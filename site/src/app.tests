@@ -17,7 +17,7 @@ test "every screen fits a phone" {
 
 test "the flags of neighboring cutoffs don't overlap" {
   set_time_limit(120s)
-  tab = open_report(["Ana"], [(10, :below_basic), (20, :advanced)])
+  tab = open_report(["Ana"], [(11, :below_basic), (19, :advanced)])
   [first, second, third] = tab.bounding_boxes(css(".flag")) else panic("there are three flags")
   expect not first.overlaps(second) and not second.overlaps(third)
 }

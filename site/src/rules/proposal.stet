@@ -3,9 +3,21 @@ import ./curve { Curve, has_both_sides, overrules_fewest }
 import ./levels { Boundary, Cutoffs, Level, Score, score_count, top_score }
 import ./verdicts { Verdict }
 
+// A paper is only evidence for a cutoff that's within this many points of it.
+pub const near_points = 5
+
+pub type Side = under | over | both
+
 // A cutoff is `moved` off its curve's crossing when that would leave a level with no score, and is
-// `crowded_out` if the move takes it past all of its evidence.
-pub type Finding = at_crossing | moved(from: Score) | crowded_out | nothing_below | nothing_above
+// `crowded_out` if the move takes it past all of its evidence. `nothing_near` is for one that has
+// papers on both sides, but only distant ones on the side that's named.
+pub type Finding =
+  | at_crossing
+  | moved(from: Score)
+  | crowded_out
+  | nothing_below
+  | nothing_above
+  | nothing_near(Side)
 
 pub fn Finding.is_supported(self) -> Bool { self is :at_crossing | :moved(_) }
 
@@ -49,42 +61,63 @@ pub fn Proposal.is_settled(self, level: Level) -> Bool {
   }
 }
 
-// Only one finding fits any crossing and cutoff.
+spec fn has_near_under(verdicts: [Verdict], boundary: Boundary, cutoff: Int) -> Bool {
+  any low in verdicts {
+    1 <= cutoff - low.sample.score <= 5 and Int(low.level) <= Int(boundary)
+  }
+}
+
+spec fn has_near_over(verdicts: [Verdict], boundary: Boundary, cutoff: Int) -> Bool {
+  any high in verdicts {
+    0 <= high.sample.score - cutoff <= 5 and Int(high.level) > Int(boundary)
+  }
+}
+
+// Only one finding fits any verdicts, crossing and cutoff.
 spec fn Proposal.follows(self, verdicts: [Verdict], boundary: Boundary, crossing: Score?) -> Bool {
   cutoff = @cutoffs.at(boundary)
   was_moved = crossing is some(score) and score > 0 and 1 <= (cutoff - score).abs() <= 2
+  near = (has_near_under(verdicts, boundary, cutoff), has_near_over(verdicts, boundary, cutoff))
   @cutoffs.moved_only_for_room(boundary, crossing else top_score) and match @finding(boundary) {
-    :at_crossing => crossing == cutoff
-    :moved(from) => was_moved and crossing == from
+    :at_crossing => crossing == cutoff and near == (true, true)
+    :moved(from) => was_moved and crossing == from and near == (true, true)
     :crowded_out => was_moved and not has_both_sides(verdicts, boundary, cutoff)
     :nothing_below => crossing == 0
     :nothing_above => crossing is none
+    :nothing_near(side) => (crossing == cutoff or was_moved)
+      and has_both_sides(verdicts, boundary, cutoff)
+      and match side {
+        :under => near == (false, true)
+        :over => near == (true, false)
+        :both => near == (false, false)
+      }
   }
 }
 
 pub fn propose(verdicts: [Verdict]) -> Proposal {
-  // A supported cutoff has a paper under it that was judged to fall short, and a paper at or over
-  // it that was judged to make the level.
+  // Within five points of a supported cutoff, a paper under it was judged to fall short, and a
+  // paper at or over it was judged to make the level.
   claim every boundary: Boundary {
     if result.supported(boundary) is some(cutoff) {
       (any low in verdicts {
-        low.sample.score < cutoff and Int(low.level) <= Int(boundary)
+        cutoff - 5 <= low.sample.score < cutoff and Int(low.level) <= Int(boundary)
       })
         and (any high in verdicts {
-          high.sample.score >= cutoff and Int(high.level) > Int(boundary)
+          cutoff <= high.sample.score <= cutoff + 5 and Int(high.level) > Int(boundary)
         })
     }
   }
 
   // Each cutoff is at its own curve's crossing, or at most two points away to make room. It's only
-  // unsupported if the curve never crosses, or if that move takes it past its evidence.
+  // unsupported if the curve never crosses, if that move takes it past its evidence, or if its
+  // evidence is too far away.
   claim every boundary: Boundary {
     result.follows(verdicts, boundary, Curve(verdicts, boundary).crossing())
   }
 
   // Unless a cutoff had to move, no other would overrule fewer of the panel's verdicts.
   claim every boundary: Boundary {
-    if result.finding(boundary) == :at_crossing {
+    if Curve(verdicts, boundary).crossing() == result.cutoffs.at(boundary) {
       overrules_fewest(verdicts, boundary, result.cutoffs.at(boundary))
     }
   }
@@ -139,5 +172,17 @@ fn assess(verdicts: [Verdict], boundary: Boundary, crossing: Score?, cutoff: Sco
   has_low = verdicts.any(it => it.sample.score < cutoff and not it.level.reaches(boundary))
   has_high = verdicts.any(it => it.sample.score >= cutoff and it.level.reaches(boundary))
   if not (has_low and has_high) { return :crowded_out }
-  if score == cutoff { :at_crossing } else { :moved(score) }
+
+  low_is_near = verdicts.any(
+    it => cutoff - near_points <= it.sample.score < cutoff and not it.level.reaches(boundary)
+  )
+  high_is_near = verdicts.any(
+    it => cutoff <= it.sample.score <= cutoff + near_points and it.level.reaches(boundary)
+  )
+  match (low_is_near, high_is_near) {
+    (true, true) => if score == cutoff { :at_crossing } else { :moved(score) }
+    (false, true) => :nothing_near(:under)
+    (true, false) => :nothing_near(:over)
+    (false, false) => :nothing_near(:both)
+  }
 }

@@ -27,9 +27,27 @@ test "no verdicts, one score, or verdicts that run backward support nothing" {
 }
 
 test "a level that the panel never used still gets a score" {
-  proposal = propose(judged([(10, :below_basic), (20, :advanced)]))
+  proposal = propose(judged([(11, :below_basic), (19, :advanced)]))
   expect proposal.cutoffs == Cutoffs(14, 15, 16)
   expect findings(proposal) == [:moved(15), :at_crossing, :moved(15)]
+}
+
+test "a paper's distance is measured from where the cutoff stands after a move" {
+  // Both papers are five points from the crossing, so each move takes one out of reach.
+  proposal = propose(judged([(10, :below_basic), (20, :advanced)]))
+  expect proposal.cutoffs == Cutoffs(14, 15, 16)
+  expect findings(proposal) == [:nothing_near(:over), :at_crossing, :nothing_near(:under)]
+
+  // The 20 is six points over the crossing at 14, and Advanced's move brings it within reach.
+  nearer = judged(List.filled(3, (12, :below_basic)))
+    + judged([(12, :advanced), (12, :advanced), (20, :advanced)])
+  expect findings(propose(nearer)) == [:nothing_near(:over), :nothing_near(:over), :moved(14)]
+}
+
+test "a near paper is no evidence if its verdict disagrees with the cutoff" {
+  // Advanced moves to 16, and the only near paper under it was judged Advanced.
+  proposal = propose(judged([(3, :below_basic), (15, :advanced), (17, :basic), (18, :advanced)]))
+  expect proposal.cutoffs.advanced == 16 and proposal.finding(:advanced) == :nothing_near(:under)
 }
 
 test "a cutoff that is moved past the last judged paper loses its support" {
@@ -50,13 +68,17 @@ test "Proficient moves only to stay within 2 to 29" {
   expect findings(high) == [:moved(30), :moved(30), :at_crossing]
 }
 
-test "a cutoff that sits at its curve's crossing is always supported" (
+test "a cutoff that sits at its curve's crossing is supported just if it has near papers" (
   verdicts: List<Verdict>,
   boundary: Boundary,
 ) {
   proposal = propose(verdicts)
-  is_at_crossing = Curve(verdicts, boundary).crossing() == proposal.cutoffs.at(boundary)
-  expect is_at_crossing == (proposal.finding(boundary) == :at_crossing)
+  cutoff = proposal.cutoffs.at(boundary)
+  is_at_crossing = Curve(verdicts, boundary).crossing() == cutoff
+  offsets = verdicts.map(it => (it.sample.score - cutoff, it.level.reaches(boundary)))
+  is_near = offsets.any(it => it is (-5..=-1, false)) and offsets.any(it => it is (0..=5, true))
+  expect (is_at_crossing and is_near) == (proposal.finding(boundary) == :at_crossing)
+  if is_at_crossing and not is_near { expect proposal.finding(boundary) is :nothing_near(_) }
 }
 
 test "the order of the verdicts makes no difference" (verdicts: List<Verdict>) {

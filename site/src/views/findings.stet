@@ -1,6 +1,7 @@
 // The top of the report: where passing begins, and a card for each boundary.
 import ../rules/influence { dependence }
 import ../rules/levels { Boundary, Score, top_score }
+import ../rules/proposal { near_points }
 import ../rules/report { Report }
 import ../rules/students
 
@@ -71,11 +72,17 @@ fn caveat(report: Report, boundary: Boundary) -> Text? {
   if report.verdicts.is_empty() { return "No paper was judged." }
 
   level = boundary.level.title
+  would_be = "The cutoff would be {report.proposal.cutoffs.at(boundary)}"
+  under = "no paper within {near_points} points under it was judged to fall short of {level}"
+  over = "no paper at it or within {near_points} points over it was judged to reach {level}"
   match report.proposal.finding(boundary) {
     :at_crossing => none
     :moved(from) => "The verdicts point to {from}, but that would leave a level with no scores."
     :crowded_out => "Making room for the other levels moved {level} past its evidence."
     :nothing_below => "On balance, the panel found no score low enough to fall short of {level}."
     :nothing_above => "On balance, the panel found no score high enough for {level}."
+    :nothing_near(:under) => "{would_be}, but {under}."
+    :nothing_near(:over) => "{would_be}, but {over}."
+    :nothing_near(:both) => "{would_be}, but {under}, and {over}."
   }
 }

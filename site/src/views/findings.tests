@@ -1,5 +1,8 @@
 import test_tabs { css }
+import ../rules/examples { judged }
 import ../rules/levels { Cutoffs, Level }
+import ../rules/panel { Panel }
+import ../rules/proposal { propose }
 import ./acting { give, mark, open_report, open_thin_example, open_with, open_worked_example }
 
 with test_tabs
@@ -36,7 +39,7 @@ test "a boundary without judged papers on both sides is reported as unsupported"
 }
 
 test "a cutoff that was moved to keep the order says so" {
-  tab = open_report(["Ana"], [(10, :below_basic), (20, :proficient)])
+  tab = open_report(["Ana"], [(11, :below_basic), (19, :proficient)])
   expect tab.texts(css(".cutoff")) == ["14", "15", "Unsupported"]
   expect tab.has_text(css(".finding.level-basic"), "The verdicts point to 15")
 }
@@ -120,19 +123,34 @@ test "a panel that judged nothing isn't said to have found anything" {
     == ["No paper was judged. A placeholder of 28 stands in, so that every score has a level."]
 }
 
-// Whether the verdicts bear out this reason for having no passing score. It doesn't use the curves.
+fn none_under(level: Str) -> Text {
+  "no paper within 5 points under it was judged to fall short of {level}"
+}
+
+fn none_over(level: Str) -> Text {
+  "no paper at it or within 5 points over it was judged to reach {level}"
+}
+
+// Whether the verdicts bear out this reason for having no passing score. It only uses the curves to
+// learn where the placeholder is.
 fn is_true_reason(reason: Str, calls: [(Score, Level)]) -> Bool {
   passes = calls.filter(((_, level)) => level is :proficient | :advanced).map(it => it.0)
   misses = calls.filter(((_, level)) => level is :below_basic | :basic).map(it => it.0)
   scores = passes + misses
   if scores.is_empty() { return reason == "No paper was judged." }
 
+  cutoff = propose(judged(calls)).cutoffs.proficient
   if scores.all(from => passes.count(it => it >= from) < misses.count(it => it >= from)) {
     reason == "On balance, the panel found no score high enough for Proficient."
   } else if scores.all(to => passes.count(it => it <= to) >= misses.count(it => it <= to)) {
     reason == "On balance, the panel found no score low enough to fall short of Proficient."
-  } else {
+  } else if misses.all(it => it >= cutoff) or passes.all(it => it < cutoff) {
     reason == "Making room for the other levels moved Proficient past its evidence."
+  } else {
+    var lacks = List<Text>()
+    if not misses.any(it => cutoff - it is 1..=5) { lacks.push(none_under("Proficient")) }
+    if not passes.any(it => it - cutoff is 0..=5) { lacks.push(none_over("Proficient")) }
+    reason == "The cutoff would be {cutoff}, but {lacks.join(", and ")}."
   }
 }
 
@@ -146,6 +164,26 @@ test "whenever there's no passing score, the headline and the card give the true
   if tab.is_visible("This round can't say where passing begins.") {
     [reason] = tab.texts(css(".lede")) else panic("there is one line under the headline")
     expect is_true_reason(reason, calls) and tab.has_text(css(".finding.level-proficient"), reason)
+  }
+}
+
+// This draws no page, so it can try many more rounds.
+test "the reason is true of distant papers too, and at the ends of the scale" {
+  scores: List<Score> = [0, 1, 12, 18, 29, 30]
+  levels: List<Level?> = [none, :basic, :proficient]
+  given = [each(levels), each(levels), each(levels), each(levels), each(levels), each(levels)]
+  calls = [0, 1, 2, 3, 4, 5].filter_map(at => (scores[at], try given[at]))
+  verdicts = judged(calls)
+  report = Report {
+    panel: Panel { members: [], length: :short },
+    seed: 0,
+    verdicts,
+    proposal: propose(verdicts),
+    influences: [],
+  }
+
+  if report.proposal.supported(:proficient) is none {
+    expect caveat(report, :proficient) is some(reason) and is_true_reason(reason, calls)
   }
 }
 
@@ -166,4 +204,45 @@ test "if the scale has no room and passing has to move, the headline says so as 
   expect tab.texts(css(".lede"))
     == ["861 of 61,400 students (1.4%) would be Proficient or Advanced.", moved]
   expect tab.has_text(css(".finding.level-proficient"), moved)
+}
+
+test "one distant paper on each side supports nothing" {
+  tab = open_report(["Ana"], [(0, :below_basic), (30, :advanced)])
+  expect tab.texts(css("h1")) == ["This round can't say where passing begins."]
+  expect tab.texts(css(".lede"))
+    == ["The cutoff would be 15, but {none_under("Proficient")}, and {none_over("Proficient")}."]
+  for (level, placeholder) in [("Basic", 14), ("Proficient", 15), ("Advanced", 16)] {
+    expect tab.texts(css(".finding.level-{level.lower_ascii()} p")) == [
+      "Unsupported",
+      "The cutoff would be {placeholder}, but {none_under(level)}, and {none_over(level)}. "
+        + "A placeholder of {placeholder} stands in, so that every score has a level.",
+    ]
+  }
+
+  expect tab.texts(css(".total .note")) == List.filled(4, Text("Rests on an unsupported boundary."))
+  expect tab.count(css(".uncertain")) == 31 and tab.count(css(".flag")) == 0
+  for button in ["Next round", "End early", "End the round"] { tab.click(button) }
+  expect tab.is_visible("Round 1: ? · ? · ?")
+}
+
+test "a paper that's exactly five points away is near enough" {
+  tab = open_report(["Ana"], [(10, :basic), (20, :proficient)])
+  expect tab.texts(css("h1")) == ["Passing begins at 15 out of 30."]
+}
+
+test "the headline and the card name just the side that lacks a near paper" {
+  far_under: List<(Score, Level)> = [(9, :basic), (20, :proficient)]
+  far_over: List<(Score, Level)> = [
+    (12, :basic), (12, :basic), (12, :proficient), (30, :proficient),
+  ]
+  (calls, placeholder, lack) =
+    each((far_under, 15, none_under("Proficient")), (far_over, 17, none_over("Proficient")))
+  tab = open_report(["Ana"], calls)
+  reason = "The cutoff would be {placeholder}, but {lack}."
+  expect tab.texts(css("h1")) == ["This round can't say where passing begins."]
+  expect tab.texts(css(".lede")) == [reason]
+  expect tab.has_text(
+    css(".finding.level-proficient"),
+    "{reason} A placeholder of {placeholder} stands",
+  )
 }

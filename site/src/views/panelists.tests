@@ -1,5 +1,5 @@
 import test_tabs { BrowserTab, css }
-import ./acting { open_thin_example, open_worked_example }
+import ./acting { open_report, open_thin_example, open_worked_example }
 
 with test_tabs
 
@@ -19,5 +19,21 @@ test "no shift is measured to a placeholder" {
   expect rows(open_thin_example()) == [
     "Ana | 2 the same | Unsupported | Unsupported | Unsupported | Can't tell",
     "Ben | None given | Unsupported | 15 | Unsupported | 0",
+  ]
+}
+
+test "a cutoff loses its support without the panelist who judged its near papers" {
+  tab = open_report(
+    ["Ana", "Ben"],
+    [
+      (4, :below_basic), (11, :basic), (19, :proficient), (27, :advanced),  // Ana
+      (5, :below_basic), (9, :basic), (23, :proficient), (26, :advanced),   // Ben
+    ],
+  )
+  expect tab.texts(css(".cutoff")) == ["7", "15", "25"]
+  expect tab.has_text(css(".finding.level-proficient"), "Loses its support without Ana.")
+  expect rows(tab) == [
+    "Ana | 4 the same | 7 | Unsupported | 25 | Can't tell",
+    "Ben | 4 the same | 8 +1 | 15 | 23 −2 | 6,631",
   ]
 }
