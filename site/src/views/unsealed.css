@@ -23,6 +23,8 @@ li { margin: 0; }
 .scored { position: static; color: var(--red-pen); font: italic 700 1.4rem var(--font-heading); text-align: start; }
 .scored::after { content: ""; position: absolute; inset: 0; z-index: 1; cursor: pointer; }
 
+.asked { margin: 0; font: 0.98rem/1.3 var(--font-heading); }
+
 .said { display: flex; flex-wrap: wrap; gap: 0.2rem 1.25rem; font-size: 0.88rem; overflow-wrap: anywhere; }
 .excerpt .said { flex-direction: column; margin-top: auto; padding-top: 0.6rem; border-top: 1px solid #e6e0d0; }
 

@@ -2,6 +2,7 @@
 import icons { Icon }
 import widgets/dialog
 import ../papers/paper { make_up }
+import ../papers/questions { Question }
 import ../rules/archive { JudgedPaper }
 import ../rules/levels { Level }
 import ../rules/report { Report }
@@ -44,6 +45,7 @@ view Excerpt(report: Report, judged: JudgedPaper, question: Size, on.open) {
 
   <li class="excerpt light">
     <button class="plain scored" on.click={on.open()}>"Scored {judged.sample.score}"</button>
+    <p class="asked">{Question.all[question].prompt}</p>
     <Written answer={@work.answers[question]} hand={@work.hand}/>
     <Said report={report} verdicts={judged.verdicts}/>
   </li>

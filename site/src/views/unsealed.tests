@@ -46,3 +46,16 @@ test "each excerpt is from the paper that it opens" {
     tab.click("Close")
   }
 }
+
+test "each excerpt shows the question that it answers" {
+  tab = open_worked_example()
+  (asked, excerpts) = (tab.texts(css(".excerpt .asked")), tab.texts(css(".excerpt .answer")))
+  expect asked.size == 4
+    and asked[2] == "A theater has 24 rows of 36 seats. How many seats is that?"
+  for at, button in tab.texts(css(".scored")) {
+    tab.click(button)
+    place = answers(tab).find(excerpts[at]) else panic("the excerpt is from this paper")
+    expect tab.texts(css(".sheet .prompt"))[place].contains(asked[at])
+    tab.click("Close")
+  }
+}
