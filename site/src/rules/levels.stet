@@ -22,6 +22,8 @@ pub table Boundary | level: Level {
   advanced         | :advanced
 }
 
+pub Boundary is Json
+
 pub fn Level.reaches(self, boundary: Boundary) -> Bool { Int(self) >= Int(boundary.level) }
 
 // Each cutoff is the lowest score of its level.
