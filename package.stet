@@ -6,7 +6,7 @@ limits site
 
   // Scores stay hidden until the round ends, so the page may use just these functions of a round.
   // Before you list another that reads one, add it to `hides_its_scores` in round.stet.
-  only site/src/rules/round may use site/src/rules/round.stet except site/src/rules/round.Round.begin, site/src/rules/round.Round.sign_in, site/src/rules/round.Round.judge, site/src/rules/round.Round.take_back, site/src/rules/round.Round.end, site/src/rules/round.Round.reveal, site/src/rules/round.Round.is_same_as, site/src/rules/round.Round.desk, site/src/rules/round.Round.judged, site/src/rules/round.Round.planned, site/src/rules/round.Round.levels_given_by, site/src/rules/round.Round.can_take_back, site/src/rules/round.Round.has_heard_from_a_person
+  only site/src/rules/round may use site/src/rules/round.stet except site/src/rules/round.Round.begin, site/src/rules/round.Round.sign_in, site/src/rules/round.Round.judge, site/src/rules/round.Round.take_back, site/src/rules/round.Round.end, site/src/rules/round.Round.reveal, site/src/rules/round.Round.is_same_as, site/src/rules/round.Round.desk, site/src/rules/round.Round.judged, site/src/rules/round.Round.pinpointed, site/src/rules/round.Round.papers_each, site/src/rules/round.Round.planned, site/src/rules/round.Round.levels_given_by, site/src/rules/round.Round.can_take_back, site/src/rules/round.Round.has_heard_from_a_person
 
   // Nor may a view end a copy of the round, deal its papers again, or look up an answer's marks.
   only site/src/study may use site/src/rules/round.Round.end

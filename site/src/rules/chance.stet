@@ -3,6 +3,7 @@ import random
 
 pub type Seed = u32
 
+// Adding a purpose would change every generator, and so rewrite the papers of saved rounds.
 pub type Purpose = opening | dealing | judging | writing
 
 // Returns the generator for the given occasion of one purpose, which no other occasion shares.

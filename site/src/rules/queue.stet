@@ -3,6 +3,7 @@ import ../papers/paper { make_up, reads_the_same }
 import ./chance { Seed, dice }
 import ./curve { Curve }
 import ./levels { Boundary, Score, score_count, top_score }
+import ./pinpoint { Pinpoint }
 import ./verdicts { Sample, Verdict }
 
 // Everyone's first papers come one from each of these ranges, in a shuffled order.
@@ -25,6 +26,21 @@ pub fn next_sample(seed: Seed, verdicts: [Verdict], seat: Size) -> Sample {
   while seen.has(make_up(seed, sample).paper.answers) { sample.version += 1 }
 
   sample
+}
+
+// Each panelist goes through a pinpointing's papers in their own shuffled order.
+pub fn next_of_eight(eight: Pinpoint, seed: Seed, verdicts: [Verdict], seat: Size) -> Sample {
+  claim eight.papers.has(result)
+  claim every verdict in verdicts {
+    verdict.seat != seat or not reads_the_same(eight.seed, verdict.sample, result)
+  }
+
+  own = verdicts.filter(verdict => verdict.seat == seat)
+  seen = own.map(verdict => make_up(eight.seed, verdict.sample).paper.answers)
+  var order = copy eight.papers, shuffler = dice(seed, :opening, seat)
+  shuffler.shuffle(edit order)
+  order.first_where(sample => not seen.has(make_up(eight.seed, sample).paper.answers))
+    else panic("nobody is dealt a ninth paper")
 }
 
 fn next_score(seed: Seed, verdicts: [Verdict], seat: Size) -> Score {

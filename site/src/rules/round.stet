@@ -1,12 +1,13 @@
-// One round of judging. Its verdicts and its seed are private, and apart from its saved form, only
-// `reveal` gives out a score.
+// One round of judging, or one pinpointing, which is judged in the same way. Its verdicts, its seed
+// and its papers are private, and apart from its saved form, only `reveal` gives out a score.
 import json { Json }
 import ../papers/paper { Paper, make_up, reads_the_same }
 import ./chance { Seed, dice }
-import ./levels { Level }
+import ./levels { Boundary, Level }
 import ./panel { Panel, max_members }
-import ./queue { next_sample }
-import ./verdicts { Verdict }
+import ./pinpoint { Pinpoint, papers_in_all }
+import ./queue { next_of_eight, next_sample }
+import ./verdicts { Sample, Verdict }
 
 pub const papers_a_turn = 4
 
@@ -16,18 +17,32 @@ pub type Round {
   pub readonly signed_in: Size? = none,  // The seat of the last person to start a turn.
   seed: Seed,
   verdicts: List<Verdict>,
+  pinpoint: Pinpoint? = none,
 }
   claim 1 <= @panel.members.size <= max_members
   // Panelists take turns in the order of their seats, and nobody is skipped.
   claim every at, verdict in @verdicts { verdict.seat == at / papers_a_turn % @panel.members.size }
+  // In a pinpointing, a panelist judges only its eight papers, and none of them twice.
+  claim if @pinpoint is some(eight) { are_once_each(@verdicts, eight.papers) }
   // A round keeps its panel and its papers, and nothing in it changes once the scores are out.
   claim every pub method {
-    @panel == old @panel and @seed == old @seed and if old @has_ended { identical(self, old self) }
+    @panel == old @panel
+      and @seed == old @seed
+      and @pinpoint == old @pinpoint
+      and if old @has_ended { identical(self, old self) }
   }
   claim every pub method except [end] { @has_ended == old @has_ended }
   claim every pub method except [sign_in] { @signed_in == old @signed_in }
 
 pub Round is Json
+
+fn are_once_each(verdicts: [Verdict], papers: [Sample]) -> Bool {
+  every at, verdict in verdicts {
+    papers.has(verdict.sample) and every earlier in 0..at {
+      verdicts[earlier].seat != verdict.seat or verdicts[earlier].sample != verdict.sample
+    }
+  }
+}
 
 spec fn Round.is_person(self, seat: Size) -> Bool { @panel.members.get(seat)?.reader == :person }
 
@@ -46,7 +61,7 @@ spec fn Round.carries_on_from(self, kept: [Verdict]) -> Bool {
     and every at in kept.size..@verdicts.size {
       at < @planned() and every earlier in 0..at {
         @verdicts[earlier].seat != @verdicts[at].seat
-          or not reads_the_same(@seed, @verdicts[earlier].sample, @verdicts[at].sample)
+          or not reads_the_same(@paper_seed(), @verdicts[earlier].sample, @verdicts[at].sample)
       }
     }
 }
@@ -54,10 +69,14 @@ spec fn Round.carries_on_from(self, kept: [Verdict]) -> Bool {
 spec fn Round.waits_only_for_people(self) -> Bool { not @wants_more() or @is_person(@next_seat()) }
 
 // Returns none if the panel has a problem.
-pub fn Round.begin(take panel: Panel, seed: Seed) -> Round? {
+pub fn Round.begin(take panel: Panel, seed: Seed, take pinpoint: Pinpoint? = none) -> Round? {
   claim (result is none) == (panel.problem() is not none)
   claim if result is some(round) {
-    not round.has_ended and round.signed_in is none and round.panel == panel and round.seed == seed
+    not round.has_ended
+      and round.signed_in is none
+      and round.panel == panel
+      and round.seed == seed
+      and round.pinpoint == pinpoint
   }
 
   claim if result is some(round) {
@@ -65,7 +84,7 @@ pub fn Round.begin(take panel: Panel, seed: Seed) -> Round? {
   }
 
   if panel.problem() is not none { return none }
-  var round = Round { panel, has_ended: false, seed, verdicts: [] }
+  var round = Round { panel, has_ended: false, seed, verdicts: [], pinpoint }
   round.play_simulated_turns()
   round
 }
@@ -75,7 +94,16 @@ pub fn Round.is_same_as(self, other: Round) -> Bool { @seed == other.seed }
 
 pub fn Round.judged(self) -> Size { @verdicts.size }
 
-pub fn Round.planned(self) -> Int { @panel.members.size * @panel.length.papers_each }
+// This is none for an ordinary round.
+pub fn Round.pinpointed(self) -> Boundary? { @pinpoint?.boundary }
+
+pub fn Round.papers_each(self) -> Int {
+  claim result == if @pinpoint is none { @panel.length.papers_each } else { 8 }
+
+  if @pinpoint is none { @panel.length.papers_each } else { papers_in_all }
+}
+
+pub fn Round.planned(self) -> Int { @panel.members.size * @papers_each() }
 
 pub fn Round.levels_given_by(self, seat: Size) -> List<Level> {
   @verdicts.filter(verdict => verdict.seat == seat).map(verdict => verdict.level)
@@ -85,12 +113,10 @@ pub fn Round.levels_given_by(self, seat: Size) -> List<Level> {
 pub data Desk { seat: Size, paper: Paper }
 
 pub fn Round.desk(self) -> Desk? {
-  claim (result is none)
-    == (@has_ended or @verdicts.size >= @panel.members.size * @panel.length.papers_each)
+  claim (result is none) == (@has_ended or @verdicts.size >= @panel.members.size * @papers_each())
 
   if not @wants_more() { return none }
-  seat = @next_seat()
-  Desk { seat, paper: make_up(@seed, next_sample(@seed, @verdicts, seat)).paper }
+  Desk { seat: @next_seat(), paper: make_up(@paper_seed(), @waiting_sample()).paper }
 }
 
 // When several people share the screen, each says that it's them before their turn.
@@ -114,7 +140,7 @@ pub fn Round.judge(edit self, seen: Desk, level: Level) {
     @verdicts.get(at) is some(given)
       and given.seat == seen.seat
       and given.level == level
-      and make_up(@seed, given.sample).paper == seen.paper
+      and make_up(@paper_seed(), given.sample).paper == seen.paper
   }
 
   claim if is_accepted { @is_simulated_from(at + 1) and @waits_only_for_people() }
@@ -161,25 +187,33 @@ pub fn Round.end(edit self) {
   @has_ended = true
 }
 
-pub data Revealed { panel: Panel, seed: Seed, verdicts: List<Verdict> }
+// The seed is the one that its papers were written with.
+pub data Revealed { panel: Panel, seed: Seed, verdicts: List<Verdict>, pinpoint: Pinpoint? }
 
 pub fn Round.reveal(self) -> Revealed? {
   claim (result is none) == not @has_ended
   claim if result is some(shown) {
-    shown.verdicts == @verdicts and shown.panel == @panel and shown.seed == @seed
+    shown.verdicts == @verdicts
+      and shown.panel == @panel
+      and shown.pinpoint == @pinpoint
+      and shown.seed == (@pinpoint?.seed else @seed)
   }
 
-  if @has_ended { Revealed { panel: @panel, seed: @seed, verdicts: @verdicts } } else { none }
+  if not @has_ended { return none }
+  Revealed { panel: @panel, seed: @paper_seed(), verdicts: @verdicts, pinpoint: @pinpoint }
 }
 
 // Whatever their seeds and scores, two open rounds in which one panel gave the same levels answer
-// every question alike, apart from what the waiting student wrote.
+// every question alike, apart from what the waiting student wrote. So do two pinpointings of one
+// boundary, whatever their papers.
 pub proof fn hides_its_scores(a: Round, b: Round, seat: Size) {
   require not a.has_ended and not b.has_ended and a.panel == b.panel
+  require a.pinpoint?.boundary == b.pinpoint?.boundary
   require a.verdicts.map(it => it.level) == b.verdicts.map(it => it.level)
 
   claim a.reveal() is none and b.reveal() is none
   claim a.judged() == b.judged() and a.planned() == b.planned()
+  claim a.pinpointed() == b.pinpointed() and a.papers_each() == b.papers_each()
   claim a.levels_given_by(seat) == b.levels_given_by(seat)
   claim a.can_take_back(seat) == b.can_take_back(seat)
   claim a.has_heard_from_a_person() == b.has_heard_from_a_person()
@@ -207,14 +241,22 @@ fn Round.wants_more(self) -> Bool { not @has_ended and @judged() < @planned() }
 
 fn Round.next_seat(self) -> Size { @verdicts.size / papers_a_turn % @panel.members.size }
 
+// A pinpointing has luck of its own, but its papers are written with its round's seed.
+fn Round.paper_seed(self) -> Seed { @pinpoint?.seed else @seed }
+
+fn Round.waiting_sample(self) -> Sample {
+  match @pinpoint {
+    some(eight) => next_of_eight(eight, @seed, @verdicts, @next_seat())
+    none => next_sample(@seed, @verdicts, @next_seat())
+  }
+}
+
 fn Round.latest_by_a_person(self) -> Size? {
   @verdicts.find_last_where(verdict => @panel.members[verdict.seat].reader == :person)
 }
 
 fn Round.record(edit self, level: Level) {
-  seat = @next_seat()
-  sample = next_sample(@seed, @verdicts, seat)
-  @verdicts.push(Verdict { seat, sample, level })
+  @verdicts.push(Verdict { seat: @next_seat(), sample: @waiting_sample(), level })
 }
 
 fn Round.play_simulated_turns(edit self) {
@@ -224,7 +266,7 @@ fn Round.play_simulated_turns(edit self) {
 
   while @wants_more() {
     seat = @next_seat()
-    score = next_sample(@seed, @verdicts, seat).score
+    score = @waiting_sample().score
     var rng = dice(@seed, :judging, @judged())
     level = @panel.members[seat].reader.simulate(score, edit rng) else return
     @record(level)

@@ -132,3 +132,50 @@ test "a panelist who is sent to the ends of the scale never reads the same answe
 
   expect papers.size == 32
 }
+
+// Its papers are scored 11 to 18.
+fn pinpointing_by(readers: [Reader], seed: Seed = 1) -> Round {
+  eight = Pinpoint(:proficient, 15, 7, [])
+  Round.begin(panel_of(readers, length: :thorough), seed, pinpoint: eight)
+    else panic("the panel is valid")
+}
+
+fn scores_read_by(round: Round, seat: Size) -> List<Int> {
+  round.verdicts.filter(it => it.seat == seat).map(it => Int(it.sample.score))
+}
+
+test "in a pinpointing, everyone reads each of the eight once, whatever is taken back" (
+  seed: Seed,
+  moves: List<Level?>,
+) {
+  var round = pinpointing_by([:strict, :person, :erratic, :person], seed: seed)
+  for move in moves {
+    match move {
+      some(level) => judge_next(edit round, level)
+      none => round.take_back(if round.can_take_back(1) { 1 } else { 3 })
+    }
+  }
+
+  judge_next(edit round, :basic, times: 20)
+  expect round.desk() is none and round.judged() == 32
+  for seat in 0..4 {
+    expect scores_read_by(round, seat).sorted() == [11, 12, 13, 14, 15, 16, 17, 18]
+  }
+}
+
+test "each panelist has their own order, in which a paper's place says nothing about its score" {
+  var places = [0; 8]
+  for seed in 0..100 {
+    round = pinpointing_by(List.filled(4, Reader.moderate), seed: u32(seed))
+    orders = List.filled_by(4, seat => scores_read_by(round, seat))
+    expect Set.of(orders).size == 4
+    for order in orders { places[order.find(18) else panic("everyone reads it")] += 1 }
+  }
+
+  expect places.all(count => 30 <= count <= 70)
+}
+
+test "simulated colleagues judge a pinpointing's papers by their own standards" {
+  round = pinpointing_by([:lenient, :strict])
+  expect round.levels_given_by(0).has(:proficient) and not round.levels_given_by(1).has(:proficient)
+}
