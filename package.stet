@@ -11,6 +11,8 @@ limits site
   // Nor may a view end a copy of the round, deal its papers again, or look up an answer's marks.
   only site/src/study may use site/src/rules/round.Round.end
   only site/src/rules/round may use site/src/rules/queue.stet
+  only site/src/rules/report may use site/src/rules/pinpoint.Pinpoint.new
+  only site/src/study may use site/src/rules/report.Report.next_pinpoint
   only site/src/rules/round, site/src/rules/queue, site/src/rules/pinpoint, site/src/views/unsealed may use site/src/papers/paper.stet
   only site/src/papers/paper, site/src/views/welcome may use site/src/papers/questions.Question.answers
 

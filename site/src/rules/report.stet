@@ -1,70 +1,121 @@
-// Everything that a finished round found.
+// Everything that a finished round found, or a round and its pinpointings so far.
 import csv
 import ./chance { Seed }
 import ./influence { Influence, measure }
+import ./levels { Boundary }
 import ./panel { Panel }
+import ./pinpoint { Pinpoint }
 import ./proposal { Proposal, propose }
 import ./round { Revealed, Round }
-import ./verdicts { Verdict }
+import ./verdicts { Sample, Verdict }
+
+const tries_a_boundary = 2
 
 pub data Report {
   panel: Panel,
   seed: Seed,
+  sittings: List<Revealed>,  // The round, and then each of its pinpointings.
   verdicts: List<Verdict>,
   proposal: Proposal,
   influences: List<Influence>,
 }
 
-// The report has this round's verdicts, their proposal, and each seat's influence on that.
-spec fn Report.is_on(self, round: Revealed) -> Bool {
-  (@panel, @seed, @verdicts) == (round.panel, round.seed, round.verdicts)
-    and @proposal == propose(round.verdicts)
-    and @influences.size == round.panel.members.size
-    and every seat, found in @influences { found == measure(round.verdicts, @proposal, seat) }
+// The report has each verdict of its sittings once and no other, their proposal, and each seat's
+// influence on that.
+spec fn Report.is_whole(self) -> Bool {
+  @sittings.first() is some(round)
+    and (@panel, @seed) == (round.panel, round.seed)
+    and @verdicts == @sittings.flat_map(it => it.verdicts)
+    and @proposal == propose(@verdicts)
+    and @influences.size == @panel.members.size
+    and every seat, found in @influences { found == measure(@verdicts, @proposal, seat) }
 }
 
-pub fn Report.new(round: Revealed) -> Report {
-  claim result.is_on(round)
+pub fn Report.new(sittings: [Revealed]) -> Report {
+  require not sittings.is_empty()
+  claim result.sittings == sittings and result.is_whole()
 
-  whole = propose(round.verdicts)
-  influences =
-    List.filled_by(round.panel.members.size, seat => measure(round.verdicts, whole, seat))
-  Report {
-    panel: round.panel,
-    seed: round.seed,
-    verdicts: round.verdicts,
-    proposal: whole,
-    influences,
-  }
+  round = sittings[0]
+  verdicts = sittings.flat_map(it => it.verdicts)
+  whole = propose(verdicts)
+  influences = List.filled_by(round.panel.members.size, seat => measure(verdicts, whole, seat))
+  Report { panel: round.panel, seed: round.seed, sittings, verdicts, proposal: whole, influences }
 }
 
-// A report for each round so far. While the latest is open there are none, since even an earlier
-// one's marked papers would give scores away.
+// The sittings are the one that was held at this position, and those before it back to the nearest
+// that wasn't a pinpointing.
+spec fn lead_up_to(sittings: [Revealed], held: [Round], at: Int) -> Bool {
+  from = at + 1 - sittings.size
+  0 <= from <= at
+    and (from == 0 or sittings[0].pinpoint is none)
+    and every step, sitting in sittings {
+      held[from + step].reveal() == sitting and (step == 0 or sitting.pinpoint is not none)
+    }
+}
+
+// A report for each round and pinpointing so far. While the latest is open there are none, since
+// even an earlier one's marked papers would give scores away.
 pub fn reports_on(earlier: [Round], latest: Round) -> List<Report> {
   claim result.is_empty() == not latest.has_ended
-  claim if latest.reveal() is some(shown) { result.last() == Report(shown) }
+  claim if latest.reveal() is some(shown) { result.last()?.sittings.last() == shown }
+  claim every report in result { report.is_whole() }
 
-  // No finished round is left out, or reported under another's number.
+  // None is left out or out of order, and each counts its own round up to that point.
   claim if latest.has_ended and earlier.all(round => round.has_ended) {
-    result.size == earlier.size + 1 and every at, round in earlier {
-      round.reveal() is some(shown) and result[at] == Report(shown)
-    }
+    result.size == earlier.size + 1
+      and every at, report in result { lead_up_to(report.sittings, earlier + [latest], at) }
   }
 
-  last = latest.reveal() else return []
-  var reports = List<Report>()
-  for done, round in earlier {
-    invariant if earlier.all(it => it.has_ended) {
-      reports.size == done and every at in 0..done {
-        earlier[at].reveal() is some(shown) and reports[at] == Report(shown)
-      }
-    }
-
-    if round.reveal() is some(found) { reports.push(Report(found)) }
+  if not latest.has_ended { return [] }
+  held = earlier + [latest]
+  var reports = List<Report>(), sittings = List<Revealed>()
+  for round in held {
+    shown = round.reveal() else continue
+    if shown.pinpoint is none { sittings.clear() }
+    sittings.push(shown)
+    reports.push(Report(sittings))
   }
 
-  reports.push(Report(last))
   reports
+}
+
+// This is 0 for a round's own report, and then 1, 2 and so on.
+pub fn Report.pinpointings(self) -> Size { @sittings.size - 1 }
+
+// The pinpointing that this report followed, if any.
+pub fn Report.pinpoint(self) -> Pinpoint? { @sittings.last()?.pinpoint }
+
+pub fn Report.times_pinpointed(self, boundary: Boundary) -> Size {
+  @sittings.count(it => it.pinpoint?.boundary == boundary)
+}
+
+pub fn Report.can_pinpoint(self, boundary: Boundary) -> Bool {
+  @times_pinpointed(boundary) < tries_a_boundary
+}
+
+// The papers for a new pinpointing, unless the boundary has had its two.
+pub fn Report.next_pinpoint(self, boundary: Boundary) -> Pinpoint? {
+  claim (result is none) == (@sittings.count(it => it.pinpoint?.boundary == boundary) >= 2)
+  claim if result is some(eight) {
+    eight.boundary == boundary
+      and eight.seed == @seed
+      and eight.is_around(@proposal.cutoffs.at(boundary))
+  }
+
+  // The panel has judged none of them, and no report has shown it their scores.
+  claim if result is some(eight) {
+    eight.avoids(@verdicts.map(it => it.sample)) and every sitting in @sittings {
+      if sitting.pinpoint is some(earlier) { eight.avoids(earlier.papers) }
+    }
+  }
+
+  if not @can_pinpoint(boundary) { return none }
+  var known: List<Sample> = @verdicts.map(verdict => verdict.sample)
+  for sitting in @sittings {
+    if sitting.pinpoint is some(earlier) { known += earlier.papers }
+  }
+
+  Pinpoint(boundary, @proposal.cutoffs.at(boundary), @seed, known)
 }
 
 pub fn Report.name(self, seat: Size) -> Text { @panel.members[seat].name }
@@ -73,20 +124,28 @@ pub fn Report.simulated_verdicts(self) -> Size {
   @verdicts.count(verdict => @panel.members[verdict.seat].reader != :person)
 }
 
+const headings: List<Text> = ["Panelist", "Kind", "Score", "Version", "Verdict", "Pinpointing"]
+
 // A row for each verdict, in the order that they were given, so that the fit can be checked
-// elsewhere. A score and a version together name one paper.
+// elsewhere. A score and a version together name one paper. Only a pinpointing's has the last
+// column.
 pub fn Report.verdicts_as_csv(self) -> Text {
+  width = if @pinpointings() == 0 { 5 } else { 6 }
   var writer = csv.Writer.for_people(',', columns: [:words])
-  writer.write_row(["Panelist", "Kind", "Score", "Version", "Verdict"])
-  for verdict in @verdicts {
-    (member, sample) = (@panel.members[verdict.seat], verdict.sample)
-    writer.write_row([
-      member.name,
-      member.reader.title,
-      "{sample.score}",
-      "{sample.version + 1}",
-      verdict.level.title,
-    ])
+  writer.write_row(headings[..width])
+  for number, sitting in @sittings {
+    for verdict in sitting.verdicts {
+      (member, sample) = (@panel.members[verdict.seat], verdict.sample)
+      cells: List<Text> = [
+        member.name,
+        member.reader.title,
+        "{sample.score}",
+        "{sample.version + 1}",
+        verdict.level.title,
+        "{number}",
+      ]
+      writer.write_row(cells[..width])
+    }
   }
 
   "\u{feff}{writer.take_text()}"  // Excel needs this mark to read the names as UTF-8.

@@ -177,6 +177,7 @@ test "the reason is true of distant papers too, and at the ends of the scale" {
   report = Report {
     panel: Panel { members: [], length: :short },
     seed: 0,
+    sittings: [],
     verdicts,
     proposal: propose(verdicts),
     influences: [],

@@ -1,0 +1,78 @@
+import ../papers/paper { make_up }
+import ./panel { Panelist }
+
+const pair = Panel {
+  members: [Panelist { name: "Ana", reader: :person }, Panelist { name: "Bo", reader: :erratic }],
+  length: :short,
+}
+
+// Ana calls up to this many papers Basic, and then ends the sitting.
+fn sit(seed: Seed, papers: Int, pinpoint: Pinpoint? = none) -> Round {
+  var round = Round.begin(pair, seed, pinpoint: pinpoint) else panic("the panel is valid")
+  for _ in 0..papers {
+    if round.desk() is some(desk) { round.judge(desk, :basic) }
+  }
+
+  round.end()
+  round
+}
+
+fn reports_of(held: [Round]) -> List<Report> {
+  reports_on(held[..held.size - 1], held[held.size - 1])
+}
+
+fn words(seed: Seed, sample: Sample) -> List<Text> {
+  make_up(seed, sample).paper.answers.map(answer => answer.words)
+}
+
+type Papers = Int where 0 <= it <= 8
+
+// A step with no boundary is a new round.
+test "each report counts just its round so far, and leaves the earlier ones alone" (
+  seed: u16,
+  steps: [(Boundary?, Papers); 8],
+) {
+  set_time_limit(120s)
+  var held: List<Round> = [sit(seed, 4)]
+  var reports = reports_of(held), pinpointed = List<Boundary>()
+  var counted = copy reports[0].verdicts
+  var shown = counted.map(it => words(seed, it.sample))
+  for at, (choice, papers) in steps {
+    luck = u32(seed + at + 1)
+    var eight: Pinpoint? = none
+    if choice is some(boundary) {
+      eight = reports[reports.size - 1].next_pinpoint(boundary)
+      expect (eight is none) == (pinpointed.count(it => it == boundary) == 2)
+      dealt = eight else continue
+      fresh = dealt.papers.map(paper => words(dealt.seed, paper))
+      expect not fresh.any(paper => shown.has(paper))
+      shown += fresh
+      pinpointed.push(boundary)
+    } else {
+      (counted, shown, pinpointed) = ([], [], [])
+    }
+
+    held.push(sit(luck, papers, pinpoint: eight))
+    sitting = held[held.size - 1].reveal() else panic("it has ended")
+    counted += sitting.verdicts
+    shown += sitting.verdicts.map(it => words(sitting.seed, it.sample))
+    now = reports_of(held)
+    expect now[..now.size - 1] == reports and now.last()?.verdicts == counted
+    expect now.last()?.seed == sitting.seed
+    reports = now
+  }
+}
+
+test "only a pinpointing's download has the last column, which counts across the boundaries" {
+  var held: List<Round> = [sit(1, 1)]
+  for boundary in [Boundary.advanced, Boundary.basic] {
+    held.push(sit(2, 2, pinpoint: reports_of(held).last()?.next_pinpoint(boundary)))
+  }
+
+  files = reports_of(held).map(report => report.verdicts_as_csv().lines().map(it => Text(it)))
+  expect reports_of(held).all(report => report.verdicts_as_csv().starts_with("\u{feff}"))
+  header = "Panelist,Kind,Score,Version,Verdict"
+  expect files.map(lines => lines[0]) == [header, "{header},Pinpointing", "{header},Pinpointing"]
+  expect files[2][1] == "{files[0][1]},0" and files[2][..4] == files[1]
+  expect files[2][1..].map(line => Text(line.cut_last(',').1 else "")) == ["0", "1", "1", "2", "2"]
+}
