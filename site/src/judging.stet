@@ -2,7 +2,7 @@
 import widgets/dialog
 import widgets/shortcuts
 import ./rules/levels { Level }
-import ./rules/round { Desk }
+import ./rules/round { Desk, Round }
 import ./study
 
 pub live desk = study.current?.desk()
@@ -34,17 +34,26 @@ pub fn take_back() {
   if @at_screen is some(seat) { study.take_back(seat) }
 }
 
+pub fn noun_for(round: Round) -> Text {
+  if round.pinpointed() is none { "round" } else { "pinpointing" }
+}
+
 pub action end_round() {
   skip if running
 
   round = study.current else return
   left = round.planned() - round.judged()
   if left > 0 {
-    detail = "That leaves {left.with_noun("paper", "papers")} unread, so a boundary may be "
-      + "unsupported. Once the scores are out, no verdict can be added or changed."
-    if not await dialog.confirm("End the round early?", detail: detail, accept: "End the round") {
-      return
+    cost = if round.pinpointed() is none {
+      "a boundary may be unsupported"
+    } else {
+      "some panelists will get no cutoff of their own"
     }
+
+    detail = "That leaves {left.with_noun("paper", "papers")} unread, so {cost}. "
+      + "Once the scores are out, no verdict can be added or changed."
+    end = "End the {noun_for(round)}"
+    if not await dialog.confirm("{end} early?", detail: detail, accept: end) { return }
   }
 
   study.end(round)

@@ -3,7 +3,7 @@ import json { Json }
 import storage
 import widgets/dialog
 import ./rules/chance { Seed }
-import ./rules/levels { Level }
+import ./rules/levels { Boundary, Level }
 import ./rules/panel { Panel, Panelist }
 import ./rules/report { Report, reports_on }
 import ./rules/round { Desk, Round }
@@ -14,6 +14,7 @@ const colleagues: List<Panelist> = [
   Panelist { name: "Mrs. Delgado", reader: :lenient },
 ]
 
+// A pinpointing is kept as a round, after the one that it belongs to.
 data Study { earlier: List<Round> = [], current: Round? = none }
 
 Study is Json
@@ -51,11 +52,13 @@ pub fn show_example() {
 
 pub fn hold_another_round() {
   latest = @current else return
-  next = Round.begin(latest.panel, new_seed()) else return
-  change(it => if latest.has_ended {
-    it.earlier.push(copy latest)
-    it.current = copy next
-  })
+  if Round.begin(latest.panel, new_seed()) is some(next) { follow_with(next) }
+}
+
+pub fn pinpoint(boundary: Boundary) {
+  latest = @reports.last() else return
+  eight = latest.next_pinpoint(boundary) else return
+  if Round.begin(latest.panel, new_seed(), pinpoint: eight) is some(next) { follow_with(next) }
 }
 
 // This asks first, unless only simulated verdicts would be lost.
@@ -103,6 +106,14 @@ pub fn cancel_round() {
 
 fn open(first: Round) {
   change(it => if it.current is none { it.current = copy first })
+}
+
+fn follow_with(next: Round) {
+  latest = @current else return
+  change(it => if latest.has_ended {
+    it.earlier.push(copy latest)
+    it.current = copy next
+  })
 }
 
 // Every change goes through here. If another tab has saved since this one last heard, the press was

@@ -83,3 +83,34 @@ pub fn open_worked_example() -> BrowserTab {
 pub fn open_thin_example() -> BrowserTab {
   open_report(["Ana", "Ben"], [(10, :basic), (20, :proficient)])
 }
+
+// The round that most of the pinpointing tests start from. Its cutoffs are 7, 15 and 25.
+pub fn open_rough_example() -> BrowserTab {
+  open_report(
+    ["Ana", "Ben"],
+    [
+      (4, :below_basic), (11, :basic), (19, :proficient), (27, :advanced),  // Ana
+      (5, :below_basic), (9, :basic), (23, :proficient), (26, :advanced),   // Ben
+    ],
+  )
+}
+
+pub data Reading { name: Text, score: Score, words: List<Text> }
+
+// Takes a pinpointing from its card to its report. Returns what was read, in order.
+pub fn pinpoint(tab: BrowserTab, boundary: Str, verdict: fn(Str, Score) -> Level) -> List<Reading> {
+  tab.click("Pinpoint {boundary}")
+  var readings = List<Reading>()
+  while not tab.is_visible("Break the seals") {
+    if tab.is_visible("Start my turn") { tab.click("Start my turn") }
+    name = Text(tab.texts(css("h1"))[0].cut(' ').0)
+    score = mark(tab)
+    readings.push(Reading { name, score, words: answers(tab) })
+    give(tab, verdict(name, score))
+  }
+
+  tab.click("Break the seals")
+  readings
+}
+
+pub fn proficient_if(passes: Bool) -> Level { if passes { :proficient } else { :basic } }

@@ -23,9 +23,11 @@ h1 em { color: var(--primary-text); font-style: normal; }
 .finding > * { margin: 0; }
 .finding p { grid-column: 1 / -1; color: var(--muted-foreground); overflow-wrap: anywhere; }
 .finding .cutoff { grid-column: 2; color: var(--level); font: 600 3rem/3.4rem var(--font-heading); }
+.finding .offer { grid-column: 1 / -1; margin-top: 0.5rem; color: var(--muted-foreground); }
 .unsupported { border-top-style: dashed; }
 .unsupported .cutoff { color: var(--foreground); font-size: 1.25rem; font-style: italic; font-weight: 400; }
 
 @media print {
   .finding { padding-inline: 0; }
+  .offer { display: none; }
 }

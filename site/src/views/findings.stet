@@ -4,6 +4,7 @@ import ../rules/levels { Boundary, Score, top_score }
 import ../rules/proposal { near_points }
 import ../rules/report { Report }
 import ../rules/students
+import ../study
 
 pub view Headline(report: Report) {
   if report.proposal.supported(:proficient) is some(cutoff) {
@@ -21,13 +22,13 @@ pub view Headline(report: Report) {
   if caveat(report, :proficient) is some(text) { <p class="lede">{text}</p> }
 }
 
-pub view Findings(report: Report) {
+pub view Findings(report: Report, is_latest: Bool) {
   <div class="findings">
-    for boundary in Boundary.all { <FindingCard report={report} boundary={boundary}/> }
+    for boundary in Boundary.all { <FindingCard report={report} boundary={boundary} is_latest={is_latest}/> }
   </div>
 }
 
-view FindingCard(report: Report, boundary: Boundary) {
+view FindingCard(report: Report, boundary: Boundary, is_latest: Bool) {
   live finding = report.proposal.finding(boundary)
   live cutoff = report.proposal.cutoffs.at(boundary)
 
@@ -51,7 +52,20 @@ view FindingCard(report: Report, boundary: Boundary) {
         }
       </p>
     }
+    if is_latest { <Offer report={report} boundary={boundary}/> }
   </section>
+}
+
+view Offer(report: Report, boundary: Boundary) {
+  <footer class="offer">
+    if report.can_pinpoint(boundary) {
+      <button aria-label="Pinpoint {boundary.level.title}" on.click={study.pinpoint(boundary)}>
+        "Pinpoint"
+      </button>
+    } else {
+      "{boundary.level.title} has been pinpointed twice, which is the most for one round."
+    }
+  </footer>
 }
 
 fn describe_dependence(report: Report, boundary: Boundary, cutoff: Score) -> Text {

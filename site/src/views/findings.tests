@@ -104,7 +104,7 @@ test "a cutoff that either panelist would have set alone is said to stay put" {
   turn: List<(Score, Level)> = [(4, :below_basic), (10, :basic), (20, :proficient), (28, :advanced)]
   tab = open_report(["Ana", "Ben"], turn + turn[..3])
   expect tab.texts(css(".cutoff")) == ["7", "15", "24"]
-  expect tab.texts(css(".finding p:last-child")) == [
+  expect tab.texts(css(".finding p:last-of-type")) == [
     "Stays put without any one panelist.",
     "Stays put without any one panelist.",
     "Loses its support without Ana.",
@@ -119,7 +119,7 @@ test "the headline doesn't say that papers are missing when they were outvoted" 
 
 test "a panel that judged nothing isn't said to have found anything" {
   tab = open_report(["Ana"], [])
-  expect tab.texts(css(".finding.level-basic p:last-child"))
+  expect tab.texts(css(".finding.level-basic p:last-of-type"))
     == ["No paper was judged. A placeholder of 28 stands in, so that every score has a level."]
 }
 

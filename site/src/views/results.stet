@@ -1,4 +1,4 @@
-// The screen of a finished round.
+// The screen of a finished round or pinpointing.
 import widgets/tooltips
 import ../rules/report { Report }
 import ../rules/verdicts { Sample }
@@ -8,7 +8,7 @@ import ./impact { Impact }
 import ./panelists { Panelists }
 import ./unsealed { Unsealed }
 
-pub view Results(report: Report) {
+pub view Results(report: Report, is_latest: Bool) {
   var opened: Sample? = none
 
   <div class="results">
@@ -16,7 +16,7 @@ pub view Results(report: Report) {
       <p class="eyebrow">{provenance(report)}</p>
       <Headline report={report}/>
     </header>
-    <Findings report={report}/>
+    <Findings report={report} is_latest={is_latest}/>
     <Curves report={report} on.open={@opened = value}/>
     <Impact proposal={report.proposal}/>
     <Panelists report={report}/>

@@ -3,6 +3,7 @@ aside { display: flex; flex-direction: column; gap: 1.1rem; }
 
 h1 { margin: 0 0 0.7rem; font-size: 1.5rem; overflow-wrap: anywhere; }
 h1 small { margin-inline-start: 0.4rem; color: var(--muted-foreground); font: 0.95rem var(--font-sans); letter-spacing: 0; }
+.aim { margin-bottom: 0.3rem; }
 
 .folder {
   position: relative;

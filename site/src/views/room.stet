@@ -1,4 +1,5 @@
-// The screen of an open round. It shows no score, and no verdict but the reader's own.
+// The screen of an open round or pinpointing. It shows no score, and no verdict but the reader's
+// own.
 import icons { Icon }
 import widgets/shortcuts
 import ../judging
@@ -10,11 +11,14 @@ import ./sheet { Sheet }
 pub view Room(round: Round) {
   <div class="room">
     <div>
+      if round.pinpointed() is some(boundary) {
+        <p class="eyebrow aim swatch level-{boundary.name}">"Pinpointing {boundary.level.title}"</p>
+      }
       if judging.reading is some(desk) {
         number = round.levels_given_by(desk.seat).size + 1
         <h1 aria-live="polite">
           "{round.panel.members[desk.seat].name} "
-          <small>"Paper {number} of {round.panel.length.papers_each}"</small>
+          <small>"Paper {number} of {round.papers_each()}"</small>
         </h1>
         <div class="dealt" key={round.judged()}><Sheet paper={desk.paper}/></div>
       } else if judging.desk is some(desk) {
@@ -41,7 +45,9 @@ pub view Room(round: Round) {
         }
       </div>
       if not round.has_heard_from_a_person() {
-        <button class="link" on.click={study.cancel_round()}>"Cancel this round"</button>
+        <button class="link" on.click={study.cancel_round()}>
+          "Cancel this {judging.noun_for(round)}"
+        </button>
       }
     </aside>
   </div>
@@ -82,7 +88,7 @@ view Piles(given: [Level]) {
 view Roster(round: Round) {
   <ul class="roster" aria-label="The panel's progress">
     for seat, member in round.panel.members key seat {
-      (done, due) = (round.levels_given_by(seat).size, round.panel.length.papers_each)
+      (done, due) = (round.levels_given_by(seat).size, round.papers_each())
       <li aria-current={judging.desk?.seat == seat}>
         <span>
           {member.name} if member.reader != :person { <small>" simulated"</small> }

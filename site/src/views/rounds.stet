@@ -1,4 +1,4 @@
-// The finished rounds' reports, one at a time, and what can be done next.
+// The reports of the finished rounds and pinpointings, one at a time, and what can be done next.
 import browser
 import icons { Icon }
 import widgets/tabs
@@ -11,6 +11,7 @@ pub view Rounds(reports: [Report]) {
   var chosen: Size? = none
   live shown: Size = if @chosen is some(at) and at < reports.size { at } else { reports.size - 1 }
   live report = reports[@shown]
+  live is_latest = @shown + 1 == reports.size
 
   task announce {
     Window.focus("headline")
@@ -20,9 +21,7 @@ pub view Rounds(reports: [Report]) {
   <div class="actions">
     <button
       class="ghost"
-      on.click={Files.download(
-        File([@report.verdicts_as_csv()], "round-{@shown + 1}-verdicts.csv")
-      )}
+      on.click={Files.download(File([@report.verdicts_as_csv()], file_name(reports, @shown)))}
     >
       <Icon name={icons.download}/>"Verdicts"
     </button>
@@ -33,7 +32,7 @@ pub view Rounds(reports: [Report]) {
     <button class="primary" on.click={study.hold_another_round()}>"Next round"</button>
   </div>
   if reports.size == 1 {
-    <Results report={@report} key={@report.seed}/>
+    <Results report={@report} is_latest={@is_latest} key={@report.seed}/>
   } else {
     numbers: List<Size> = List.filled_by(reports.size, at => at)
     <tabs.Tabs
@@ -43,10 +42,29 @@ pub view Rounds(reports: [Report]) {
       selected={@shown}
       on.select={@chosen = value}
     >
-      view label(at) { "Round {at + 1}: {summary(reports[at])}" }
+      view label(at) { "{title(reports, at)}: {summary(reports[at])}" }
     </tabs.Tabs>
-    <tabs.Panel id="rounds"><Results report={@report} key={@report.seed}/></tabs.Panel>
+    <tabs.Panel id="rounds">
+      <Results report={@report} is_latest={@is_latest} key={(@report.seed, @shown)}/>
+    </tabs.Panel>
   }
+}
+
+// A pinpointing goes by the number of its round.
+fn round_number(reports: [Report], at: Size) -> Size {
+  reports[..at + 1].count(report => report.pinpoint() is none)
+}
+
+fn title(reports: [Report], at: Size) -> Text {
+  round = "Round {round_number(reports, at)}"
+  boundary = reports[at].pinpoint()?.boundary else return round
+  again = if reports[at].times_pinpointed(boundary) > 1 { " again" } else { "" }
+  "{round}, {boundary.level.title} pinpointed{again}"
+}
+
+fn file_name(reports: [Report], at: Size) -> Text {
+  (round, number) = ("round-{round_number(reports, at)}", reports[at].pinpointings())
+  if number == 0 { "{round}-verdicts.csv" } else { "{round}-pinpointing-{number}-verdicts.csv" }
 }
 
 fn summary(report: Report) -> Text {
