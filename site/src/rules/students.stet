@@ -50,4 +50,11 @@ pub fn changing_level(from: Cutoffs, to: Cutoffs) -> Int {
   count
 }
 
+// The students who reach one of these cutoffs, but not the other.
+pub fn changing_sides(from: Score, to: Score) -> Int {
+  claim result == those_with(score => (score >= from) != (score >= to))
+
+  by_score[min(from, to)..max(from, to)].sum()
+}
+
 pub fn percent(count: Int) -> Text { "{(100.0 * F64(count) / F64(total)).to_fixed(1)}%" }
