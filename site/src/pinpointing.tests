@@ -2,7 +2,7 @@
 import csv
 import test_tabs { BrowserTab, css, role }
 import ./views/acting {
-  Reading, answers, give, open_report, open_rough_example, pinpoint, proficient_if,
+  Reading, answers, give, open_report, open_rough_example, pinpoint, pinpoint_at_17, proficient_if,
 }
 
 with test_tabs
@@ -39,14 +39,6 @@ fn expect_eight_from(readings: [Reading], lowest: Int) {
   for reading in readings {
     expect read_by(readings, reading.name).map(it => it.words) == anas.map(it => it.words)
   }
-}
-
-fn pinpoint_at_17(tab: BrowserTab) -> List<Reading> {
-  pinpoint(
-    tab,
-    "Proficient",
-    (name, score) => proficient_if(score == 18 or (name, score) == ("Ana", 17)),
-  )
 }
 
 test "everyone reads the same eight papers, and the new report adds them to the round" {

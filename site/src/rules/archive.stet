@@ -4,9 +4,10 @@ import ./verdicts { Sample, Verdict }
 
 pub data JudgedPaper { sample: Sample, verdicts: List<Verdict> }
 
-// The papers are in order of score.
-pub fn gather(verdicts: [Verdict]) -> List<JudgedPaper> {
+// The papers are in order of score. Those that were `dealt` are there even if nobody judged them.
+pub fn gather(verdicts: [Verdict], dealt: [Sample] = []) -> List<JudgedPaper> {
   var by_sample = Map<Sample, List<Verdict>>()
+  for sample in dealt { by_sample[sample] = [] }
   for verdict in verdicts { by_sample.get_or_insert(verdict.sample, []).push(verdict) }
 
   papers = by_sample.map((sample, cast) => JudgedPaper {

@@ -114,3 +114,12 @@ pub fn pinpoint(tab: BrowserTab, boundary: Str, verdict: fn(Str, Score) -> Level
 }
 
 pub fn proficient_if(passes: Bool) -> Level { if passes { :proficient } else { :basic } }
+
+// This moves the rough example's Proficient from 15 to 17.
+pub fn pinpoint_at_17(tab: BrowserTab) -> List<Reading> {
+  pinpoint(
+    tab,
+    "Proficient",
+    (name, score) => proficient_if(score == 18 or (name, score) == ("Ana", 17)),
+  )
+}

@@ -1,11 +1,13 @@
 // The screen of a finished round or pinpointing.
 import widgets/tooltips
+import ../rules/outcome { outcome_of }
 import ../rules/report { Report }
 import ../rules/verdicts { Sample }
 import ./curves { Curves }
 import ./findings { Findings, Headline }
 import ./impact { Impact }
 import ./panelists { Panelists }
+import ./pinpointed { Pinpointed }
 import ./unsealed { Unsealed }
 
 pub view Results(report: Report, is_latest: Bool) {
@@ -17,6 +19,9 @@ pub view Results(report: Report, is_latest: Bool) {
       <Headline report={report}/>
     </header>
     <Findings report={report} is_latest={is_latest}/>
+    if outcome_of(report) is some(found) {
+      <Pinpointed report={report} found={found} on.open={@opened = value}/>
+    }
     <Curves report={report} on.open={@opened = value}/>
     <Impact proposal={report.proposal}/>
     <Panelists report={report}/>

@@ -10,7 +10,7 @@ import ../rules/verdicts { Sample, Verdict }
 import ./sheet { Sheet, Written }
 
 pub view Unsealed(report: Report, edit opened: Sample?) {
-  live papers = archive.gather(report.verdicts)
+  live papers = archive.gather(report.verdicts, dealt: report.pinpoint()?.papers else [])
   live disputed = archive.most_disputed(@papers, 4)
 
   <section class="part">
@@ -82,6 +82,7 @@ view Viewer(report: Report, papers: [JudgedPaper], at: Size, on.open: Sample?) {
 
 view Said(report: Report, verdicts: [Verdict]) {
   <ul class="said">
+    if verdicts.is_empty() { <li>"Nobody judged this paper."</li> }
     for level in Level.all {
       names = verdicts.filter(it => it.level == level).map(it => report.name(it.seat))
       if names.is_empty() { continue }

@@ -1,0 +1,142 @@
+import test_tabs { BrowserTab, css, role }
+import ./acting {
+  answers, give, mark, open_report, open_rough_example, pinpoint, pinpoint_at_17, proficient_if,
+}
+
+with test_tabs
+
+fn move(tab: BrowserTab) -> Text { tab.texts(css(".pinpointed hgroup p")).join("") }
+
+fn rows(tab: BrowserTab) -> List<Text> {
+  width = tab.count(css(".pinpointed thead th"))
+  tab.texts(css(".pinpointed tr > *")).chunks(width).map(cells => cells.join(" | "))
+}
+
+fn own_cutoffs(tab: BrowserTab) -> List<Text> { tab.texts(css(".own dt, .own dd, .own p")) }
+
+fn end_early(tab: BrowserTab) {
+  for button in ["End early", "End the pinpointing"] { tab.click(button) }
+}
+
+test "the section has the move, every verdict and each own cutoff, and only on its own report" {
+  tab = open_rough_example()
+  expect tab.count(css(".pinpointed")) == 0
+  _ = pinpoint_at_17(tab)
+  moved = "Proficient stood at 15 before, and now stands at 17. 6,648 students change sides."
+  expect move(tab) == moved and own_cutoffs(tab) == ["Ana", "17", "Ben", "18"]
+  expect rows(tab) == [
+    "Paper | Ana | Ben",
+    "Scored 11 | Basic | Basic",
+    "Scored 12 | Basic | Basic",
+    "Scored 13 | Basic | Basic",
+    "Scored 14 | Basic | Basic",
+    "Scored 15 | Basic | Basic",
+    "Scored 16 | Basic | Basic",
+    "Scored 17 | Proficient | Basic",
+    "Scored 18 | Proficient | Proficient",
+  ]
+
+  _ = pinpoint(tab, "Proficient", (name, _) => proficient_if(name == "Ana"))
+  expect move(tab)
+    == "Proficient stood at 17 before, and now stands at 17. No student changes sides."
+  expect own_cutoffs(tab) == ["Ana", "13 or lower", "Ben", "over 20"]
+  expect rows(tab)[1..] == List.filled_by(8, at => "Scored {13 + at} | Proficient | Basic")
+  tab.click(role(:tab, "Round 1, Proficient pinpointed: 7 · 17 · 25"))
+  expect move(tab) == moved and own_cutoffs(tab) == ["Ana", "17", "Ben", "18"]
+}
+
+test "an own cutoff follows the curve of verdicts that go back and forth" {
+  tab = open_rough_example()
+  _ = pinpoint(
+    tab,
+    "Proficient",
+    (name, score) => proficient_if(
+      if name == "Ana" { score is 13 | 16 | 17 | 18 } else { score is 12 | 14 | 16 | 18 }
+    ),
+  )
+  expect tab.texts(css("h1")) == ["Passing begins at 16 out of 30."]
+  expect move(tab)
+    == "Proficient stood at 15 before, and now stands at 16. 3,277 students change sides."
+  expect own_cutoffs(tab) == ["Ana", "16", "Ben", "12"]
+}
+
+test "another cutoff can move too, but only those who cross the pinpointed one are counted" {
+  tab = open_rough_example()
+  _ = pinpoint(tab, "Proficient", (_, it) => if it <= 13 {
+    :below_basic
+  } else {
+    proficient_if(it >= 17)
+  })
+
+  expect tab.texts(css(".cutoff")) == ["14", "17", "25"]
+  expect move(tab)
+    == "Proficient stood at 15 before, and now stands at 17. 6,648 students change sides."
+}
+
+test "no students are counted from a boundary that was unsupported" {
+  tab = open_report(["Ana"], [(0, :below_basic), (30, :advanced)])
+  _ = pinpoint(tab, "Proficient", (_, score) => proficient_if(score >= 16))
+  expect tab.is_visible("35,201 of 61,400 students (57.3%) would be Proficient or Advanced.")
+  expect move(tab) == "Proficient was Unsupported before, and now stands at 16."
+  expect tab.texts(css(".cutoff")) == ["Unsupported", "16", "Unsupported"]
+  expect tab.has_text(css(".finding.level-basic"), "A placeholder of 6 stands")
+  expect tab.has_text(css(".finding.level-advanced"), "A placeholder of 24 stands")
+}
+
+test "nor to one that has lost its support" {
+  tab = open_report(["Ana"], [(10, :basic), (20, :proficient)])
+  _ = pinpoint(tab, "Proficient", (_, _) => :basic)
+  _ = pinpoint(tab, "Proficient", (_, _) => :basic)
+  expect move(tab) == "Proficient stood at 19 before, and is now Unsupported."
+}
+
+test "each of the eight opens from the table as it was read, and so do the round's own papers" {
+  tab = open_rough_example()
+  tab.click(css("[data-score='19'] .tile"))
+  from_the_round = answers(tab)
+  tab.click("Close")
+  for reading in pinpoint_at_17(tab).filter(it => it.name == "Ben") {
+    tab.click("Open the paper that scored {reading.score}")
+    expect answers(tab) == reading.words and tab.count(css(".mark")) == 6
+    expect tab.texts(css(".score")) == ["Score {reading.score}"]
+    tab.click("Close")
+  }
+
+  tab.click(css("[data-score='19'] .tile"))
+  expect answers(tab) == from_the_round
+}
+
+test "after an early end, nobody who fell short has a cutoff, and even an unread paper opens" {
+  tab = open_rough_example()
+  for button in ["Pinpoint Advanced", "Start my turn"] { tab.click(button) }
+  var judged = List<Int>()
+  for _ in 0..3 {
+    judged.push(mark(tab))
+    give(tab, :advanced)
+  }
+
+  (unread, score) = (answers(tab), mark(tab))
+  end_early(tab)
+  expect own_cutoffs(tab)
+    == ["Ana and Ben didn't judge all eight papers, and so have no cutoff of their own."]
+  anas = List.filled_by(8, at => Text(if judged.has(21 + at) { "Advanced" } else { "Not judged" }))
+  expect rows(tab)[1..] == List.filled_by(8, at => "Scored {21 + at} | {anas[at]} | Not judged")
+  tab.click("Open the paper that scored {score}")
+  expect answers(tab) == unread and tab.is_visible("Nobody judged this paper.")
+}
+
+test "someone who finished before an early end still has their own cutoff" {
+  tab = open_rough_example()
+  tab.click("Pinpoint Basic")
+  for papers in [4, 4, 4, 3] {
+    tab.click("Start my turn")
+    give(tab, :basic, times: papers)
+  }
+
+  end_early(tab)
+  expect own_cutoffs(tab) == [
+    "Ana",
+    "3 or lower",
+    "Ben didn't judge all eight papers, and so has no cutoff of their own.",
+  ]
+}
