@@ -123,3 +123,17 @@ pub fn pinpoint_at_17(tab: BrowserTab) -> List<Reading> {
     (name, score) => proficient_if(score == 18 or (name, score) == ("Ana", 17)),
   )
 }
+
+// Opens the report of the longest round that eight simulated colleagues can hold.
+pub fn open_largest_report(name: fn(Int) -> Text) -> BrowserTab {
+  tab = open_tab("/")
+  for _ in 5..=8 { tab.click("Add a panelist") }
+  for number in 1..=8 {
+    tab.type("Name of panelist {number}", name(number))
+    tab.type("Kind of panelist {number}", "Erratic (simulated)")
+  }
+
+  for button in ["32", "Begin the round", "Break the seals"] { tab.click(button) }
+
+  tab
+}

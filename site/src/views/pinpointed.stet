@@ -20,11 +20,11 @@ pub view Pinpointed(report: Report, found: Outcome, on.open: Sample) {
 fn describe_move(found: Outcome) -> Text {
   before = found.before.map(score => "stood at {score}") else "was Unsupported"
   now = found.now.map(score => "now stands at {score}") else "is now Unsupported"
-  move = "{found.boundary.level.title} {before} before, and {now}."
+  move = "{found.boundary.level.title} {before} before, and {now}"
   match found.changing_sides {
-    none => move
-    some(0) => "{move} No student changes sides."
-    some(count) => "{move} {count.with_commas()} students change sides."
+    none => "{move}."
+    some(0) => "{move}, so no student changes sides."
+    some(count) => "{move}, so {count.with_commas()} students change sides."
   }
 }
 

@@ -1,6 +1,7 @@
 import test_tabs { BrowserTab, css, role }
 import ./acting {
-  answers, give, mark, open_report, open_rough_example, pinpoint, pinpoint_at_17, proficient_if,
+  answers, give, mark, open_largest_report, open_report, open_rough_example, pinpoint,
+  pinpoint_at_17, proficient_if,
 }
 
 with test_tabs
@@ -22,7 +23,7 @@ test "the section has the move, every verdict and each own cutoff, and only on i
   tab = open_rough_example()
   expect tab.count(css(".pinpointed")) == 0
   _ = pinpoint_at_17(tab)
-  moved = "Proficient stood at 15 before, and now stands at 17. 6,648 students change sides."
+  moved = "Proficient stood at 15 before, and now stands at 17, so 6,648 students change sides."
   expect move(tab) == moved and own_cutoffs(tab) == ["Ana", "17", "Ben", "18"]
   expect rows(tab) == [
     "Paper | Ana | Ben",
@@ -38,7 +39,7 @@ test "the section has the move, every verdict and each own cutoff, and only on i
 
   _ = pinpoint(tab, "Proficient", (name, _) => proficient_if(name == "Ana"))
   expect move(tab)
-    == "Proficient stood at 17 before, and now stands at 17. No student changes sides."
+    == "Proficient stood at 17 before, and now stands at 17, so no student changes sides."
   expect own_cutoffs(tab) == ["Ana", "13 or lower", "Ben", "over 20"]
   expect rows(tab)[1..] == List.filled_by(8, at => "Scored {13 + at} | Proficient | Basic")
   tab.click(role(:tab, "Round 1, Proficient pinpointed: 7 · 17 · 25"))
@@ -56,7 +57,7 @@ test "an own cutoff follows the curve of verdicts that go back and forth" {
   )
   expect tab.texts(css("h1")) == ["Passing begins at 16 out of 30."]
   expect move(tab)
-    == "Proficient stood at 15 before, and now stands at 16. 3,277 students change sides."
+    == "Proficient stood at 15 before, and now stands at 16, so 3,277 students change sides."
   expect own_cutoffs(tab) == ["Ana", "16", "Ben", "12"]
 }
 
@@ -70,7 +71,7 @@ test "another cutoff can move too, but only those who cross the pinpointed one a
 
   expect tab.texts(css(".cutoff")) == ["14", "17", "25"]
   expect move(tab)
-    == "Proficient stood at 15 before, and now stands at 17. 6,648 students change sides."
+    == "Proficient stood at 15 before, and now stands at 17, so 6,648 students change sides."
 }
 
 test "no students are counted from a boundary that was unsupported" {
@@ -139,4 +140,23 @@ test "someone who finished before an early end still has their own cutoff" {
     "3 or lower",
     "Ben didn't judge all eight papers, and so has no cutoff of their own.",
   ]
+}
+
+test "after the most pinpointings of the largest panel, the table fits a phone and a printout" {
+  set_time_limit(120s)
+  tab = open_largest_report(number => "W".repeat(23) + "{number}")
+  for boundary in ["Proficient", "Proficient", "Advanced", "Advanced", "Basic", "Basic"] {
+    for button in ["Pinpoint {boundary}", "Break the seals"] { tab.click(button) }
+  }
+
+  expect tab.is_visible("8 panelists · 640 verdicts, 640 simulated")
+  for (width, is_printing) in [(360, false), (800, false), (680, true)] {
+    tab.resize(width, 740)
+    tab.set_printing(is_printing)
+    boxes = tab.bounding_boxes(css(".pinpointed .swatch"))
+    expect boxes.size == 64
+      and boxes.all(box => box.width > 0.0 and box.x + box.width <= F64(width))
+    expect not tab.overflows_horizontally(css(".pinpointed"))
+    expect not tab.overflows_horizontally(css("[aria-label='Rounds']"))
+  }
 }
