@@ -1,5 +1,5 @@
 import test_tabs { css, open_tab, wait }
-import ./views/acting { open_report, open_worked_example }
+import ./views/acting { give, open_report, open_worked_example }
 
 with test_tabs
 
@@ -46,6 +46,20 @@ test "a saved round that breaks the rules is refused, and a new one can begin" {
   expect tab.is_visible("The round that was saved here can't be read.")
   tab.click("Begin the round")
   expect tab.texts(css("h1")) == ["You Paper 1 of 12"]
+}
+
+test "so is a saved pinpointing whose papers skip a score, or that has a verdict on another" {
+  tab = open_report(["Ana"], [(10, :basic), (20, :proficient)])
+  tab.click("Pinpoint Proficient")
+  give(tab, :basic)
+  saved = tab.stored(:local, "passing.study") else panic("the pinpointing was saved")
+  (good, bad) = each(
+    (`"papers":[{"score":11`, `"papers":[{"score":9`),
+    (`0},"level":"basic"}],"pinpoint"`, `7},"level":"basic"}],"pinpoint"`),
+  )
+  tab.store(:local, "passing.study", saved.replace(good, bad))
+  tab.reload()
+  expect tab.is_visible("The round that was saved here can't be read.")
 }
 
 test "the largest round runs to its end" {

@@ -1,5 +1,6 @@
-// Scores stay hidden until the round ends. These tests don't guess what a leak would look like.
-// They play one round on different papers, and expect only the students' own answers to differ.
+// Scores stay hidden until the round or pinpointing ends. These tests don't guess what a leak would
+// look like. They play one on different papers, and expect only the students' own answers to
+// differ.
 import json
 import test_tabs { BrowserTab, css, open_tab }
 import ./papers/questions { Question, full_marks }
@@ -7,7 +8,7 @@ import ./rules/chance { Seed }
 import ./rules/levels { Level, Score }
 import ./rules/panel { Panel, Panelist, Reader }
 import ./rules/round { Round }
-import ./views/acting { answers, give, mark }
+import ./views/acting { answers, give, mark, open_report }
 
 with test_tabs
 
@@ -136,4 +137,31 @@ fn pass_the_screen(seed: Seed) -> Watched {
 test "passing the screen on, or asking to end early, says nothing of the scores" {
   set_time_limit(120s)
   expect_alike([1, 2, 3].map(seed => pass_the_screen(u32(seed))))
+}
+
+// Each cutoff has eight scores of its own, and a different report behind it.
+fn pinpoint_around(cutoff: Score) -> Watched {
+  calls: List<(Score, Level)> = [(cutoff - 1, :basic), (cutoff, :proficient)]
+  tab = open_report(["Ana", "Ben"], calls, browser: "cutoff {cutoff}")
+  tab.click("Pinpoint Proficient")
+  var watched = Watched {}
+  for _ in 0..4 {
+    watched.look(tab)
+    tab.click("Start my turn")
+    for level in Level.all {
+      watched.look(tab)
+      give(tab, level)
+    }
+  }
+
+  expect tab.is_visible("Break the seals") and tab.is_visible("Pinpointing Proficient")
+  watched.look_closely(tab)
+  for button in ["Take back", "End early"] { tab.click(button) }
+  watched.look_closely(tab)
+  watched
+}
+
+test "an open pinpointing says nothing of its scores, or of the report that it began from" {
+  set_time_limit(120s)
+  expect_alike([pinpoint_around(6), pinpoint_around(23)])
 }

@@ -1,6 +1,6 @@
 // Several tabs share one saved study.
 import test_tabs { BrowserTab, css, open_tab, wait }
-import ./views/acting { give, open_with }
+import ./views/acting { answers, give, open_rough_example, open_with }
 
 with test_tabs
 
@@ -129,4 +129,56 @@ test "an open round that was saved without a sign-in goes on, once someone has s
   tab.click("Start my turn")
   give(tab, :basic)
   expect tab.texts(css(".done")) == ["4/12", "1/12"]
+}
+
+test "a tab that's behind can't begin a pinpointing over another, or bring back an old report" {
+  tab = open_rough_example()
+  shown = saved(tab)
+  var later = List<Text?>()
+  for button in ["Pinpoint Basic", "End early", "End the pinpointing", "Next round"] {
+    tab.click(button)
+    later.push(saved(tab))
+  }
+
+  for newer in later {
+    go_to(tab, shown)
+    tab.store(:local, "passing.study", newer, is_heard: false)
+    tab.click("Pinpoint Proficient")
+    expect saved(tab) == newer
+  }
+}
+
+test "two tabs share a pinpointing, and a question that's left open doesn't end the next one" {
+  tab = open_rough_example()
+  other = open_tab("/")
+  for button in ["Pinpoint Basic", "Start my turn"] { tab.click(button) }
+  give(other, :basic)
+  give(tab, :advanced)
+  expect tab.screen() == other.screen() and other.texts(css(".done")) == ["2/8", "0/8"]
+
+  tab.click("End early")
+  for button in ["End early", "End the pinpointing", "Pinpoint Basic"] { other.click(button) }
+  tab.click("End the pinpointing")
+  expect other.is_visible("Start my turn")
+}
+
+test "a round that was saved before there was pinpointing has the same papers, and can have one" {
+  tab = open_tab("/")
+  go_to(
+    tab,
+    `{"earlier":[],"current":{"panel":{"members":[{"name":"Ana","reader":"person"}],`
+      + `"length":"short"},"has_ended":false,"seed":3330359800,"verdicts":[`
+      + `{"seat":0,"sample":{"score":12,"version":0},"level":"basic"},`
+      + `{"seat":0,"sample":{"score":16,"version":0},"level":"basic"}]}}`,
+  )
+  expect answers(tab) == [
+    "I dont get fractions",
+    "0.65 is longer so its bigger",
+    "I went to a theater once and there was about 100",
+    "1 really big bus",
+    "432 cubes",
+    "Yes because Sam is smart",
+  ]
+  for button in ["End early", "End the round", "Pinpoint Advanced"] { tab.click(button) }
+  expect tab.texts(css("h1")) == ["Ana Paper 1 of 8"]
 }

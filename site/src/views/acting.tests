@@ -41,7 +41,7 @@ pub fn mark(tab: BrowserTab) -> Score {
 }
 
 // Opens the report of a round in which these people gave these verdicts, four to a turn.
-pub fn open_report(names: [Text], calls: [(Score, Level)]) -> BrowserTab {
+pub fn open_report(names: [Text], calls: [(Score, Level)], browser: Str = "tab") -> BrowserTab {
   members = names.map(name => json.fill(`{"name": ?, "reader": "person"}`, name)).join(",")
   var verdicts = List<Verdict>()
   for at, (score, level) in calls {
@@ -58,7 +58,7 @@ pub fn open_report(names: [Text], calls: [(Score, Level)]) -> BrowserTab {
     + `"has_ended": true, "seed": 1, "verdicts": `
     + json.encode(verdicts)
     + "}}"
-  tab = open_tab("/")
+  tab = open_tab("/", browser: browser)
   tab.store(:local, "passing.study", saved)
   tab
 }
