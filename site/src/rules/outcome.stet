@@ -89,9 +89,11 @@ fn own_cutoff(eight: Pinpoint, own: [Verdict]) -> OwnCutoff? {
 
   if own.size < papers_in_all { return none }
   fitted = Curve(own, eight.boundary)
-  match eight.papers.find_where(paper => fitted.at(paper.score).reaches_half()) {
-    some(0) => :or_lower(eight.papers[0].score)
-    some(at) => :at(eight.papers[at].score)
-    none => :over(eight.papers[papers_in_all - 1].score)
+  (first, last) = (eight.papers[0].score, eight.papers[papers_in_all - 1].score)
+  for score in first..=last {
+    if not fitted.at(score).reaches_half() { continue }
+    return if score == first { :or_lower(score) } else { :at(score) }
   }
+
+  :over(last)
 }

@@ -57,7 +57,12 @@ spec fn lead_up_to(sittings: [Revealed], held: [Round], at: Int) -> Bool {
 // even an earlier one's marked papers would give scores away.
 pub fn reports_on(earlier: [Round], latest: Round) -> List<Report> {
   claim result.is_empty() == not latest.has_ended
-  claim if latest.reveal() is some(shown) { result.last()?.sittings.last() == shown }
+  claim if latest.reveal() is some(shown) {
+    result.last() is some(last)
+      and last.sittings.last() == shown
+      and if shown.pinpoint is none { last.sittings.size == 1 }
+  }
+
   claim every report in result { report.is_whole() }
 
   // None is left out or out of order, and each counts its own round up to that point.
@@ -69,7 +74,13 @@ pub fn reports_on(earlier: [Round], latest: Round) -> List<Report> {
   if not latest.has_ended { return [] }
   held = earlier + [latest]
   var reports = List<Report>(), sittings = List<Revealed>()
-  for round in held {
+  for done, round in held {
+    invariant if held.all(it => it.has_ended) {
+      reports.size == done
+        and (if done == 0 { sittings.is_empty() } else { lead_up_to(sittings, held, done - 1) })
+        and every at, report in reports { lead_up_to(report.sittings, held, at) }
+    }
+
     shown = round.reveal() else continue
     if shown.pinpoint is none { sittings.clear() }
     sittings.push(shown)
@@ -111,7 +122,14 @@ pub fn Report.next_pinpoint(self, boundary: Boundary) -> Pinpoint? {
 
   if not @can_pinpoint(boundary) { return none }
   var known: List<Sample> = @verdicts.map(verdict => verdict.sample)
-  for sitting in @sittings {
+  for done, sitting in @sittings {
+    invariant every verdict in @verdicts { known.has(verdict.sample) }
+    invariant every passed in @sittings[..done] {
+      if passed.pinpoint is some(earlier) {
+        every paper in earlier.papers { known.has(paper) }
+      }
+    }
+
     if sitting.pinpoint is some(earlier) { known += earlier.papers }
   }
 

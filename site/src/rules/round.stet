@@ -203,6 +203,42 @@ pub fn Round.reveal(self) -> Revealed? {
   Revealed { panel: @panel, seed: @paper_seed(), verdicts: @verdicts, pinpoint: @pinpoint }
 }
 
+// Once a pinpointing has no paper waiting, every panelist has judged each of its eight just once.
+pub proof fn everyone_judges_all_eight(round: Round, eight: Pinpoint, seat: Size) {
+  require round.pinpoint == eight and seat < round.panel.members.size
+  require round.judged() >= round.planned()
+
+  spec own = round.verdicts.filter(it => it.seat == seat)
+  claim own.size == 8
+  claim every paper in eight.papers {
+    any verdict in own { verdict.sample == paper }
+  }
+
+  has_had_two_turns(round.verdicts, round.panel.members.size, seat)
+  own_papers_differ(round.verdicts, eight.papers, seat)
+  pigeonhole(own, it => it.sample, eight.papers)
+}
+
+proof fn has_had_two_turns(verdicts: [Verdict], seats: Size, seat: Size) {
+  require seat < seats <= max_members
+  require every at, verdict in verdicts { verdict.seat == at / papers_a_turn % seats }
+  claim verdicts.count(it => it.seat == seat)
+    >= min(4, max(0, verdicts.size - 4 * seat)) + min(4, max(0, verdicts.size - 4 * (seats + seat)))
+
+  if verdicts.size > 0 {
+    has_had_two_turns(verdicts[..verdicts.size - 1], seats, seat)
+  }
+}
+
+proof fn own_papers_differ(verdicts: [Verdict], papers: [Sample], seat: Size) {
+  require are_once_each(verdicts, papers)
+  claim verdicts.filter(it => it.seat == seat).all_distinct(it => it.sample)
+
+  if verdicts.size > 0 {
+    own_papers_differ(verdicts[..verdicts.size - 1], papers, seat)
+  }
+}
+
 // Whatever their seeds and scores, two open rounds in which one panel gave the same levels answer
 // every question alike, apart from what the waiting student wrote. So do two pinpointings of one
 // boundary, whatever their papers.

@@ -54,7 +54,12 @@ pub fn changing_level(from: Cutoffs, to: Cutoffs) -> Int {
 pub fn changing_sides(from: Score, to: Score) -> Int {
   claim result == those_with(score => (score >= from) != (score >= to))
 
-  by_score[min(from, to)..max(from, to)].sum()
+  var count = 0
+  for score in 0..score_count {
+    if min(from, to) <= score < max(from, to) { count += with_score(score) }
+  }
+
+  count
 }
 
 pub fn percent(count: Int) -> Text { "{(100.0 * F64(count) / F64(total)).to_fixed(1)}%" }

@@ -113,7 +113,9 @@ pub fn pinpoint(tab: BrowserTab, boundary: Str, verdict: fn(Str, Score) -> Level
   readings
 }
 
-pub fn proficient_if(passes: Bool) -> Level { if passes { :proficient } else { :basic } }
+pub fn proficient_if(passes: Bool) -> Level {
+  if passes { :proficient } else { :basic }
+}
 
 // This moves the rough example's Proficient from 15 to 17.
 pub fn pinpoint_at_17(tab: BrowserTab) -> List<Reading> {

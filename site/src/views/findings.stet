@@ -24,7 +24,9 @@ pub view Headline(report: Report) {
 
 pub view Findings(report: Report, is_latest: Bool) {
   <div class="findings">
-    for boundary in Boundary.all { <FindingCard report={report} boundary={boundary} is_latest={is_latest}/> }
+    for boundary in Boundary.all {
+      <FindingCard report={report} boundary={boundary} is_latest={is_latest}/>
+    }
   </div>
 }
 
