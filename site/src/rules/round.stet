@@ -214,8 +214,8 @@ pub proof fn everyone_judges_all_eight(round: Round, eight: Pinpoint, seat: Size
     any verdict in own { verdict.sample == paper }
   }
 
+  // They've given at least eight verdicts, on different papers, and there are only eight.
   has_had_two_turns(round.verdicts, round.panel.members.size, seat)
-  own_papers_differ(round.verdicts, eight.papers, seat)
   pigeonhole(own, it => it.sample, eight.papers)
 }
 
@@ -227,15 +227,6 @@ proof fn has_had_two_turns(verdicts: [Verdict], seats: Size, seat: Size) {
 
   if verdicts.size > 0 {
     has_had_two_turns(verdicts[..verdicts.size - 1], seats, seat)
-  }
-}
-
-proof fn own_papers_differ(verdicts: [Verdict], papers: [Sample], seat: Size) {
-  require are_once_each(verdicts, papers)
-  claim verdicts.filter(it => it.seat == seat).all_distinct(it => it.sample)
-
-  if verdicts.size > 0 {
-    own_papers_differ(verdicts[..verdicts.size - 1], papers, seat)
   }
 }
 
