@@ -10,20 +10,18 @@ h1 em { color: var(--primary-text); font-style: normal; }
 
 .finding {
   display: grid;
-  grid-template-columns: 1fr auto;
-  gap: 0.2rem 0.5rem;
-  align-content: start;
-  align-items: center;
+  align-content: space-between; /* The cards are equally tall, so this lines up their buttons. */
   padding: 0.7rem 1.25rem 1.1rem;
   border-top: 4px solid var(--level);
   border-radius: 0 0 var(--radius) var(--radius);
   background: var(--card);
 }
 
-.finding > * { margin: 0; }
+.facts { display: grid; grid-template-columns: 1fr auto; gap: 0.2rem 0.5rem; align-items: center; }
+.facts > * { margin: 0; }
 .finding p { grid-column: 1 / -1; color: var(--muted-foreground); overflow-wrap: anywhere; }
 .finding .cutoff { grid-column: 2; color: var(--level); font: 600 3rem/3.4rem var(--font-heading); }
-.finding .offer { grid-column: 1 / -1; margin-top: 0.5rem; color: var(--muted-foreground); }
+.finding .offer { margin-top: 0.7rem; color: var(--muted-foreground); }
 .unsupported { border-top-style: dashed; }
 .unsupported .cutoff { color: var(--foreground); font-size: 1.25rem; font-style: italic; font-weight: 400; }
 

@@ -35,25 +35,27 @@ view FindingCard(report: Report, boundary: Boundary, is_latest: Bool) {
   live cutoff = report.proposal.cutoffs.at(boundary)
 
   <section class="finding level-{boundary.name}" class.unsupported={not @finding.is_supported()}>
-    <h2>{boundary.level.title}</h2>
-    if @finding.is_supported() {
-      under = report.verdicts.count(verdict => verdict.sample.score < @cutoff)
-      <p class="cutoff">"{@cutoff}"</p>
-      <p>
-        "{under.with_noun("verdict", "verdicts")} on lower scores, {report.verdicts.size - under} from here up."
-      </p>
-      <p>{describe_dependence(report, boundary, @cutoff)}</p>
-    } else {
-      <p class="cutoff">"Unsupported"</p>
-    }
-    if caveat(report, boundary) is some(text) {
-      <p>
-        {text}
-        if not @finding.is_supported() {
-          " A placeholder of {@cutoff} stands in, so that every score has a level."
-        }
-      </p>
-    }
+    <div class="facts">
+      <h2>{boundary.level.title}</h2>
+      if @finding.is_supported() {
+        under = report.verdicts.count(verdict => verdict.sample.score < @cutoff)
+        <p class="cutoff">"{@cutoff}"</p>
+        <p>
+          "{under.with_noun("verdict", "verdicts")} on lower scores, {report.verdicts.size - under} from here up."
+        </p>
+        <p>{describe_dependence(report, boundary, @cutoff)}</p>
+      } else {
+        <p class="cutoff">"Unsupported"</p>
+      }
+      if caveat(report, boundary) is some(text) {
+        <p>
+          {text}
+          if not @finding.is_supported() {
+            " A placeholder of {@cutoff} stands in, so that every score has a level."
+          }
+        </p>
+      }
+    </div>
     if is_latest { <Offer report={report} boundary={boundary}/> }
   </section>
 }

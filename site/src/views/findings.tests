@@ -247,3 +247,13 @@ test "the headline and the card name just the side that lacks a near paper" {
     "{reason} A placeholder of {placeholder} stands",
   )
 }
+
+test "on a desktop, the Pinpoint buttons line up, however much each card says" {
+  set_time_limit(120s)
+  tab = open_report(["Ana"], [(11, :below_basic), (19, :proficient)])
+  for width in [900, 1280] {
+    tab.resize(width, 800)
+    heights = tab.bounding_boxes(css(".offer button")).map(box => box.y)
+    expect heights == List.filled(3, heights[0])
+  }
+}
