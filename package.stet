@@ -9,7 +9,8 @@ limits site
   only site/src/rules/round may use site/src/rules/round.stet except site/src/rules/round.Round.begin, site/src/rules/round.Round.sign_in, site/src/rules/round.Round.judge, site/src/rules/round.Round.take_back, site/src/rules/round.Round.end, site/src/rules/round.Round.reveal, site/src/rules/round.Round.is_same_as, site/src/rules/round.Round.desk, site/src/rules/round.Round.judged, site/src/rules/round.Round.pinpointed, site/src/rules/round.Round.papers_each, site/src/rules/round.Round.planned, site/src/rules/round.Round.levels_given_by, site/src/rules/round.Round.can_take_back, site/src/rules/round.Round.has_heard_from_a_person
 
   // Nor may a view end a copy of the round, deal its papers again, or look up an answer's marks.
-  only site/src/study may use site/src/rules/round.Round.end
+  only site/src/study, site/src/rules/study may use site/src/rules/round.Round.end
+  only site/src/study may use site/src/rules/study.stet
   only site/src/rules/round may use site/src/rules/queue.stet
   only site/src/rules/report may use site/src/rules/pinpoint.Pinpoint.new
   only site/src/study may use site/src/rules/report.Report.next_pinpoint

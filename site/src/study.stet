@@ -1,5 +1,4 @@
 // The page's state, which is kept in the browser: the panel being set up, and its rounds.
-import json { Json }
 import storage
 import widgets/dialog
 import ./rules/chance { Seed }
@@ -7,6 +6,7 @@ import ./rules/levels { Boundary, Level }
 import ./rules/panel { Panel, Panelist }
 import ./rules/report { Report, reports_on }
 import ./rules/round { Desk, Round }
+import ./rules/study { Study }
 
 const colleagues: List<Panelist> = [
   Panelist { name: "Ms. Okafor", reader: :moderate },
@@ -14,17 +14,12 @@ const colleagues: List<Panelist> = [
   Panelist { name: "Mrs. Delgado", reader: :lenient },
 ]
 
-// A pinpointing is kept as a round, after the one that it belongs to.
-data Study { earlier: List<Round> = [], current: Round? = none }
-
-Study is Json
-
 live saved_draft = storage.slot("passing.panel", Panel {
   members: [Panelist { name: "You", reader: :person }] + colleagues,
   length: :short,
 })
 
-live saved = storage.slot("passing.study", Study {})
+live saved = storage.slot("passing.study", Study())
 
 pub live draft = @saved_draft.value
 pub live current = @saved.value.current
@@ -78,43 +73,22 @@ pub action start_over() {
   }
 
   // If another tab has moved on in the meantime, the answer wasn't about what's saved now.
-  change(it => if it == seen { it = Study {} })
+  change(it => if it == seen { it = Study() })
 }
 
-pub fn sign_in(seat: Size) {
-  change(it => if edit it.current is some(round) { round.sign_in(seat) })
-}
+pub fn sign_in(seat: Size) { change(it => it.sign_in(seat)) }
 
-pub fn judge(seen: Desk, level: Level) {
-  change(it => if edit it.current is some(round) { round.judge(seen, level) })
-}
+pub fn judge(seen: Desk, level: Level) { change(it => it.judge(seen, level)) }
 
-pub fn take_back(seat: Size) {
-  change(it => if edit it.current is some(round) { round.take_back(seat) })
-}
+pub fn take_back(seat: Size) { change(it => it.take_back(seat)) }
 
-pub fn end(meant: Round) {
-  change(it => if edit it.current is some(round) and round.is_same_as(meant) { round.end() })
-}
+pub fn end(meant: Round) { change(it => it.end(meant)) }
 
-// Goes back to the last report, or to the form, from a round that was begun by mistake.
-pub fn cancel_round() {
-  round = @current else return
-  if round.has_ended or round.has_heard_from_a_person() { return }
-  change(it => it.current = it.earlier.pop())
-}
+pub fn cancel_round() { change(it => it.cancel_round()) }
 
-fn open(first: Round) {
-  change(it => if it.current is none { it.current = copy first })
-}
+fn open(first: Round) { change(it => it.open(first)) }
 
-fn follow_with(next: Round) {
-  latest = @current else return
-  change(it => if latest.has_ended {
-    it.earlier.push(copy latest)
-    it.current = copy next
-  })
-}
+fn follow_with(next: Round) { change(it => it.follow_with(next)) }
 
 // Every change goes through here. If another tab has saved since this one last heard, the press was
 // about something else, so it only brings this tab up to date.
