@@ -34,6 +34,8 @@ pub type Cutoffs {
 }
   claim 0 < @basic < @proficient < @advanced
 
+pub Cutoffs is Json
+
 // Turns any three wishes into cutoffs. Proficient's decides who passes, so where two collide it
 // stays put and the other gives way, unless the scale has no room for that.
 pub fn Cutoffs.new(basic: Int, proficient: Int, advanced: Int) -> Cutoffs {
