@@ -13,7 +13,7 @@ view Page() {
     </header>
     <main tabindex="-1">
       if not study.reports.is_empty() {
-        <Rounds reports={study.reports}/>
+        <Rounds reports={study.reports} adoptions={study.adoptions}/>
       } else if study.current is some(round) {
         <Room round={round}/>
       } else {

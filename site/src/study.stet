@@ -2,7 +2,7 @@
 import storage
 import widgets/dialog
 import ./rules/chance { Seed }
-import ./rules/levels { Boundary, Level }
+import ./rules/levels { Boundary, Cutoffs, Level }
 import ./rules/panel { Panel, Panelist }
 import ./rules/report { Report, reports_on }
 import ./rules/round { Desk, Round }
@@ -27,6 +27,9 @@ pub live is_unreadable = @saved.is_unreadable
 
 pub live reports: List<Report> =
   @current.map(latest => reports_on(@saved.value.earlier, latest)) else []
+
+// There's an entry for each report.
+pub live adoptions: List<Cutoffs?> = List.filled_by(@reports.size, at => @saved.value.adopted(at))
 
 pub fn set_draft(panel: Panel) { @saved_draft.set(panel) }
 
@@ -55,6 +58,10 @@ pub fn pinpoint(boundary: Boundary) {
   eight = latest.next_pinpoint(boundary) else return
   if Round.begin(latest.panel, new_seed(), pinpoint: eight) is some(next) { follow_with(next) }
 }
+
+pub fn adopt(cutoffs: Cutoffs) { change(it => it.adopt(cutoffs)) }
+
+pub fn withdraw() { change(it => it.withdraw()) }
 
 // This asks first, unless only simulated verdicts would be lost.
 pub action start_over() {

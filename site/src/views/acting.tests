@@ -95,6 +95,14 @@ pub fn open_rough_example() -> BrowserTab {
   )
 }
 
+// The rough example, with Proficient raised a point and adopted.
+pub fn open_adopted_example() -> BrowserTab {
+  tab = open_rough_example()
+  for button in ["Raise the Proficient cutoff", "Adopt"] { tab.click(button) }
+
+  tab
+}
+
 pub data Reading { name: Text, score: Score, words: List<Text> }
 
 // Takes a pinpointing from its card to its report. Returns what was read, in order.

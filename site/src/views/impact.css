@@ -20,5 +20,5 @@ output { width: 4.2rem; font-size: 0.9rem; text-align: center; }
 }
 
 @media print {
-  .stepper { display: none; }
+  .stepper, .decision { display: none; }
 }

@@ -1,13 +1,23 @@
-// How many students land in each level, and how that would change with other cutoffs.
+// How many students land in each level, how that would change with other cutoffs, and adopting
+// them.
 import icons { Icon }
 import widgets/list_keys
 import ../rules/levels { Boundary, Cutoffs, Level, score_count, top_score }
 import ../rules/proposal { Proposal }
 import ../rules/students
+import ../study
 import ./axis { Axis }
 
-pub view Impact(proposal: Proposal) {
-  var tried = proposal.cutoffs
+pub view Impact(proposal: Proposal, adopted: Cutoffs?, is_latest: Bool) {
+  live standing = adopted else proposal.cutoffs
+  var tried = adopted else proposal.cutoffs
+
+  // The adoption may have been changed in another tab.
+  task start_again {
+    restart on adopted
+
+    @tried = @standing
+  }
 
   <section class="part">
     <hgroup>
@@ -30,13 +40,38 @@ pub view Impact(proposal: Proposal) {
         </div>
       }
     </div>
-    if @tried != proposal.cutoffs {
+    if is_latest {
+      <Decision tried={@tried} can_withdraw={adopted is not none}/>
+    }
+    if @tried != @standing {
+      (whose, start) = if adopted is none {
+        ("panel's", "proposal")
+      } else {
+        ("adopted", "adopted cutoffs")
+      }
       <div class="row what-if">
-        <strong>"These aren't the panel's cutoffs."</strong>
-        <button class="small" on.click={@tried = proposal.cutoffs}>"Back to the proposal"</button>
+        <strong>"These aren't the {whose} cutoffs."</strong>
+        <button class="small" on.click={@tried = @standing}>"Back to the {start}"</button>
       </div>
+    } else if adopted is not none {
+      <p role="status"><strong>"These are the adopted cutoffs."</strong></p>
     }
   </section>
+}
+
+view Decision(tried: Cutoffs, can_withdraw: Bool) {
+  fn withdraw() {
+    study.withdraw()
+    Window.focus("adopt")
+  }
+
+  <div class="row decision">
+    <button id="adopt" on.click={study.adopt(tried)}>"Adopt"</button>
+    if can_withdraw { <button on.click={withdraw()}>"Withdraw"</button> }
+    <span class="muted">
+      "Adopt makes these three the final cutoffs, and the report leads with them."
+    </span>
+  </div>
 }
 
 // The bars are one stop for the Tab key, and the arrows move between them.

@@ -1,5 +1,6 @@
 // The screen of a finished round or pinpointing.
 import widgets/tooltips
+import ../rules/levels { Cutoffs }
 import ../rules/outcome { outcome_of }
 import ../rules/report { Report }
 import ../rules/verdicts { Sample }
@@ -10,7 +11,7 @@ import ./panelists { Panelists }
 import ./pinpointed { Pinpointed }
 import ./unsealed { Unsealed }
 
-pub view Results(report: Report, is_latest: Bool) {
+pub view Results(report: Report, adopted: Cutoffs?, is_latest: Bool) {
   var opened: Sample? = none
 
   <div class="results">
@@ -23,7 +24,7 @@ pub view Results(report: Report, is_latest: Bool) {
       <Pinpointed report={report} found={found} on.open={@opened = value}/>
     }
     <Curves report={report} on.open={@opened = value}/>
-    <Impact proposal={report.proposal}/>
+    <Impact proposal={report.proposal} adopted={adopted} is_latest={is_latest}/>
     <Panelists report={report}/>
     <Unsealed report={report} opened={edit @opened}/>
     <tooltips.Tooltips/>

@@ -2,15 +2,16 @@
 import browser
 import icons { Icon }
 import widgets/tabs
-import ../rules/levels { Boundary }
+import ../rules/levels { Boundary, Cutoffs }
 import ../rules/report { Report }
 import ../study
 import ./results { Results }
 
-pub view Rounds(reports: [Report]) {
+pub view Rounds(reports: [Report], adoptions: [Cutoffs?]) {
   var chosen: Size? = none
   live shown: Size = if @chosen is some(at) and at < reports.size { at } else { reports.size - 1 }
   live report = reports[@shown]
+  live adopted = adoptions[@shown]
   live is_latest = @shown + 1 == reports.size
 
   task announce {
@@ -32,7 +33,7 @@ pub view Rounds(reports: [Report]) {
     <button class="primary" on.click={study.hold_another_round()}>"Next round"</button>
   </div>
   if reports.size == 1 {
-    <Results report={@report} is_latest={@is_latest} key={@report.seed}/>
+    <Results report={@report} adopted={@adopted} is_latest={@is_latest} key={@report.seed}/>
   } else {
     numbers: List<Size> = List.filled_by(reports.size, at => at)
     <tabs.Tabs
@@ -45,7 +46,7 @@ pub view Rounds(reports: [Report]) {
       view label(at) { "{title(reports, at)}: {summary(reports[at])}" }
     </tabs.Tabs>
     <tabs.Panel id="rounds">
-      <Results report={@report} is_latest={@is_latest} key={(@report.seed, @shown)}/>
+      <Results report={@report} adopted={@adopted} is_latest={@is_latest} key={(@report.seed, @shown)}/>
     </tabs.Panel>
   }
 }
