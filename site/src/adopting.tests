@@ -1,16 +1,95 @@
 // Adopting the final cutoffs, and withdrawing them. The rough example proposes 7, 15 and 25.
-import test_tabs { BrowserTab, css }
-import ./views/acting { open_adopted_example, open_rough_example }
+import test_tabs { BrowserTab, css, open_tab }
+import ./views/acting { open_adopted_example, open_report, open_rough_example }
 
 with test_tabs
 
 fn nudges(tab: BrowserTab) -> Text { tab.texts(css("output")).join(" ").replace("from ", "") }
+
+fn cutoffs(tab: BrowserTab) -> Text { tab.texts(css(".cutoff")).join(" ") }
+
+fn headline(tab: BrowserTab) -> List<Text> { tab.texts(css(".adopted, h1, .lede")) }
+
+fn proposals(tab: BrowserTab) -> List<Text> { tab.texts(css(".finding h3")) }
+
+const same = "The proposal was the same"
+
+const adopted_at_16: List<Text> = [
+  "Adopted",
+  "Passing begins at 16 out of 30.",
+  "35,201 of 61,400 students (57.3%) would be Proficient or Advanced.",
+]
+
+// What the report says of the verdicts alone, and its download.
+fn evidence(tab: BrowserTab) -> List<Text> {
+  tab.click("Verdicts")
+  file = tab.downloads().last() else panic("there is a download")
+  tab.texts(css(".finding p:not(.cutoff), .pinpointed, .chart, .panelists"))
+    + [file.name, file.text()]
+}
+
+test "a report leads with its adopted cutoffs, after a reload, in another tab and in print" {
+  set_time_limit(120s)
+  tab = open_rough_example()
+  other = open_tab("/")
+  before = evidence(tab)
+  for button in ["Raise the Proficient cutoff", "Adopt"] { tab.click(button) }
+  expect evidence(tab) == before and tab.texts(css(".flag"))[1] == "Proficient 15"
+  expect headline(tab) == adopted_at_16 and cutoffs(tab) == "7 16 25"
+  expect proposals(tab) == [same, "The proposal was 15", same]
+
+  shown = tab.screen()
+  tab.reload()
+  expect tab.screen() == shown and other.screen() == shown
+
+  tab.set_printing(true)
+  expect adopted_at_16.all(line => tab.is_visible(line)) and cutoffs(tab) == "7 16 25"
+  expect tab.is_visible("The proposal was 15")
+  expect not tab.is_visible("Adopt") and not tab.is_visible("Withdraw")
+}
+
+test "the proposal can be adopted as it is, and then no card gives a second cutoff" {
+  tab = open_rough_example()
+  tab.click("Adopt")
+  expect headline(tab)[..2] == ["Adopted", "Passing begins at 15 out of 30."]
+  expect cutoffs(tab) == "7 15 25" and proposals(tab) == [same, same, same]
+}
+
+test "a placeholder can be adopted, but its boundary is still reported as unsupported" {
+  tab = open_report(["Ana"], [(0, :below_basic), (30, :advanced)])
+  [_, reason] = headline(tab) else panic("there is one line under the headline")
+  before = evidence(tab)
+  for button in ["Raise the Advanced cutoff", "Adopt"] { tab.click(button) }
+  expect headline(tab) == [
+    "Adopted",
+    "Passing begins at 15 out of 30.",
+    "38,478 of 61,400 students (62.7%) would be Proficient or Advanced.",
+    "The proposal is unsupported. {reason}",
+  ]
+  expect cutoffs(tab) == "14 15 17" and evidence(tab) == before
+  expect proposals(tab) == List.filled(3, Text("The proposal is unsupported"))
+  expect tab.texts(css(".total .note"))
+    == ["", "", "3,371 more than proposed. ", "3,371 fewer than proposed. "].map(
+      change => "{change}Rests on an unsupported boundary."
+    )
+}
+
+test "if the proposal had to move for the end of the scale, the headline says that of the proposal" {
+  tab = open_report(["Ana"], [(20, :below_basic), (27, :basic), (29, :basic), (30, :proficient)])
+  for button in ["Lower the Proficient cutoff", "Adopt"] { tab.click(button) }
+  expect headline(tab)[1..] == [
+    "Passing begins at 28 out of 30.",
+    "1,845 of 61,400 students (3.0%) would be Proficient or Advanced.",
+    "The proposal was 29. The verdicts point to 30, but that would leave a level with no scores.",
+  ]
+}
 
 test "a nudge that isn't adopted is gone after a reload, and the totals go by the proposal" {
   tab = open_adopted_example()
   expect tab.is_visible("These are the adopted cutoffs.") and tab.is_focused("Adopt")
   tab.click("Raise the Basic cutoff")
   expect nudges(tab) == "8 16 25" and tab.is_visible("These aren't the adopted cutoffs.")
+  expect cutoffs(tab) == "7 16 25" and headline(tab) == adopted_at_16
   tab.click("Back to the adopted cutoffs")
   expect nudges(tab) == "7 16 25"
 
@@ -31,12 +110,21 @@ test "adopting again replaces all three, and withdrawing puts the report back as
   for level in ["Proficient", "Proficient", "Advanced"] { tab.click("Lower the {level} cutoff") }
   tab.click("Adopt")
   tab.reload()
-  expect nudges(tab) == "8 14 24"
+  expect nudges(tab) == "8 14 24" and cutoffs(tab) == "8 14 24"
+  expect proposals(tab) == ["The proposal was 7", "The proposal was 15", "The proposal was 25"]
+  expect headline(tab)[1..] == [
+    "Passing begins at 14 out of 30.",
+    "41,622 of 61,400 students (67.8%) would be Proficient or Advanced.",
+  ]
   expect tab.texts(css(".total .count"))
     == ["5,378 8.8%", "14,400 23.5%", "32,115 52.3%", "9,507 15.5%"]
 
   tab.click("Withdraw")
   expect tab.screen() == before and not tab.is_visible("Withdraw") and tab.is_focused("Adopt")
+  expect headline(tab) == [
+    "Passing begins at 15 out of 30.",
+    "38,478 of 61,400 students (62.7%) would be Proficient or Advanced.",
+  ]
   tab.reload()
   expect tab.screen() == before
 }
@@ -47,7 +135,7 @@ test "an adoption outlasts a canceled round or pinpointing, and can still be wit
   tab = open_adopted_example()
   before = tab.screen()
   for button in [begin, cancel] { tab.click(button) }
-  expect tab.screen() == before and nudges(tab) == "7 16 25"
+  expect tab.screen() == before and cutoffs(tab) == "7 16 25"
   tab.click("Withdraw")
-  expect nudges(tab) == "7 15 25"
+  expect cutoffs(tab) == "7 15 25" and nudges(tab) == "7 15 25"
 }

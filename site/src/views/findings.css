@@ -1,6 +1,8 @@
 h1 { margin: 0.3rem 0; font-size: clamp(2.1rem, 4.4vw, 3.5rem); line-height: 1.08; outline: 0; }
 h1 em { color: var(--primary-text); font-style: normal; }
 .lede { margin: 0; font-size: 1.15rem; }
+.adopted { margin: 0.6rem 0 0; }
+.adopted .badge { padding: 0.15rem 0.7rem; background: var(--primary-text); color: var(--card); font-size: 1rem; font-weight: 700; }
 
 .findings { display: grid; gap: 1rem; }
 
@@ -21,9 +23,10 @@ h1 em { color: var(--primary-text); font-style: normal; }
 .facts > * { margin: 0; }
 .finding p { grid-column: 1 / -1; color: var(--muted-foreground); overflow-wrap: anywhere; }
 .finding .cutoff { grid-column: 2; color: var(--level); font: 600 3rem/3.4rem var(--font-heading); }
+.finding h3 { grid-column: 1 / -1; padding-top: 0.5rem; border-top: 1px solid var(--border); font: 700 1rem var(--font-sans); }
 .finding .offer { margin-top: 0.7rem; color: var(--muted-foreground); }
 .unsupported { border-top-style: dashed; }
-.unsupported .cutoff { color: var(--foreground); font-size: 1.25rem; font-style: italic; font-weight: 400; }
+.finding .missing { color: var(--foreground); font-size: 1.25rem; font-style: italic; font-weight: 400; }
 
 @media print {
   .finding { padding-inline: 0; }

@@ -1,16 +1,19 @@
 // The top of the report: where passing begins, and a card for each boundary.
 import ../rules/influence { dependence }
-import ../rules/levels { Boundary, Score, top_score }
+import ../rules/levels { Boundary, Cutoffs, Score, top_score }
 import ../rules/proposal { near_points }
 import ../rules/report { Report }
 import ../rules/students
 import ../study
 
-pub view Headline(report: Report) {
-  if report.proposal.supported(:proficient) is some(cutoff) {
-    passing = students.passing(report.proposal.cutoffs)
+pub view Headline(report: Report, adopted: Cutoffs?) {
+  live cutoffs = adopted else report.proposal.cutoffs
+
+  if adopted is not none { <p class="adopted"><span class="badge">"Adopted"</span></p> }
+  if adopted is not none or report.proposal.finding(:proficient).is_supported() {
+    passing = students.passing(@cutoffs)
     <h1 id="headline" tabindex="-1">
-      "Passing begins at " <em>"{cutoff}"</em> " out of {top_score}."
+      "Passing begins at " <em>"{@cutoffs.proficient}"</em> " out of {top_score}."
     </h1>
     <p class="lede">
       "{passing.with_commas()} of {students.total.with_commas()} students "
@@ -19,33 +22,43 @@ pub view Headline(report: Report) {
   } else {
     <h1 id="headline" tabindex="-1">"This round can't say where passing begins."</h1>
   }
-  if caveat(report, :proficient) is some(text) { <p class="lede">{text}</p> }
+  if caveat(report, :proficient) is some(text) {
+    <p class="lede">
+      if adopted is some(decided) { "{describe_proposal(report, :proficient, decided)}. " }
+      {text}
+    </p>
+  }
 }
 
-pub view Findings(report: Report, is_latest: Bool) {
+pub view Findings(report: Report, adopted: Cutoffs?, is_latest: Bool) {
   <div class="findings">
     for boundary in Boundary.all {
-      <FindingCard report={report} boundary={boundary} is_latest={is_latest}/>
+      <FindingCard report={report} adopted={adopted} boundary={boundary} is_latest={is_latest}/>
     }
   </div>
 }
 
-view FindingCard(report: Report, boundary: Boundary, is_latest: Bool) {
+view FindingCard(report: Report, adopted: Cutoffs?, boundary: Boundary, is_latest: Bool) {
   live finding = report.proposal.finding(boundary)
   live cutoff = report.proposal.cutoffs.at(boundary)
 
   <section class="finding level-{boundary.name}" class.unsupported={not @finding.is_supported()}>
     <div class="facts">
       <h2>{boundary.level.title}</h2>
+      if adopted is some(decided) {
+        <p class="cutoff">"{decided.at(boundary)}"</p>
+        <h3>{describe_proposal(report, boundary, decided)}</h3>
+      } else if @finding.is_supported() {
+        <p class="cutoff">"{@cutoff}"</p>
+      } else {
+        <p class="cutoff missing">"Unsupported"</p>
+      }
       if @finding.is_supported() {
         under = report.verdicts.count(verdict => verdict.sample.score < @cutoff)
-        <p class="cutoff">"{@cutoff}"</p>
         <p>
           "{under.with_noun("verdict", "verdicts")} on lower scores, {report.verdicts.size - under} from here up."
         </p>
         <p>{describe_dependence(report, boundary, @cutoff)}</p>
-      } else {
-        <p class="cutoff">"Unsupported"</p>
       }
       if caveat(report, boundary) is some(text) {
         <p>
@@ -70,6 +83,16 @@ view Offer(report: Report, boundary: Boundary) {
       "{boundary.level.title} has been pinpointed twice, which is the most for one round."
     }
   </footer>
+}
+
+// Once cutoffs are adopted, this leads in to whatever is said of the proposal.
+fn describe_proposal(report: Report, boundary: Boundary, adopted: Cutoffs) -> Text {
+  proposed = report.proposal.supported(boundary) else return "The proposal is unsupported"
+  if proposed == adopted.at(boundary) {
+    "The proposal was the same"
+  } else {
+    "The proposal was {proposed}"
+  }
 }
 
 fn describe_dependence(report: Report, boundary: Boundary, cutoff: Score) -> Text {

@@ -17,9 +17,9 @@ pub view Results(report: Report, adopted: Cutoffs?, is_latest: Bool) {
   <div class="results">
     <header>
       <p class="eyebrow">{provenance(report)}</p>
-      <Headline report={report}/>
+      <Headline report={report} adopted={adopted}/>
     </header>
-    <Findings report={report} is_latest={is_latest}/>
+    <Findings report={report} adopted={adopted} is_latest={is_latest}/>
     if outcome_of(report) is some(found) {
       <Pinpointed report={report} found={found} on.open={@opened = value}/>
     }
