@@ -1,6 +1,6 @@
 // Adopting the final cutoffs, and withdrawing them. The rough example proposes 7, 15 and 25.
-import test_tabs { BrowserTab, css, open_tab }
-import ./views/acting { open_adopted_example, open_report, open_rough_example }
+import test_tabs { BrowserTab, css, open_tab, role }
+import ./views/acting { open_adopted_example, open_report, open_rough_example, pinpoint_at_17 }
 
 with test_tabs
 
@@ -11,6 +11,8 @@ fn cutoffs(tab: BrowserTab) -> Text { tab.texts(css(".cutoff")).join(" ") }
 fn headline(tab: BrowserTab) -> List<Text> { tab.texts(css(".adopted, h1, .lede")) }
 
 fn proposals(tab: BrowserTab) -> List<Text> { tab.texts(css(".finding h3")) }
+
+fn tabs(tab: BrowserTab) -> List<Text> { tab.texts(css("[aria-label='Rounds'] [role='tab']")) }
 
 const same = "The proposal was the same"
 
@@ -138,4 +140,34 @@ test "an adoption outlasts a canceled round or pinpointing, and can still be wit
   expect tab.screen() == before and cutoffs(tab) == "7 16 25"
   tab.click("Withdraw")
   expect cutoffs(tab) == "7 15 25" and nudges(tab) == "7 15 25"
+}
+
+test "a pinpointing goes by the proposal, and the earlier report keeps its adoption" {
+  tab = open_adopted_example()
+  scores = pinpoint_at_17(tab).map(it => Int(it.score))
+  expect (scores.min(), scores.max()) == (some(11), some(18))
+  expect headline(tab)[0] == "Passing begins at 17 out of 30." and nudges(tab) == "7 17 25"
+  expect tab.has_text(css(".pinpointed"), "Proficient stood at 15 before")
+  expect tab.is_visible("Adopt") and not tab.is_visible("Withdraw")
+  first = "Round 1: 7 · 16 · 25 adopted"
+  expect tabs(tab) == [first, "Round 1, Proficient pinpointed: 7 · 17 · 25"]
+
+  tab.click(role(:tab, first))
+  expect headline(tab) == adopted_at_16 and nudges(tab) == "7 16 25"
+  expect not tab.is_visible("Adopt") and not tab.is_visible("Withdraw")
+}
+
+test "adopting or withdrawing on the latest report leaves its evidence and the others alone" {
+  set_time_limit(120s)
+  tab = open_adopted_example()
+  for button in ["Next round", "End early", "End the round"] { tab.click(button) }
+  for button in ["Pinpoint Basic", "End early", "End the pinpointing"] { tab.click(button) }
+  before = evidence(tab)
+  earlier = ["Round 1: 7 · 16 · 25 adopted", "Round 2: ? · ? · ?"]
+  tab.click("Lower the Basic cutoff")
+  for (button, latest) in [("Adopt", "27 · 29 · 30 adopted"), ("Withdraw", "? · ? · ?")] {
+    tab.click(button)
+    expect tabs(tab) == [earlier[0], earlier[1], "Round 2, Basic pinpointed: {latest}"]
+    expect evidence(tab) == before
+  }
 }

@@ -43,7 +43,7 @@ pub view Rounds(reports: [Report], adoptions: [Cutoffs?]) {
       selected={@shown}
       on.select={@chosen = value}
     >
-      view label(at) { "{title(reports, at)}: {summary(reports[at])}" }
+      view label(at) { "{title(reports, at)}: {summary(reports[at], adoptions[at])}" }
     </tabs.Tabs>
     <tabs.Panel id="rounds">
       <Results report={@report} adopted={@adopted} is_latest={@is_latest} key={(@report.seed, @shown)}/>
@@ -68,7 +68,8 @@ fn file_name(reports: [Report], at: Size) -> Text {
   if number == 0 { "{round}-verdicts.csv" } else { "{round}-pinpointing-{number}-verdicts.csv" }
 }
 
-fn summary(report: Report) -> Text {
+fn summary(report: Report, adopted: Cutoffs?) -> Text {
+  if adopted is some(it) { return "{it.basic} · {it.proficient} · {it.advanced} adopted" }
   Boundary.all
     .map(it => report.proposal.supported(it).map(cutoff => "{cutoff}") else "?")
     .join(" · ")
