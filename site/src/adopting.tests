@@ -171,3 +171,17 @@ test "adopting or withdrawing on the latest report leaves its evidence and the o
     expect evidence(tab) == before
   }
 }
+
+test "a new panel asks before it erases an adoption, even an earlier one by simulated colleagues" {
+  set_time_limit(120s)
+  tab = open_tab("/")
+  example = "Or see a simulated panel's report"
+  for button in [example, "Adopt", "Next round", "Break the seals", "New panel"] {
+    tab.click(button)
+  }
+
+  tab.press("escape")
+  expect tabs(tab)[0].ends_with("adopted")
+  for button in ["New panel", "Erase them", example] { tab.click(button) }
+  expect tab.is_visible("Adopt") and not tab.is_visible("Adopted")
+}

@@ -68,7 +68,8 @@ pub action start_over() {
   skip if running
 
   seen = copy @saved.value
-  if @reports.any(report => report.simulated_verdicts() < report.verdicts.size) {
+  has_adopted = @adoptions.any(adopted => adopted is not none)
+  if has_adopted or @reports.any(report => report.simulated_verdicts() < report.verdicts.size) {
     detail = "This erases the panel's verdicts and reports from this browser."
     is_sure = await dialog.confirm(
       "Start over?",
