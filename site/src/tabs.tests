@@ -1,6 +1,6 @@
 // Several tabs share one saved study.
 import test_tabs { BrowserTab, css, open_tab, wait }
-import ./views/acting { answers, give, open_rough_example, open_with }
+import ./views/acting { answers, give, open_adopted_example, open_rough_example, open_with }
 
 with test_tabs
 
@@ -181,4 +181,52 @@ test "a round that was saved before there was pinpointing has the same papers, a
   ]
   for button in ["End early", "End the round", "Pinpoint Advanced"] { tab.click(button) }
   expect tab.texts(css("h1")) == ["Ana Paper 1 of 8"]
+}
+
+test "a tab that's behind can't adopt or withdraw over a decision or a report that it hasn't shown" {
+  set_time_limit(120s)
+  tab = open_adopted_example()
+  shown = saved(tab)
+  tab.click("Raise the Basic cutoff")
+  var later = List<Text?>()
+  for button in ["Adopt", "Withdraw", "Next round", "End early", "End the round", "Adopt"] {
+    tab.click(button)
+    later.push(saved(tab))
+  }
+
+  for newer in later {
+    for button in ["Adopt", "Withdraw"] {
+      go_to(tab, shown)
+      tab.store(:local, "passing.study", newer, is_heard: false)
+      tab.click(button)
+      expect (button, saved(tab)) == (button, newer)
+    }
+  }
+}
+
+test "two tabs nudge apart, and both start again from what either adopts or withdraws" {
+  tab = open_adopted_example()
+  other = open_tab("/")
+  tab.click("Raise the Basic cutoff")
+  other.click("Lower the Advanced cutoff")
+  expect tab.texts(css("output")) == ["from 8", "from 16", "from 25"]
+
+  other.click("Adopt")
+  expect tab.texts(css("output")) == ["from 7", "from 16", "from 24"]
+  expect tab.screen() == other.screen()
+  tab.click("Withdraw")
+  expect other.texts(css("output")) == ["from 7", "from 15", "from 25"]
+  expect tab.screen() == other.screen()
+}
+
+test "a study that was saved before there was adopting opens with nothing adopted, and can adopt" {
+  tab = open_rough_example()
+  for button in ["Pinpoint Basic", "End early", "End the pinpointing"] { tab.click(button) }
+  (shown, now) = (tab.screen(), saved(tab) else panic("the study was saved"))
+  expect now.ends_with(`,"adoptions":[]}`)
+  go_to(tab, now.replace(`,"adoptions":[]`, ""))
+  tab.reload()
+  expect tab.screen() == shown
+  tab.click("Adopt")
+  expect tab.is_visible("Round 1, Basic pinpointed: 7 · 15 · 25 adopted")
 }
