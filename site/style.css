@@ -45,6 +45,7 @@ h2 { font-size: 1.6rem; }
 
 /* The tabs wrap, since the chosen one is usually the last. */
 [aria-label="Rounds"] { flex-wrap: wrap; row-gap: 0; }
+[aria-label="Rounds"] [role="tab"] { max-width: 100%; height: auto; padding-block: 0.55rem; white-space: normal; text-align: start; }
 
 .by-score { display: grid; grid-auto-flow: column; grid-auto-columns: minmax(0, 1fr); }
 

@@ -185,3 +185,18 @@ test "a new panel asks before it erases an adoption, even an earlier one by simu
   for button in ["New panel", "Erase them", example] { tab.click(button) }
   expect tab.is_visible("Adopt") and not tab.is_visible("Adopted")
 }
+
+test "the longest tab still ends in adopted on a phone" {
+  set_time_limit(120s)
+  tab = open_rough_example()
+  for _ in 0..2 {
+    for button in ["Pinpoint Advanced", "End early", "End the pinpointing", "Adopt"] {
+      tab.click(button)
+    }
+  }
+
+  tab.resize(360, 740)
+  expect tabs(tab)[2] == "Round 1, Advanced pinpointed again: 7 · 15 · 25 adopted"
+  expect not tab.overflows_horizontally(css("[aria-label='Rounds']"))
+  expect not tab.overflows_horizontally(css("html"))
+}
