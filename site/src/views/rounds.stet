@@ -43,10 +43,17 @@ pub view Rounds(reports: [Report], adoptions: [Cutoffs?]) {
       selected={@shown}
       on.select={@chosen = value}
     >
-      view label(at) { "{title(reports, at)}: {summary(reports[at], adoptions[at])}" }
+      view label(at) {
+        "{title(reports, at)}: {summary(reports[at], adoptions[at])}"
+      }
     </tabs.Tabs>
     <tabs.Panel id="rounds">
-      <Results report={@report} adopted={@adopted} is_latest={@is_latest} key={(@report.seed, @shown)}/>
+      <Results
+        report={@report}
+        adopted={@adopted}
+        is_latest={@is_latest}
+        key={(@report.seed, @shown)}
+      />
     </tabs.Panel>
   }
 }
@@ -69,7 +76,10 @@ fn file_name(reports: [Report], at: Size) -> Text {
 }
 
 fn summary(report: Report, adopted: Cutoffs?) -> Text {
-  if adopted is some(it) { return "{it.basic} · {it.proficient} · {it.advanced} adopted" }
+  if adopted is some(it) {
+    return "{it.basic} · {it.proficient} · {it.advanced} adopted"
+  }
+
   Boundary.all
     .map(it => report.proposal.supported(it).map(cutoff => "{cutoff}") else "?")
     .join(" · ")
