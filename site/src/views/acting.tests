@@ -2,7 +2,7 @@
 import json
 import test_tabs { BrowserTab, css, open_tab, wait }
 import ../papers/questions { Question, full_marks }
-import ../rules/levels { Level, Score }
+import ../rules/levels { Boundary, Cutoffs, Level, Score }
 import ../rules/verdicts { Sample, Verdict }
 
 // Begins a round with just these people.
@@ -23,6 +23,14 @@ pub fn give(tab: BrowserTab, level: Level, times: Int = 1) {
     wait(1s)
     tab.click(level.title)
   }
+}
+
+// Has the first person judge one paper, and ends the round or pinpointing there.
+pub fn end_after_one(tab: BrowserTab, level: Level = :basic) {
+  if tab.is_visible("Start my turn") { tab.click("Start my turn") }
+  give(tab, level)
+  tab.click("End early")
+  tab.click(css("dialog .primary"))
 }
 
 pub fn answers(tab: BrowserTab) -> List<Text> { tab.texts(css(".sheet .answer")) }
@@ -101,6 +109,18 @@ pub fn open_adopted_example() -> BrowserTab {
   for button in ["Raise the Proficient cutoff", "Adopt"] { tab.click(button) }
 
   tab
+}
+
+// Cutoffs go down from the lowest and up from the highest, so none is blocked by its neighbor.
+pub fn nudge_to(tab: BrowserTab, wanted: Cutoffs) {
+  shown = tab.texts(css("output")).filter_map(text => text.replace("from ", "").to_int())
+  for at, it in Boundary.all {
+    for _ in wanted.at(it)..shown[at] { tab.click("Lower the {it.level.title} cutoff") }
+  }
+
+  for at, it in reverse Boundary.all {
+    for _ in shown[at]..wanted.at(it) { tab.click("Raise the {it.level.title} cutoff") }
+  }
 }
 
 pub data Reading { name: Text, score: Score, words: List<Text> }
