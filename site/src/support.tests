@@ -1,8 +1,13 @@
 // Whether nudged and adopted cutoffs are shown as supported. The rough example proposes 7, 15 and
 // 25, and the thin one only a Proficient of 15.
-import test_tabs { BrowserTab, css }
-import ./rules/levels { Cutoffs }
-import ./views/acting { end_after_one, nudge_to, open_rough_example, open_thin_example }
+import json
+import test_tabs { BrowserTab, css, open_tab }
+import ./rules/examples { judged }
+import ./rules/levels { Boundary, Cutoffs, Level, Score }
+import ./rules/proposal { propose }
+import ./views/acting {
+  end_after_one, nudge_to, open_rough_example, open_thin_example, saved_round,
+}
 
 with test_tabs
 
@@ -96,4 +101,49 @@ test "adopted placeholders keep their question marks on the tab" {
   for button in ["Adopt", "Pinpoint Basic"] { tab.click(button) }
   end_after_one(tab)
   expect first_tab(tab) == "Round 1: 1? · 15 · 30? adopted"
+}
+
+// A plain model of support, from the rule's words.
+fn is_supported(calls: [(Score, Level)], cutoffs: Cutoffs, boundary: Boundary) -> Bool {
+  papers = calls.map(((score, level)) => (score - cutoffs.at(boundary), Int(level) > Int(boundary)))
+  propose(judged(calls)).supported(boundary) is not none
+    and papers.any(it => it is (-5..=-1, false))
+    and papers.any(it => it is (0..=5, true))
+}
+
+type Shift = Int where -6 <= it <= 6
+
+// Most verdicts follow one standard, since few rounds that are wholly random support anything.
+test "wherever a report shows cutoffs, it flags just those that lack support" (
+  gaps: [Shift; 6],
+  strays: [(Score, Level)?; 2],
+  shifts: [Shift; 3]?,
+) {
+  set_time_limit(120s)
+  standard = Cutoffs(8, 15, 23)
+  scores: List<Score> = List.filled_by(6, at => standard.at(Boundary.all[at / 2]) + gaps[at])
+  calls = scores.map(score => (score, standard.level_of(score))) + strays.filter_map(it => it)
+  proposed = propose(judged(calls)).cutoffs
+  adopted = shifts.map(
+    it => Cutoffs(proposed.basic + it[0], proposed.proficient + it[1], proposed.advanced + it[2])
+  )
+
+  round = saved_round(["Ana"], calls)
+  adoptions = adopted.map(it => "[1, {json.encode(it)}]") else ""
+  tab = open_tab("/")
+  tab.store(
+    :local,
+    "passing.study",
+    "\{\"earlier\": [{round}], \"current\": {round}, \"adoptions\": [{adoptions}]}",
+  )
+
+  lacks = Boundary.all.map(it => not is_supported(calls, adopted else proposed, it))
+  expect says_unsupported(tab, ".finding") == lacks
+  expect headline(tab).any(it => it.contains("unsupported") or it.contains("can't say")) == lacks[1]
+  expect tab.texts(css("[aria-label='Rounds'] [role='tab']"))[1]
+      .split_text(" · ")
+      .map(it => it.has('?'))
+    == lacks
+  expect says_unsupported(tab, ".total")
+    == [lacks[0], lacks[0] or lacks[1], lacks[1] or lacks[2], lacks[2]]
 }

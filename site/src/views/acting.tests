@@ -48,8 +48,8 @@ pub fn mark(tab: BrowserTab) -> Score {
   score
 }
 
-// Opens the report of a round in which these people gave these verdicts, four to a turn.
-pub fn open_report(names: [Text], calls: [(Score, Level)], browser: Str = "tab") -> BrowserTab {
+// The saved form of a finished round in which these people gave these verdicts, four to a turn.
+pub fn saved_round(names: [Text], calls: [(Score, Level)]) -> Text {
   members = names.map(name => json.fill(`{"name": ?, "reader": "person"}`, name)).join(",")
   var verdicts = List<Verdict>()
   for at, (score, level) in calls {
@@ -60,14 +60,17 @@ pub fn open_report(names: [Text], calls: [(Score, Level)], browser: Str = "tab")
     })
   }
 
-  saved = `{"current": {"panel": {"members": [`
+  `{"panel": {"members": [`
     + members
     + `], "length": "short"}, `
     + `"has_ended": true, "seed": 1, "verdicts": `
     + json.encode(verdicts)
-    + "}}"
+    + "}"
+}
+
+pub fn open_report(names: [Text], calls: [(Score, Level)], browser: Str = "tab") -> BrowserTab {
   tab = open_tab("/", browser: browser)
-  tab.store(:local, "passing.study", saved)
+  tab.store(:local, "passing.study", `{"current": ` + saved_round(names, calls) + "}")
   tab
 }
 
