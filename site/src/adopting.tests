@@ -26,7 +26,7 @@ const adopted_at_16: List<Text> = [
 fn evidence(tab: BrowserTab) -> List<Text> {
   tab.click("Verdicts")
   file = tab.downloads().last() else panic("there is a download")
-  tab.texts(css(".finding p:not(.cutoff), .pinpointed, .chart, .panelists"))
+  tab.texts(css(".finding p:not(.cutoff, .doubt), .pinpointed, .chart, .panelists"))
     + [file.name, file.text()]
 }
 
@@ -66,6 +66,7 @@ test "a placeholder can be adopted, but its boundary is still reported as unsupp
     "Adopted",
     "Passing begins at 15 out of 30.",
     "38,478 of 61,400 students (62.7%) would be Proficient or Advanced.",
+    "15 is unsupported, since the verdicts support no proposal for Proficient.",
     "The proposal is unsupported. {reason}",
   ]
   expect cutoffs(tab) == "14 15 17" and evidence(tab) == before
@@ -165,7 +166,7 @@ test "adopting or withdrawing on the latest report leaves its evidence and the o
   before = evidence(tab)
   earlier = ["Round 1: 7 · 16 · 25 adopted", "Round 2: ? · ? · ?"]
   tab.click("Lower the Basic cutoff")
-  for (button, latest) in [("Adopt", "27 · 29 · 30 adopted"), ("Withdraw", "? · ? · ?")] {
+  for (button, latest) in [("Adopt", "27? · 29? · 30? adopted"), ("Withdraw", "? · ? · ?")] {
     tab.click(button)
     expect tabs(tab) == [earlier[0], earlier[1], "Round 2, Basic pinpointed: {latest}"]
     expect evidence(tab) == before

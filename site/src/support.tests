@@ -6,7 +6,7 @@ import ./rules/examples { judged }
 import ./rules/levels { Boundary, Cutoffs, Level, Score }
 import ./rules/proposal { propose }
 import ./views/acting {
-  end_after_one, nudge_to, open_rough_example, open_thin_example, saved_round,
+  end_after_one, nudge_to, open_report, open_rough_example, open_thin_example, saved_round,
 }
 
 with test_tabs
@@ -43,7 +43,7 @@ test "the totals warn of a nudge past the evidence, and the headline and card on
   nudge_to(tab, Cutoffs(7, 17, 25))
   expect tab.texts(css(".total .count"))[1..3] == ["25,680 41.8%", "24,753 40.3%"]
   expect says_unsupported(tab, ".total") == [false, true, true, false]
-  expect tab.texts(css("h1, .lede, .finding")) == before
+  expect tab.count(css(".uncertain")) == 18 and tab.texts(css("h1, .lede, .finding")) == before
 
   tab.click("Adopt")
   shown = tab.screen()
@@ -101,6 +101,13 @@ test "adopted placeholders keep their question marks on the tab" {
   for button in ["Adopt", "Pinpoint Basic"] { tab.click(button) }
   end_after_one(tab)
   expect first_tab(tab) == "Round 1: 1? · 15 · 30? adopted"
+}
+
+test "near papers don't support an adopted cutoff whose proposal is unsupported" {
+  tab = open_report(["Ana"], [(5, :basic), (12, :proficient), (20, :basic), (25, :basic)])
+  adopt(tab, Cutoffs(1, 9, 30))
+  reason = "9 is unsupported, since the verdicts support no proposal for Proficient."
+  expect headline(tab)[2] == reason and tab.has_text(css(".finding.level-proficient"), reason)
 }
 
 // A plain model of support, from the rule's words.

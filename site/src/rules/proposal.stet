@@ -1,6 +1,6 @@
 // The cutoffs that a set of verdicts implies, and whether each one has evidence behind it.
 import ./curve { Curve, has_both_sides, overrules_fewest }
-import ./levels { Boundary, Cutoffs, Level, Score, score_count, top_score }
+import ./levels { Boundary, Cutoffs, Score, score_count, top_score }
 import ./verdicts { Verdict }
 
 // A paper is only evidence for a cutoff that's within this many points of it.
@@ -47,27 +47,13 @@ pub fn Proposal.supported(self, boundary: Boundary) -> Score? {
   if @finding(boundary).is_supported() { @cutoffs.at(boundary) } else { none }
 }
 
-// Whether the boundaries at both ends of a level are supported.
-pub fn Proposal.is_settled(self, level: Level) -> Bool {
-  claim result == every boundary in Boundary.all {
-    if Int(level) - 1 <= Int(boundary) <= Int(level) { @supported(boundary) is not none }
-  }
-
-  match level {
-    :below_basic => @basic.is_supported()
-    :basic => @basic.is_supported() and @proficient.is_supported()
-    :proficient => @proficient.is_supported() and @advanced.is_supported()
-    :advanced => @advanced.is_supported()
-  }
-}
-
-spec fn has_near_under(verdicts: [Verdict], boundary: Boundary, cutoff: Int) -> Bool {
+pub spec fn has_near_under(verdicts: [Verdict], boundary: Boundary, cutoff: Int) -> Bool {
   any low in verdicts {
     1 <= cutoff - low.sample.score <= 5 and Int(low.level) <= Int(boundary)
   }
 }
 
-spec fn has_near_over(verdicts: [Verdict], boundary: Boundary, cutoff: Int) -> Bool {
+pub spec fn has_near_over(verdicts: [Verdict], boundary: Boundary, cutoff: Int) -> Bool {
   any high in verdicts {
     0 <= high.sample.score - cutoff <= 5 and Int(high.level) > Int(boundary)
   }
@@ -173,6 +159,15 @@ fn assess(verdicts: [Verdict], boundary: Boundary, crossing: Score?, cutoff: Sco
   has_high = verdicts.any(it => it.sample.score >= cutoff and it.level.reaches(boundary))
   if not (has_low and has_high) { return :crowded_out }
 
+  if side_without_near_paper(verdicts, boundary, cutoff) is some(side) {
+    return :nothing_near(side)
+  }
+
+  if score == cutoff { :at_crossing } else { :moved(score) }
+}
+
+// This is none if each side of the cutoff has a near paper whose verdict agrees with it.
+pub fn side_without_near_paper(verdicts: [Verdict], boundary: Boundary, cutoff: Score) -> Side? {
   low_is_near = verdicts.any(
     it => cutoff - near_points <= it.sample.score < cutoff and not it.level.reaches(boundary)
   )
@@ -180,9 +175,9 @@ fn assess(verdicts: [Verdict], boundary: Boundary, crossing: Score?, cutoff: Sco
     it => cutoff <= it.sample.score <= cutoff + near_points and it.level.reaches(boundary)
   )
   match (low_is_near, high_is_near) {
-    (true, true) => if score == cutoff { :at_crossing } else { :moved(score) }
-    (false, true) => :nothing_near(:under)
-    (true, false) => :nothing_near(:over)
-    (false, false) => :nothing_near(:both)
+    (true, true) => none
+    (false, true) => :under
+    (true, false) => :over
+    (false, false) => :both
   }
 }

@@ -1,9 +1,10 @@
 // The top of the report: where passing begins, and a card for each boundary.
 import ../rules/influence { dependence }
 import ../rules/levels { Boundary, Cutoffs, Score, top_score }
-import ../rules/proposal { near_points }
+import ../rules/proposal { Side, near_points }
 import ../rules/report { Report }
 import ../rules/students
+import ../rules/support { doubt_about, is_supported }
 import ../study
 
 pub view Headline(report: Report, adopted: Cutoffs?) {
@@ -21,6 +22,9 @@ pub view Headline(report: Report, adopted: Cutoffs?) {
     </p>
   } else {
     <h1 id="headline" tabindex="-1">"This round can't say where passing begins."</h1>
+  }
+  if adopted is some(decided) and describe_doubt(report, :proficient, decided) is some(text) {
+    <p class="lede"><strong>{text}</strong></p>
   }
   if caveat(report, :proficient) is some(text) {
     <p class="lede">
@@ -41,12 +45,14 @@ pub view Findings(report: Report, adopted: Cutoffs?, is_latest: Bool) {
 view FindingCard(report: Report, adopted: Cutoffs?, boundary: Boundary, is_latest: Bool) {
   live finding = report.proposal.finding(boundary)
   live cutoff = report.proposal.cutoffs.at(boundary)
+  live has_support = is_supported(report, adopted else report.proposal.cutoffs, boundary)
 
-  <section class="finding level-{boundary.name}" class.unsupported={not @finding.is_supported()}>
+  <section class="finding level-{boundary.name}" class.unsupported={not @has_support}>
     <div class="facts">
       <h2>{boundary.level.title}</h2>
       if adopted is some(decided) {
         <p class="cutoff">"{decided.at(boundary)}"</p>
+        if describe_doubt(report, boundary, decided) is some(text) { <p class="doubt">{text}</p> }
         <h3>{describe_proposal(report, boundary, decided)}</h3>
       } else if @finding.is_supported() {
         <p class="cutoff">"{@cutoff}"</p>
@@ -85,6 +91,16 @@ view Offer(report: Report, boundary: Boundary) {
   </footer>
 }
 
+// Why an adopted cutoff is unsupported.
+fn describe_doubt(report: Report, boundary: Boundary, adopted: Cutoffs) -> Text? {
+  reason = match try doubt_about(report, adopted, boundary) {
+    :unsupported_proposal => "the verdicts support no proposal for {boundary.level.title}"
+    :nothing_near(side) => describe_lack(boundary, side)
+  }
+
+  "{adopted.at(boundary)} is unsupported, since {reason}."
+}
+
 // Once cutoffs are adopted, this leads in to whatever is said of the proposal.
 fn describe_proposal(report: Report, boundary: Boundary, adopted: Cutoffs) -> Text {
   proposed = report.proposal.supported(boundary) else return "The proposal is unsupported"
@@ -108,22 +124,28 @@ fn any_of(report: Report, seats: [Size]) -> Text {
   seats.map(seat => report.name(seat)).join(" or ")
 }
 
-// Why a cutoff isn't at its curve's crossing, or is unsupported.
+// Why a proposed cutoff isn't at its curve's crossing, or is unsupported.
 fn caveat(report: Report, boundary: Boundary) -> Text? {
   if report.verdicts.is_empty() { return "No paper was judged." }
 
   level = boundary.level.title
-  would_be = "The cutoff would be {report.proposal.cutoffs.at(boundary)}"
-  under = "no paper within {near_points} points under it was judged to fall short of {level}"
-  over = "no paper at it or within {near_points} points over it was judged to reach {level}"
   match report.proposal.finding(boundary) {
     :at_crossing => none
     :moved(from) => "The verdicts point to {from}, but that would leave a level with no scores."
     :crowded_out => "Making room for the other levels moved {level} past its evidence."
     :nothing_below => "On balance, the panel found no score low enough to fall short of {level}."
     :nothing_above => "On balance, the panel found no score high enough for {level}."
-    :nothing_near(:under) => "{would_be}, but {under}."
-    :nothing_near(:over) => "{would_be}, but {over}."
-    :nothing_near(:both) => "{would_be}, but {under}, and {over}."
+    :nothing_near(side) => "The cutoff would be {report.proposal.cutoffs.at(boundary)}, but {describe_lack(boundary, side)}."
+  }
+}
+
+fn describe_lack(boundary: Boundary, side: Side) -> Text {
+  level = boundary.level.title
+  under = "no paper within {near_points} points under it was judged to fall short of {level}"
+  over = "no paper at it or within {near_points} points over it was judged to reach {level}"
+  match side {
+    :under => under
+    :over => over
+    :both => "{under}, and {over}"
   }
 }

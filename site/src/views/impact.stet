@@ -3,14 +3,15 @@
 import icons { Icon }
 import widgets/list_keys
 import ../rules/levels { Boundary, Cutoffs, Level, score_count, top_score }
-import ../rules/proposal { Proposal }
+import ../rules/report { Report }
 import ../rules/students
+import ../rules/support { is_settled }
 import ../study
 import ./axis { Axis }
 
-pub view Impact(proposal: Proposal, adopted: Cutoffs?, is_latest: Bool) {
-  live standing = adopted else proposal.cutoffs
-  var tried = adopted else proposal.cutoffs
+pub view Impact(report: Report, adopted: Cutoffs?, is_latest: Bool) {
+  live standing = adopted else report.proposal.cutoffs
+  var tried = adopted else report.proposal.cutoffs
 
   // The adoption may have been changed in another tab.
   task start_again {
@@ -27,13 +28,13 @@ pub view Impact(proposal: Proposal, adopted: Cutoffs?, is_latest: Bool) {
       </p>
     </hgroup>
     <div>
-      <Histogram proposal={proposal} tried={@tried}/>
+      <Histogram report={report} tried={@tried}/>
       <Axis/>
     </div>
     <div class="totals">
       for level in Level.all {
         <div class="total level-{level.name}">
-          <Total level={level} proposal={proposal} tried={@tried}/>
+          <Total level={level} report={report} tried={@tried}/>
           if Boundary.all.first_where(it => it.level == level) is some(boundary) {
             <Stepper boundary={boundary} cutoffs={edit @tried}/>
           }
@@ -75,8 +76,9 @@ view Decision(tried: Cutoffs, can_withdraw: Bool) {
 }
 
 // The bars are one stop for the Tab key, and the arrows move between them.
-view Histogram(proposal: Proposal, tried: Cutoffs) {
+view Histogram(report: Report, tried: Cutoffs) {
   var current: Size = 0
+  live unsettled = Level.all.filter(level => not is_settled(report, tried, level))
 
   fn press(key: KeyEvent) {
     if key.alt or key.ctrl or key.meta { return }
@@ -98,7 +100,7 @@ view Histogram(proposal: Proposal, tried: Cutoffs) {
       <div
         id="bar-{score}"
         class="bar level-{level.name}"
-        class.uncertain={not proposal.is_settled(level)}
+        class.uncertain={@unsettled.has(level)}
         style.height="{100 * count / students.most_with_one_score}%"
         role="img"
         aria-label={label}
@@ -110,9 +112,9 @@ view Histogram(proposal: Proposal, tried: Cutoffs) {
   </div>
 }
 
-view Total(level: Level, proposal: Proposal, tried: Cutoffs) {
+view Total(level: Level, report: Report, tried: Cutoffs) {
   live count = students.in_level(tried, level)
-  live change = @count - students.in_level(proposal.cutoffs, level)
+  live change = @count - students.in_level(report.proposal.cutoffs, level)
 
   <h3 class="swatch">"{level.title} " <small>{tried.span_of(level).label()}</small></h3>
   <p class="count">"{@count.with_commas()} " <small>{students.percent(@count)}</small></p>
@@ -120,7 +122,7 @@ view Total(level: Level, proposal: Proposal, tried: Cutoffs) {
     if @change != 0 {
       "{@change.abs().with_commas()} {if @change > 0 { "more" } else { "fewer" }} than proposed. "
     }
-    if not proposal.is_settled(level) { "Rests on an unsupported boundary." }
+    if not is_settled(report, tried, level) { "Rests on an unsupported boundary." }
   </p>
 }
 

@@ -24,7 +24,7 @@ pub view Results(report: Report, adopted: Cutoffs?, is_latest: Bool) {
       <Pinpointed report={report} found={found} on.open={@opened = value}/>
     }
     <Curves report={report} on.open={@opened = value}/>
-    <Impact proposal={report.proposal} adopted={adopted} is_latest={is_latest}/>
+    <Impact report={report} adopted={adopted} is_latest={is_latest}/>
     <Panelists report={report}/>
     <Unsealed report={report} opened={edit @opened}/>
     <tooltips.Tooltips/>

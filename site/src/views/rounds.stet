@@ -4,6 +4,7 @@ import icons { Icon }
 import widgets/tabs
 import ../rules/levels { Boundary, Cutoffs }
 import ../rules/report { Report }
+import ../rules/support { is_supported }
 import ../study
 import ./results { Results }
 
@@ -76,8 +77,11 @@ fn file_name(reports: [Report], at: Size) -> Text {
 }
 
 fn summary(report: Report, adopted: Cutoffs?) -> Text {
-  if adopted is some(it) {
-    return "{it.basic} · {it.proficient} · {it.advanced} adopted"
+  if adopted is some(decided) {
+    numbers = Boundary.all.map(
+      it => "{decided.at(it)}" + if is_supported(report, decided, it) { "" } else { "?" }
+    )
+    return "{numbers.join(" · ")} adopted"
   }
 
   Boundary.all
