@@ -34,28 +34,42 @@ test "after a click Space scrolls the paper, and only presses a button that was 
 
 const buttons: List<Text> = ["Below Basic", "Basic", "Proficient", "Advanced", "Take back"]
 
-type Touch = click | double_click | right_click | tap
+// The press may come too soon to give a verdict, or while the keyboard's focus is on a button.
+fn expect_keys_change_nothing_after(tab: BrowserTab, press: fn()) {
+  tab.set_frame_rate(2)
+  for (pause, was_tabbed_to) in [(0s, false), (1s, false), (0s, true), (1s, true)] {
+    give(tab, :basic)
+    wait(pause)
+    if was_tabbed_to { tab.focus("Proficient") }
+    press()
+    before = heading(tab)
+    for key in ["space", "enter"] {
+      wait(1s)
+      tab.press(key)
+      expect heading(tab) == before
+    }
+  }
+}
 
-test "however a pointer presses one of the buttons, Space and Enter then change no verdict" {
-  set_time_limit(120s)
-  (button, touch) = (each(buttons), each(Touch.all))
+type Click = single | double | right
+
+test "however one of the buttons is clicked, Space and Enter then change no verdict" {
+  (button, click) = (each(buttons), each(Click.all))
   tab = open_with(["Ana"])
-  give(tab, :basic, times: 3)
-  if each(false, true) { wait(1s) }  // Otherwise the press comes too soon to give a verdict.
-  if each(false, true) { tab.focus("Proficient") }
-  match touch {
-    :click => tab.click(button)
-    :double_click => tab.double_click(button)
-    :right_click => tab.right_click(button)
-    :tap => tab.tap(button)
-  }
+  give(tab, :basic, times: 4)
+  expect_keys_change_nothing_after(tab, () => match click {
+    :single => tab.click(button)
+    :double => tab.double_click(button)
+    :right => tab.right_click(button)
+  })
+}
 
-  before = heading(tab)
-  for key in ["space", "enter"] {
-    wait(1s)
-    tab.press(key)
-    expect heading(tab) == before
-  }
+test "nor do they after a tap" {
+  set_time_limit(120s)
+  button = each(buttons)
+  tab = open_with(["Ana"])
+  give(tab, :basic)
+  expect_keys_change_nothing_after(tab, () => tab.tap(button))
 }
 
 test "a button that has the keyboard's focus can be pressed by either key, and keeps the focus" {
@@ -69,4 +83,11 @@ test "a button that has the keyboard's focus can be pressed by either key, and k
     expect heading(tab)
       == "Ana Paper {4 + if button == "Take back" { -presses } else { presses }} of 12"
   }
+}
+
+test "after a click ends a turn, the focus goes to the next person's name" {
+  tab = open_with(["Ana", "Ben"])
+  tab.click("Start my turn")
+  give(tab, :basic, times: 4)
+  expect tab.is_focused(css("h1", text: "Ben"))
 }

@@ -1,5 +1,6 @@
 // The screen of an open round or pinpointing. It shows no score, and no verdict but the reader's
 // own.
+import browser
 import icons { Icon }
 import widgets/shortcuts
 import ../judging
@@ -37,9 +38,9 @@ pub view Room(round: Round) {
       <Piles given={judging.reading.map(desk => round.levels_given_by(desk.seat)) else []}/>
       <Roster round={round}/>
       <div class="row">
-        <button disabled={not judging.can_take_back} on.click={judging.take_back()}>
+        <JudgingButton disabled={not judging.can_take_back} on.click={judging.take_back()}>
           <Icon name={icons.undo_2}/>"Take back"
-        </button>
+        </JudgingButton>
         if judging.desk is not none {
           <button class="ghost end" on.click={judging.end_round()}>"End early"</button>
         }
@@ -64,12 +65,17 @@ view Folder(eyebrow: Str, title: Str, children: view()) {
   </section>
 }
 
+// A click or a tap leaves no button with the focus, so that Space goes on to scroll the paper.
+view JudgingButton(children: view(), ...button) {
+  <button on.mousedown.prevent={document.active_element?.blur()} ...>children()</button>
+}
+
 view Piles(given: [Level]) {
   <section class="piles" aria-labelledby="piles-title">
     <h2 id="piles-title">"What level is this student?"</h2>
     for level in Level.all {
       count = given.count(other => other == level)
-      <button
+      <JudgingButton
         class="plain pile level-{level.name}"
         aria-label={level.title}
         aria-describedby="meaning-{level.name}"
@@ -80,7 +86,7 @@ view Piles(given: [Level]) {
         <strong>{level.title}</strong>
         if count > 0 { <span class="count" key={count}>"{count} so far"</span> }
         <span class="meaning" id="meaning-{level.name}">{level.meaning}</span>
-      </button>
+      </JudgingButton>
     }
   </section>
 }
