@@ -1,0 +1,52 @@
+// If the panel has a person on it, no round or pinpointing ends without a person's verdict.
+import test_tabs { BrowserTab, css, open_tab }
+import ./views/acting { give, open_adopted_example, open_with }
+
+with test_tabs
+
+fn ways_out(tab: BrowserTab) -> List<Text> {
+  tab.texts(css(".room button")).filter(it => it == "End early" or it.starts_with("Cancel"))
+}
+
+test "Cancel is the way out until a person has a verdict, and End early from then on" {
+  (begin, cancel) =
+    each(("Next round", "Cancel this round"), ("Pinpoint Basic", "Cancel this pinpointing"))
+  tab = open_adopted_example()
+  before = tab.screen()
+  for button in [begin, "Start my turn"] {
+    tab.click(button)
+    expect ways_out(tab) == [cancel]
+  }
+
+  give(tab, :basic)
+  expect ways_out(tab) == ["End early"]
+  tab.click("Take back")
+  expect ways_out(tab) == [cancel]
+
+  tab.click(cancel)
+  expect tab.screen() == before and tab.texts(css(".cutoff")) == ["7", "16", "25"]
+  expect tab.is_visible("Withdraw") and tab.is_visible("Pinpoint Basic")
+}
+
+test "the verdicts of simulated colleagues who sit ahead of the person don't offer End early" {
+  tab = open_tab("/")
+  tab.type("Kind of panelist 1", "Strict (simulated)")
+  tab.type("Kind of panelist 3", "Person")
+  tab.click("Begin the round")
+  expect tab.texts(css(".done")) == ["4/12", "4/12", "0/12", "0/12"]
+  expect ways_out(tab) == ["Cancel this round"]
+
+  give(tab, :basic)
+  for button in ["End early", "End the round", "Pinpoint Proficient"] { tab.click(button) }
+  expect tab.texts(css(".done")) == ["4/8", "4/8", "0/8", "0/8"]
+  expect ways_out(tab) == ["Cancel this pinpointing"]
+}
+
+test "a question that's left open doesn't end a round whose only verdict has been taken back" {
+  tab = open_with(["Ana"])
+  give(tab, :basic)
+  tab.click("End early")
+  open_tab("/").click("Take back")
+  tab.click("End the round")
+  expect ways_out(tab) == ["Cancel this round"]
+}
