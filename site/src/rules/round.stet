@@ -31,6 +31,13 @@ pub type Round {
       and @pinpoint == old @pinpoint
       and if old @has_ended { identical(self, old self) }
   }
+  // If the panel has a person on it, a round only ends with a person's verdict. This is a rule
+  // about ending, and not about ended rounds, since some that were saved have none.
+  claim every pub method {
+    if @has_ended and not old @has_ended and @panel.members.any(it => it.reader == :person) {
+      any verdict in @verdicts { @is_person(verdict.seat) }
+    }
+  }
   claim every pub method except [end] { @has_ended == old @has_ended }
   claim every pub method except [sign_in] { @signed_in == old @signed_in }
 
