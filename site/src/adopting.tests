@@ -1,6 +1,9 @@
 // Adopting the final cutoffs, and withdrawing them. The rough example proposes 7, 15 and 25.
 import test_tabs { BrowserTab, css, open_tab, role }
-import ./views/acting { open_adopted_example, open_report, open_rough_example, pinpoint_at_17 }
+import ./views/acting {
+  end_after_one, save_as_ended, open_adopted_example, open_report, open_rough_example,
+  pinpoint_at_17,
+}
 
 with test_tabs
 
@@ -161,8 +164,11 @@ test "a pinpointing goes by the proposal, and the earlier report keeps its adopt
 test "adopting or withdrawing on the latest report leaves its evidence and the others alone" {
   set_time_limit(120s)
   tab = open_adopted_example()
-  for button in ["Next round", "End early", "End the round"] { tab.click(button) }
-  for button in ["Pinpoint Basic", "End early", "End the pinpointing"] { tab.click(button) }
+  for button in ["Next round", "Pinpoint Basic"] {
+    tab.click(button)
+    end_after_one(tab, level: :below_basic)
+  }
+
   before = evidence(tab)
   earlier = ["Round 1: 7 · 16 · 25 adopted", "Round 2: ? · ? · ?"]
   tab.click("Lower the Basic cutoff")
@@ -191,9 +197,9 @@ test "the longest tab still ends in adopted on a phone" {
   set_time_limit(120s)
   tab = open_rough_example()
   for _ in 0..2 {
-    for button in ["Pinpoint Advanced", "End early", "End the pinpointing", "Adopt"] {
-      tab.click(button)
-    }
+    tab.click("Pinpoint Advanced")
+    save_as_ended(tab)
+    tab.click("Adopt")
   }
 
   tab.resize(360, 740)

@@ -2,7 +2,8 @@
 import csv
 import test_tabs { BrowserTab, css, role }
 import ./views/acting {
-  Reading, answers, give, open_report, open_rough_example, pinpoint, pinpoint_at_17, proficient_if,
+  Reading, answers, end_after_one, give, open_report, open_rough_example, pinpoint, pinpoint_at_17,
+  proficient_if,
 }
 
 with test_tabs
@@ -87,7 +88,8 @@ test "a boundary can be pinpointed twice in a round, and the next round starts a
     pinpoint(tab, "Basic", (_, it) => if it < 7 { :below_basic } else { :basic }),
     3,
   )
-  for button in ["Next round", "End early", "End the round"] { tab.click(button) }
+  tab.click("Next round")
+  end_after_one(tab)
   expect tabs(tab) == [
     "Round 1: 7 · 15 · 25",
     "Round 1, Proficient pinpointed: 7 · 17 · 25",
@@ -95,7 +97,7 @@ test "a boundary can be pinpointed twice in a round, and the next round starts a
     "Round 1, Basic pinpointed: 7 · 17 · 25",
     "Round 2: ? · ? · ?",
   ]
-  expect tab.is_visible("2 panelists · 0 verdicts") and download(tab).0 == "round-2-verdicts.csv"
+  expect tab.is_visible("2 panelists · 1 verdict") and download(tab).0 == "round-2-verdicts.csv"
   expect offers(tab) == ["Pinpoint", "Pinpoint", "Pinpoint"]
 }
 
@@ -127,7 +129,8 @@ test "a canceled pinpointing leaves the report as it was, and isn't one of the t
 
   expect tab.screen() == before and tabs(tab).is_empty()
   for _ in 0..2 {
-    for button in ["Pinpoint Basic", "End early", "End the pinpointing"] { tab.click(button) }
+    tab.click("Pinpoint Basic")
+    end_after_one(tab)
   }
 
   expect offers(tab)[0] == "Basic has been pinpointed twice, which is the most for one round."

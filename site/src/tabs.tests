@@ -1,6 +1,8 @@
 // Several tabs share one saved study.
 import test_tabs { BrowserTab, css, open_tab, wait }
-import ./views/acting { answers, give, open_adopted_example, open_rough_example, open_with }
+import ./views/acting {
+  answers, end_after_one, give, open_adopted_example, open_rough_example, open_with, save_as_ended,
+}
 
 with test_tabs
 
@@ -135,7 +137,16 @@ test "a tab that's behind can't begin a pinpointing over another, or bring back 
   tab = open_rough_example()
   shown = saved(tab)
   var later = List<Text?>()
-  for button in ["Pinpoint Basic", "End early", "End the pinpointing", "Next round"] {
+  buttons = [
+    "Pinpoint Basic",
+    "Start my turn",
+    "Basic",
+    "End early",
+    "End the pinpointing",
+    "Next round",
+  ]
+  for button in buttons {
+    wait(1s)
     tab.click(button)
     later.push(saved(tab))
   }
@@ -157,9 +168,13 @@ test "two tabs share a pinpointing, and a question that's left open doesn't end 
   expect tab.screen() == other.screen() and other.texts(css(".done")) == ["2/8", "0/8"]
 
   tab.click("End early")
-  for button in ["End early", "End the pinpointing", "Pinpoint Basic"] { other.click(button) }
+  for button in ["End early", "End the pinpointing", "Pinpoint Basic", "Start my turn"] {
+    other.click(button)
+  }
+
+  give(other, :basic)
   tab.click("End the pinpointing")
-  expect other.is_visible("Start my turn")
+  expect other.texts(css("h1")) == ["Ana Paper 2 of 8"]
 }
 
 test "a round that was saved before there was pinpointing has the same papers, and can have one" {
@@ -189,7 +204,12 @@ test "a tab that's behind can't adopt or withdraw over a decision or a report th
   shown = saved(tab)
   tab.click("Raise the Basic cutoff")
   var later = List<Text?>()
-  for button in ["Adopt", "Withdraw", "Next round", "End early", "End the round", "Adopt"] {
+  buttons = [
+    "Adopt", "Withdraw", "Next round", "Start my turn", "Basic", "End early", "End the round",
+    "Adopt",
+  ]
+  for button in buttons {
+    wait(1s)
     tab.click(button)
     later.push(saved(tab))
   }
@@ -221,7 +241,8 @@ test "two tabs nudge apart, and both start again from what either adopts or with
 
 test "a study that was saved before there was adopting opens with nothing adopted, and can adopt" {
   tab = open_rough_example()
-  for button in ["Pinpoint Basic", "End early", "End the pinpointing"] { tab.click(button) }
+  tab.click("Pinpoint Basic")
+  save_as_ended(tab)
   (shown, now) = (tab.screen(), saved(tab) else panic("the study was saved"))
   expect now.ends_with(`,"adoptions":[]}`)
   go_to(tab, now.replace(`,"adoptions":[]`, ""))

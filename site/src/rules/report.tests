@@ -1,3 +1,4 @@
+import json
 import ../papers/paper { make_up }
 import ./panel { Panelist }
 
@@ -6,11 +7,17 @@ const pair = Panel {
   length: :short,
 }
 
-// Ana calls up to this many papers Basic, and then ends the sitting.
+// Ana calls up to this many papers Basic, and then ends the sitting. One with no verdicts can only
+// have been saved by an earlier version of the page.
 fn sit(seed: Seed, papers: Int, pinpoint: Pinpoint? = none) -> Round {
   var round = Round.begin(pair, seed, pinpoint: pinpoint) else panic("the panel is valid")
   for _ in 0..papers {
     if round.desk() is some(desk) { round.judge(desk, :basic) }
+  }
+
+  if papers == 0 {
+    saved = json.encode(round).replace(`"has_ended":false`, `"has_ended":true`)
+    return json.try_decode<Round>(saved) else panic("an empty round still opens")
   }
 
   round.end()

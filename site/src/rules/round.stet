@@ -188,10 +188,23 @@ pub fn Round.take_back(edit self, seat: Size) {
   if @can_take_back(seat) and @latest_by_a_person() is some(at) { @verdicts.truncate(at) }
 }
 
+// Does nothing until a person has a verdict, unless the whole panel is simulated.
 pub fn Round.end(edit self) {
-  claim identical(self, Round { ..old self, has_ended: true })
+  spec may_end =
+    (old @panel).members.all(it => it.reader != :person) or not old @is_simulated_from(0)
+  claim identical(self, Round { ..old self, has_ended: old @has_ended or may_end })
 
-  @has_ended = true
+  // The seals can always be broken once the queue is empty.
+  claim if not old @wants_more() { @has_ended }
+
+  // By then, each seat has had its first turn.
+  prove every seat in 0..@panel.members.size {
+    if @judged() >= @planned() { @verdicts[4 * seat].seat == seat }
+  }
+
+  if @has_heard_from_a_person() or @panel.members.all(it => it.reader != :person) {
+    @has_ended = true
+  }
 }
 
 // The seed is the one that its papers were written with.

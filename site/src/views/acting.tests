@@ -33,6 +33,13 @@ pub fn end_after_one(tab: BrowserTab, level: Level = :basic) {
   tab.click(css("dialog .primary"))
 }
 
+// Ends the open round or pinpointing in the browser's storage, as earlier versions of the page
+// could before anyone had judged a paper.
+pub fn save_as_ended(tab: BrowserTab) {
+  saved = tab.stored(:local, "passing.study") else panic("the round was saved")
+  tab.store(:local, "passing.study", saved.replace(`"has_ended":false`, `"has_ended":true`))
+}
+
 pub fn answers(tab: BrowserTab) -> List<Text> { tab.texts(css(".sheet .answer")) }
 
 // Marks the paper that's on the screen from its words, as a scorer would.

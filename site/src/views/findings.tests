@@ -3,7 +3,10 @@ import ../rules/examples { judged }
 import ../rules/levels { Cutoffs, Level }
 import ../rules/panel { Panel }
 import ../rules/proposal { propose }
-import ./acting { give, mark, open_report, open_thin_example, open_with, open_worked_example }
+import ./acting {
+  end_after_one, give, mark, open_report, open_thin_example, open_with, open_worked_example,
+  save_as_ended,
+}
 
 with test_tabs
 
@@ -56,10 +59,10 @@ test "when all three cutoffs collide, Basic and Advanced give way" {
     == ["19,778 32.2%", "3,144 5.1%", "3,277 5.3%", "35,201 57.3%"]
 }
 
-test "a round that ends with no verdicts proposes nothing" {
+test "a round that was saved with no verdicts still opens, and proposes nothing" {
   tab = open_with(["Ana"])
-  tab.click("End early")
-  tab.click("End the round")
+  save_as_ended(tab)
+  tab.reload()
   expect tab.texts(css("h1")) == ["This round can't say where passing begins."]
   expect tab.texts(css(".cutoff")) == ["Unsupported", "Unsupported", "Unsupported"]
 }
@@ -222,7 +225,8 @@ test "one distant paper on each side supports nothing" {
 
   expect tab.texts(css(".total .note")) == List.filled(4, Text("Rests on an unsupported boundary."))
   expect tab.count(css(".uncertain")) == 31 and tab.count(css(".flag")) == 0
-  for button in ["Next round", "End early", "End the round"] { tab.click(button) }
+  tab.click("Next round")
+  end_after_one(tab)
   expect tab.is_visible("Round 1: ? · ? · ?")
 }
 

@@ -41,7 +41,7 @@ pub view Room(round: Round) {
         <JudgingButton disabled={not judging.can_take_back} on.click={judging.take_back()}>
           <Icon name={icons.undo_2}/>"Take back"
         </JudgingButton>
-        if judging.desk is not none {
+        if judging.desk is not none and round.has_heard_from_a_person() {
           <button class="ghost end" on.click={judging.end_round()}>"End early"</button>
         }
       </div>

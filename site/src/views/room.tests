@@ -1,5 +1,5 @@
 import test_tabs { BrowserTab, css, open_tab, wait }
-import ./acting { answers, give, mark, open_with }
+import ./acting { answers, end_after_one, give, mark, open_with }
 
 with test_tabs
 
@@ -189,7 +189,8 @@ test "after a round has ended in either tab, both ask who is at the screen" {
   tab = open_with(["Ana", "Ben"])
   other = open_tab("/")
   tab.click("Start my turn")
-  for button in ["End early", "End the round", "Next round"] { other.click(button) }
+  end_after_one(other)
+  other.click("Next round")
 
   expect tab.is_visible("Start my turn") and other.is_visible("Start my turn")
 }

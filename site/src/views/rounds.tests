@@ -1,6 +1,6 @@
 import csv
 import test_tabs { css, open_tab, role }
-import ./acting { give, open_with, open_worked_example }
+import ./acting { end_after_one, give, open_with, open_worked_example, save_as_ended }
 
 with test_tabs
 
@@ -42,12 +42,14 @@ test "a question that's left open doesn't erase or end a round that another tab 
   tab.click("Erase them")
   expect other.is_visible("Start my turn")
 
+  tab.click("Start my turn")
+  give(tab, :basic)
   tab.click("End early")
-  other.click("End early")
-  other.click("End the round")
-  other.click("Next round")
+  end_after_one(other)
+  for button in ["Next round", "Start my turn"] { other.click(button) }
+  give(other, :basic)
   tab.click("End the round")
-  expect other.is_visible("Start my turn")
+  expect other.texts(css("h1")) == ["Ana Paper 2 of 12"]
 }
 
 test "the example says that it's simulated, and leaves the form as it was" {
@@ -116,6 +118,8 @@ test "a new panel asks first even if a person's verdicts are outnumbered, or in 
   expect tab.is_visible("Erase them")
 
   tab.press("escape")
-  for button in ["Next round", "End early", "End the round", "New panel"] { tab.click(button) }
+  tab.click("Next round")
+  save_as_ended(tab)
+  tab.click("New panel")
   expect tab.is_visible("Erase them")
 }
