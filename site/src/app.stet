@@ -3,10 +3,12 @@ import ./judging
 import ./study
 import ./views/room { Room }
 import ./views/rounds { Rounds }
+import ./views/unsaved { Unsaved }
 import ./views/welcome { Welcome }
 
 view Page() {
   <div class="page" on.keydown={judging.press(event)}>
+    <Unsaved/>
     <header>
       <svg viewBox="0 0 30 22" aria-hidden="true"><path d="M2 20H9L13 11H18L22 2H28"/></svg>
       "Where Passing Begins"

@@ -1,6 +1,7 @@
 // The page never shows unsaved verdicts or an unsaved adoption without saying so.
+import random
 import test_tabs { BrowserTab, css, open_tab, wait }
-import ./views/acting { give, open_report, open_with }
+import ./views/acting { give, open_report, open_rough_example, open_with }
 
 with test_tabs
 
@@ -51,22 +52,102 @@ fn study_shown(tab: BrowserTab) -> List<Text> {
 }
 
 // The other tab hears of every save that succeeds, so it shows what a reload would.
-test "whatever is pressed, the page warns if a reload would lose it, and not once it's saved" (
-  steps: [(u8, Bool); 8],
-) {
+test "whatever is pressed, the page warns if a reload would lose it, and not once it's saved" {
   set_time_limit(120s)
+  var rng = random.new(u64(each(0..8)))
   tab = open_report(["Ana"], [(10, :basic), (20, :proficient)])
   other = open_tab("/")
   for it in [tab, other] { it.set_frame_rate(2) }
-  for (choice, is_full) in steps {
+  for _ in 0..40 {
+    is_full = rng.below(2) == 0
     tab.set_storage_full(is_full)
     wait(1s)
     offered = saving_buttons(tab)
-    tab.click(offered[Int(choice) % offered.size])
+    tab.click(offered[rng.below(offered.size)])
     if tab.count(css("dialog")) > 0 { tab.click(css("dialog .primary, dialog .danger")) }
     try_to_dismiss(tab)
 
     if study_shown(tab) != study_shown(other) { expect warns(tab) }
     if not is_full { expect not warns(tab) }
   }
+}
+
+test "pressing Adopt again saves an adoption that couldn't be saved" {
+  tab = open_rough_example()
+  for is_full in [true, false] {
+    tab.set_storage_full(is_full)
+    tab.click("Adopt")
+    expect warns(tab) == is_full
+  }
+
+  tab.reload()
+  expect tab.is_visible("Adopted")
+}
+
+test "the form and the study have one warning, and a save of either saves both" {
+  tab = open_tab("/")
+  tab.set_storage_full(true)
+  tab.type("Name of panelist 1", "Ana")
+  try_to_dismiss(tab)
+  expect warns(tab)
+  tab.set_storage_full(false)
+  tab.click("Begin the round")
+  expect not warns(tab) and tab.stored(:local, "passing.panel")?.contains("Ana") == true
+
+  tab.set_storage_full(true)
+  tab.click("Cancel this round")
+  expect warns(tab)
+  tab.set_storage_full(false)
+  tab.click("32")
+  expect not warns(tab)
+  tab.reload()
+  expect tab.is_visible("Seat the panel")
+}
+
+test "a tab keeps warning if another has saved over what it couldn't, and erases none of that" {
+  tab = open_with(["Ana"])
+  other = open_tab("/")
+  tab.set_storage_full(true)
+  give(tab, :basic, times: 2)
+  tab.set_storage_full(false)
+  give(other, :advanced)
+  give(tab, :basic)
+  expect warns(tab) and not warns(other)
+  tab.reload()
+  expect not warns(tab) and tab.texts(css(".done")) == ["1/12"]
+}
+
+// One of the matches is wholly in the window, and none is over a paper or a button.
+fn expect_in_sight(tab: BrowserTab, height: Int, within: Str = "body") {
+  wait(1s)
+  boxes = tab.bounding_boxes(css("{within} .unsaved"))
+  expect boxes.any(box => box.y >= 0.0 and box.y + box.height <= F64(height))
+  for other in tab.bounding_boxes(css("{within} :is(.sheet, .folder, button)")) {
+    expect not boxes.any(box => box.overlaps(other))
+  }
+
+  expect not tab.overflows_horizontally(css("html"))
+}
+
+test "the warning is in sight on a paper, after Adopt and on a marked paper, and covers nothing" {
+  set_time_limit(120s)
+  (width, height) = each((360, 740), (1280, 800))
+  tab = open_with(["Ana"])
+  tab.resize(width, height)
+  tab.set_storage_full(true)
+  give(tab, :basic)
+  expect_in_sight(tab, height)
+  for button in ["End early", "End the round"] { tab.click(button) }
+  expect_in_sight(tab, height)
+  for button in ["Adopt", "Withdraw"] {
+    tab.click(button)
+    expect_in_sight(tab, height)
+  }
+
+  tab.click("Leaf through every paper")
+  expect_in_sight(tab, height, within: "dialog")
+
+  tab.click("Close")
+  tab.set_printing(true)
+  expect tab.texts(css(".unsaved strong")) == [warning]
 }

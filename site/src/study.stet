@@ -14,16 +14,19 @@ const colleagues: List<Panelist> = [
   Panelist { name: "Mrs. Delgado", reader: :lenient },
 ]
 
-live saved_draft = storage.slot("passing.panel", Panel {
+const first_draft = Panel {
   members: [Panelist { name: "You", reader: :person }] + colleagues,
   length: :short,
-})
+}
 
-live saved = storage.slot("passing.study", Study())
+// The page draws its own warning, since the slots' notice can be dismissed.
+live saved_draft = storage.slot("passing.panel", first_draft, shows_notice: false)
+live saved = storage.slot("passing.study", Study(), shows_notice: false)
 
 pub live draft = @saved_draft.value
 pub live current = @saved.value.current
 pub live is_unreadable = @saved.is_unreadable
+pub live is_unsaved = @saved.has_failed or @saved_draft.has_failed
 
 pub live reports: List<Report> =
   @current.map(latest => reports_on(@saved.value.earlier, latest)) else []
@@ -31,7 +34,11 @@ pub live reports: List<Report> =
 // There's an entry for each report.
 pub live adoptions: List<Cutoffs?> = List.filled_by(@reports.size, at => @saved.value.adopted(at))
 
-pub fn set_draft(panel: Panel) { @saved_draft.set(panel) }
+// The panel and the study share one warning, so a save of either tries the other again.
+pub fn set_draft(panel: Panel) {
+  @saved_draft.set(panel)
+  if @saved.has_failed { @saved.change(_ => {}) }
+}
 
 pub fn begin() {
   if Round.begin(@draft, new_seed()) is some(first) { open(first) }
@@ -103,6 +110,7 @@ fn follow_with(next: Round) { change(it => it.follow_with(next)) }
 fn change(make_change: pure fn(edit Study)) {
   shown = copy @saved.value
   @saved.change(it => if it == shown { make_change(edit it) })
+  if @saved_draft.has_failed { @saved_draft.set(@draft) }
 }
 
 fn new_seed() -> Seed { u32(Random.below(1 << 32)) }

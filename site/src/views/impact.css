@@ -12,6 +12,7 @@ small { color: var(--muted-foreground); font: 0.95rem var(--font-sans); white-sp
 /* The note comes last, so that the buttons don't move from under the pointer when it appears. */
 .note { order: 1; min-height: 1.5em; color: var(--muted-foreground); font-size: 0.88rem; }
 
+.decision { scroll-margin: 1rem; }
 .stepper { display: flex; align-items: center; }
 output { width: 4.2rem; font-size: 0.9rem; text-align: center; }
 

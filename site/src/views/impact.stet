@@ -8,6 +8,7 @@ import ../rules/students
 import ../rules/support { is_settled }
 import ../study
 import ./axis { Axis }
+import ./unsaved { Unsaved }
 
 pub view Impact(report: Report, adopted: Cutoffs?, is_latest: Bool) {
   live standing = adopted else report.proposal.cutoffs
@@ -61,17 +62,28 @@ pub view Impact(report: Report, adopted: Cutoffs?, is_latest: Bool) {
 }
 
 view Decision(tried: Cutoffs, can_withdraw: Bool) {
+  fn adopt() {
+    study.adopt(tried)
+    show_any_warning()
+  }
+
   fn withdraw() {
     study.withdraw()
     Window.focus("adopt")
+    show_any_warning()
   }
 
-  <div class="row decision">
-    <button id="adopt" on.click={study.adopt(tried)}>"Adopt"</button>
+  fn show_any_warning() {
+    if study.is_unsaved { Window.scroll_into_view("decision") }
+  }
+
+  <div id="decision" class="row decision">
+    <button id="adopt" on.click={adopt()}>"Adopt"</button>
     if can_withdraw { <button on.click={withdraw()}>"Withdraw"</button> }
     <span class="muted">
       "Adopt makes these three the final cutoffs, and the report leads with them."
     </span>
+    <Unsaved is_repeat={true}/>
   </div>
 }
 

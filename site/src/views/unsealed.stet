@@ -8,6 +8,7 @@ import ../rules/levels { Level }
 import ../rules/report { Report }
 import ../rules/verdicts { Sample, Verdict }
 import ./sheet { Sheet, Written }
+import ./unsaved { Unsaved }
 
 pub view Unsealed(report: Report, edit opened: Sample?) {
   live papers = archive.gather(report.verdicts, dealt: report.pinpoint()?.papers else [])
@@ -75,6 +76,7 @@ view Viewer(report: Report, papers: [JudgedPaper], at: Size, on.open: Sample?) {
       <span role="status">"{at + 1} of {papers.size}, by score"</span>
       <button class="end" on.click={on.open(none)}>"Close"</button>
     </div>
+    <Unsaved is_repeat={true}/>
     <Said report={report} verdicts={papers[at].verdicts}/>
     <Sheet paper={@marked.paper} marks={@marked.marks}/>
   </dialog.Dialog>
