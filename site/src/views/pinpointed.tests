@@ -1,7 +1,7 @@
 import test_tabs { BrowserTab, css, role }
 import ./acting {
-  answers, give, mark, open_largest_report, open_report, open_rough_example, pinpoint,
-  pinpoint_at_17, proficient_if,
+  answers, give, mark, open_largest_report, open_report, open_rough_example, open_thin_example,
+  pinpoint, pinpoint_at_17, proficient_if,
 }
 
 with test_tabs
@@ -59,6 +59,19 @@ test "an own cutoff follows the curve of verdicts that go back and forth" {
   expect move(tab)
     == "Proficient stood at 15 before, and now stands at 16, so 3,277 students change sides."
   expect own_cutoffs(tab) == ["Ana", "16", "Ben", "12"]
+}
+
+test "an own cutoff at either end of the scale names no score that doesn't exist" {
+  tab = open_thin_example()
+  tab.click("Adopt")
+  lowest = pinpoint(tab, "Basic", (_, _) => :basic).map(it => Int(it.score))
+  expect (lowest.min(), lowest.max()) == (some(0), some(7))
+  expect own_cutoffs(tab) == ["Ana", "0", "Ben", "0"]
+  expect tab.is_visible("Round 1: 1? · 15 · 30? adopted")
+
+  highest = pinpoint(tab, "Advanced", (_, _) => :proficient).map(it => Int(it.score))
+  expect (highest.min(), highest.max()) == (some(23), some(30))
+  expect own_cutoffs(tab) == ["Ana", "no score is high enough", "Ben", "no score is high enough"]
 }
 
 test "another cutoff can move too, but only those who cross the pinpointed one are counted" {
