@@ -1,6 +1,6 @@
 // What one pinpointing did to its boundary, and where each panelist drew the line.
 import ./curve { Curve }
-import ./levels { Boundary, Score }
+import ./levels { Boundary, Score, top_score }
 import ./pinpoint { Pinpoint, papers_in_all }
 import ./proposal { propose }
 import ./report { Report }
@@ -86,6 +86,10 @@ fn own_cutoff(eight: Pinpoint, own: [Verdict]) -> OwnCutoff? {
   }
 
   claim if own.size < 8 { result is none }
+
+  // It never points to a score that the scale doesn't have.
+  claim if result is some(:or_lower(score)) { score - 1 >= 0 }
+  claim if result is some(:over(score)) { score + 1 <= top_score }
 
   if own.size < papers_in_all { return none }
   fitted = Curve(own, eight.boundary)
