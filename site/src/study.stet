@@ -37,7 +37,9 @@ pub live adoptions: List<Cutoffs?> = List.filled_by(@reports.size, at => @saved.
 // The panel and the study share one warning, so a save of either tries the other again.
 pub fn set_draft(panel: Panel) {
   @saved_draft.set(panel)
-  if @saved.has_failed { @saved.change(_ => {}) }
+  if @saved.has_failed {
+    @saved.change(_ => {})
+  }
 }
 
 pub fn begin() {

@@ -7,8 +7,9 @@ import ./report { Report }
 import ./students
 import ./verdicts { Sample, Verdict }
 
-// The papers can't say how far past the lowest or the highest of them a cutoff lies.
-pub type OwnCutoff = or_lower(Score) | at(Score) | over(Score)
+// The papers can't say how far past the lowest or the highest of them a cutoff lies, unless the
+// scale ends there.
+pub type OwnCutoff = or_lower(Score) | at(Score) | over(Score) | none_high_enough
 
 // `before` and `now` are none where the boundary is unsupported. There's an own cutoff for each
 // seat, which is none for someone who didn't finish.
@@ -78,10 +79,12 @@ fn own_cutoff(eight: Pinpoint, own: [Verdict]) -> OwnCutoff? {
   claim match result {
     none => own.size < 8
     some(:or_lower(score)) => score == lowest and line.at(score).reaches_half()
-    some(:at(score)) => lowest < score <= highest
+    some(:at(score)) => (lowest < score <= highest or lowest == score == 0)
       and line.at(score).reaches_half()
       and every under in lowest..score { not line.at(under).reaches_half() }
     some(:over(score)) => score == highest
+      and every other in lowest..=highest { not line.at(other).reaches_half() }
+    some(:none_high_enough) => highest == top_score
       and every other in lowest..=highest { not line.at(other).reaches_half() }
   }
 
@@ -96,8 +99,8 @@ fn own_cutoff(eight: Pinpoint, own: [Verdict]) -> OwnCutoff? {
   (first, last) = (eight.papers[0].score, eight.papers[papers_in_all - 1].score)
   for score in first..=last {
     if not fitted.at(score).reaches_half() { continue }
-    return if score == first { :or_lower(score) } else { :at(score) }
+    return if score == first and score > 0 { :or_lower(score) } else { :at(score) }
   }
 
-  :over(last)
+  if last == top_score { :none_high_enough } else { :over(last) }
 }

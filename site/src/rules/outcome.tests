@@ -19,6 +19,8 @@ test "an own cutoff is the lowest line that contradicts the fewest of the eight 
       at => (lowest + at, Level.all[Int(boundary) + if passes[at] { 1 } else { 0 }]),
     )
     expected: OwnCutoff = match best_line(passes) {
+      0 if lowest == 0 => :at(0)
+      8 if lowest == 23 => :none_high_enough
       0 => :or_lower(lowest)
       8 => :over(lowest + 7)
       else => :at(lowest + best_line(passes))

@@ -93,5 +93,6 @@ fn describe_own(cutoff: OwnCutoff) -> Text {
     :or_lower(score) => "{score} or lower"
     :at(score) => "{score}"
     :over(score) => "over {score}"
+    :none_high_enough => "no score is high enough"
   }
 }
