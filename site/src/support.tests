@@ -6,7 +6,8 @@ import ./rules/examples { judged }
 import ./rules/levels { Boundary, Cutoffs, Level, Score }
 import ./rules/proposal { propose }
 import ./views/acting {
-  end_after_one, nudge_to, open_report, open_rough_example, open_thin_example, saved_round,
+  end_after_one, none_over, none_under, nudge_to, open_report, open_rough_example,
+  open_thin_example, saved_round,
 }
 
 with test_tabs
@@ -26,14 +27,6 @@ fn first_tab(tab: BrowserTab) -> Text { tab.texts(css("[aria-label='Rounds'] [ro
 fn adopt(tab: BrowserTab, cutoffs: Cutoffs) {
   nudge_to(tab, cutoffs)
   tab.click("Adopt")
-}
-
-fn none_under(level: Str) -> Text {
-  "no paper within 5 points under it was judged to fall short of {level}"
-}
-
-fn none_over(level: Str) -> Text {
-  "no paper at it or within 5 points over it was judged to reach {level}"
 }
 
 test "the totals warn of a nudge past the evidence, and the headline and card once it's adopted" {

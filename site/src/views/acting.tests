@@ -133,6 +133,15 @@ pub fn nudge_to(tab: BrowserTab, wanted: Cutoffs) {
   }
 }
 
+// How the report names a side that lacks a near paper.
+pub fn none_under(level: Str) -> Text {
+  "no paper within 5 points under it was judged to fall short of {level}"
+}
+
+pub fn none_over(level: Str) -> Text {
+  "no paper at it or within 5 points over it was judged to reach {level}"
+}
+
 pub data Reading { name: Text, score: Score, words: List<Text> }
 
 // Takes a pinpointing from its card to its report. Returns what was read, in order.

@@ -4,8 +4,8 @@ import ../rules/levels { Cutoffs, Level }
 import ../rules/panel { Panel }
 import ../rules/proposal { propose }
 import ./acting {
-  end_after_one, give, mark, open_report, open_thin_example, open_with, open_worked_example,
-  save_as_ended,
+  end_after_one, give, mark, none_over, none_under, open_report, open_thin_example, open_with,
+  open_worked_example, save_as_ended,
 }
 
 with test_tabs
@@ -124,14 +124,6 @@ test "a panel that judged nothing isn't said to have found anything" {
   tab = open_report(["Ana"], [])
   expect tab.texts(css(".finding.level-basic p:last-of-type"))
     == ["No paper was judged. A placeholder of 28 stands in, so that every score has a level."]
-}
-
-fn none_under(level: Str) -> Text {
-  "no paper within 5 points under it was judged to fall short of {level}"
-}
-
-fn none_over(level: Str) -> Text {
-  "no paper at it or within 5 points over it was judged to reach {level}"
 }
 
 // Whether the verdicts bear out this reason for having no passing score. It only uses the curves to
