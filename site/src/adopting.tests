@@ -1,9 +1,8 @@
 // Adopting the final cutoffs, and withdrawing them. The rough example proposes 7, 15 and 25.
 import test_tabs { BrowserTab, css, open_tab, role }
-import ./views/acting {
-  end_after_one, save_as_ended, open_adopted_example, open_report, open_rough_example,
-  pinpoint_at_17,
-}
+import ./testing/acting { end_after_one }
+import ./testing/example_reports { open_adopted_example, open_rough_example, pinpoint_at_17 }
+import ./testing/saves { open_report, save_as_ended }
 
 with test_tabs
 

@@ -1,5 +1,7 @@
 import test_tabs { css, open_tab, wait }
-import ./views/acting { give, open_report, open_worked_example }
+import ./testing/acting { give }
+import ./testing/example_reports { open_worked_example }
+import ./testing/saves { open_report }
 
 with test_tabs
 

@@ -1,6 +1,7 @@
 // If the panel has a person on it, no round or pinpointing ends without a person's verdict.
 import test_tabs { BrowserTab, css, open_tab }
-import ./views/acting { give, open_adopted_example, open_with }
+import ./testing/acting { give, open_with }
+import ./testing/example_reports { open_adopted_example }
 
 with test_tabs
 

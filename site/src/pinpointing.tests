@@ -1,10 +1,10 @@
 // Pinpointing a boundary, from its card to its report.
 import csv
 import test_tabs { BrowserTab, css, role }
-import ./views/acting {
-  Reading, answers, end_after_one, give, open_report, open_rough_example, pinpoint, pinpoint_at_17,
-  proficient_if,
-}
+import ./testing/acting { Reading, end_after_one, give, pinpoint, proficient_if }
+import ./testing/example_reports { open_rough_example, pinpoint_at_17 }
+import ./testing/saves { open_report }
+import ./testing/screen { answers }
 
 with test_tabs
 

@@ -1,7 +1,9 @@
 // The page never shows unsaved verdicts or an unsaved adoption without saying so.
 import random
 import test_tabs { BrowserTab, css, open_tab, wait }
-import ./views/acting { give, open_report, open_rough_example, open_with }
+import ./testing/acting { give, open_with }
+import ./testing/example_reports { open_rough_example }
+import ./testing/saves { open_report }
 
 with test_tabs
 

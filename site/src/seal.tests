@@ -8,7 +8,9 @@ import ./rules/chance { Seed }
 import ./rules/levels { Level, Score }
 import ./rules/panel { Panel, Panelist, Reader }
 import ./rules/round { Round }
-import ./views/acting { answers, give, mark, open_report }
+import ./testing/acting { give }
+import ./testing/saves { open_report }
+import ./testing/screen { answers, mark }
 
 with test_tabs
 

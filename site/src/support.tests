@@ -5,10 +5,10 @@ import test_tabs { BrowserTab, css, open_tab }
 import ./rules/examples { judged }
 import ./rules/levels { Boundary, Cutoffs, Level, Score }
 import ./rules/proposal { propose }
-import ./views/acting {
-  end_after_one, none_over, none_under, nudge_to, open_report, open_rough_example,
-  open_thin_example, saved_round,
-}
+import ./testing/acting { end_after_one, nudge_to }
+import ./testing/example_reports { open_rough_example, open_thin_example }
+import ./testing/saves { open_report, saved_round }
+import ./testing/wording { none_over, none_under }
 
 with test_tabs
 

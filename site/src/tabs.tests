@@ -1,8 +1,9 @@
 // Several tabs share one saved study.
 import test_tabs { BrowserTab, css, open_tab, wait }
-import ./views/acting {
-  answers, end_after_one, give, open_adopted_example, open_rough_example, open_with, save_as_ended,
-}
+import ./testing/acting { give, open_with }
+import ./testing/example_reports { open_adopted_example, open_rough_example }
+import ./testing/saves { save_as_ended }
+import ./testing/screen { answers }
 
 with test_tabs
 

@@ -3,10 +3,11 @@ import ../rules/examples { judged }
 import ../rules/levels { Cutoffs, Level }
 import ../rules/panel { Panel }
 import ../rules/proposal { propose }
-import ./acting {
-  end_after_one, give, mark, none_over, none_under, open_report, open_thin_example, open_with,
-  open_worked_example, save_as_ended,
-}
+import ../testing/acting { end_after_one, give, open_with }
+import ../testing/example_reports { open_thin_example, open_worked_example }
+import ../testing/saves { open_report, save_as_ended }
+import ../testing/screen { mark }
+import ../testing/wording { none_over, none_under }
 
 with test_tabs
 

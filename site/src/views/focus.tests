@@ -1,6 +1,6 @@
 // What Space and Enter do after the judging buttons have been pressed.
 import test_tabs { BrowserTab, becomes_true, css, wait }
-import ./acting { give, open_with }
+import ../testing/acting { give, open_with }
 
 with test_tabs
 

@@ -1,6 +1,7 @@
 import test_tabs { css, role, wait }
 import ../rules/levels { Level }
-import ./acting { open_report, open_worked_example }
+import ../testing/example_reports { open_worked_example }
+import ../testing/saves { open_report }
 
 with test_tabs
 

@@ -1,5 +1,6 @@
 import test_tabs { BrowserTab, css }
-import ./acting { open_report, open_thin_example, open_worked_example }
+import ../testing/example_reports { open_thin_example, open_worked_example }
+import ../testing/saves { open_report }
 
 with test_tabs
 

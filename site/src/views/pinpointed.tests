@@ -1,8 +1,10 @@
 import test_tabs { BrowserTab, css, role }
-import ./acting {
-  answers, give, mark, open_largest_report, open_report, open_rough_example, open_thin_example,
-  pinpoint, pinpoint_at_17, proficient_if,
+import ../testing/acting { give, pinpoint, proficient_if }
+import ../testing/example_reports {
+  open_largest_report, open_rough_example, open_thin_example, pinpoint_at_17,
 }
+import ../testing/saves { open_report }
+import ../testing/screen { answers, mark }
 
 with test_tabs
 

@@ -1,5 +1,6 @@
 import test_tabs { BrowserTab, css, open_tab, wait }
-import ./acting { answers, end_after_one, give, mark, open_with }
+import ../testing/acting { end_after_one, give, open_with }
+import ../testing/screen { answers, mark }
 
 with test_tabs
 

@@ -1,6 +1,8 @@
 import csv
 import test_tabs { css, open_tab, role }
-import ./acting { end_after_one, give, open_with, open_worked_example, save_as_ended }
+import ../testing/acting { end_after_one, give, open_with }
+import ../testing/example_reports { open_worked_example }
+import ../testing/saves { save_as_ended }
 
 with test_tabs
 

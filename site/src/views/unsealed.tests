@@ -1,5 +1,7 @@
 import test_tabs { css }
-import ./acting { answers, give, mark, open_with, open_worked_example }
+import ../testing/acting { give, open_with }
+import ../testing/example_reports { open_worked_example }
+import ../testing/screen { answers, mark }
 
 with test_tabs
 

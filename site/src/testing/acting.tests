@@ -1,0 +1,66 @@
+// Helpers with which the page tests act as panelists.
+import test_tabs { BrowserTab, css, open_tab, wait }
+import ../rules/levels { Boundary, Cutoffs, Level, Score }
+import ./screen { answers, mark }
+
+// Begins a round with just these people.
+pub fn open_with(names: [Text]) -> BrowserTab {
+  tab = open_tab("/")
+  for _ in 0..4 { tab.click("Remove panelist 1") }
+  for seat, name in names {
+    tab.click("Add a panelist")
+    tab.type("Name of panelist {seat + 1}", name)
+  }
+
+  tab.click("Begin the round")
+  tab
+}
+
+pub fn give(tab: BrowserTab, level: Level, times: Int = 1) {
+  for _ in 0..times {
+    wait(1s)
+    tab.click(level.title)
+  }
+}
+
+// Has the first person judge one paper, and ends the round or pinpointing there.
+pub fn end_after_one(tab: BrowserTab, level: Level = :basic) {
+  if tab.is_visible("Start my turn") { tab.click("Start my turn") }
+  give(tab, level)
+  tab.click("End early")
+  tab.click(css("dialog .primary"))
+}
+
+// Cutoffs go down from the lowest and up from the highest, so none is blocked by its neighbor.
+pub fn nudge_to(tab: BrowserTab, wanted: Cutoffs) {
+  shown = tab.texts(css("output")).filter_map(text => text.replace("from ", "").to_int())
+  for at, it in Boundary.all {
+    for _ in wanted.at(it)..shown[at] { tab.click("Lower the {it.level.title} cutoff") }
+  }
+
+  for at, it in reverse Boundary.all {
+    for _ in shown[at]..wanted.at(it) { tab.click("Raise the {it.level.title} cutoff") }
+  }
+}
+
+pub data Reading { name: Text, score: Score, words: List<Text> }
+
+// Takes a pinpointing from its card to its report. Returns what was read, in order.
+pub fn pinpoint(tab: BrowserTab, boundary: Str, verdict: fn(Str, Score) -> Level) -> List<Reading> {
+  tab.click("Pinpoint {boundary}")
+  var readings = List<Reading>()
+  while not tab.is_visible("Break the seals") {
+    if tab.is_visible("Start my turn") { tab.click("Start my turn") }
+    name = Text(tab.texts(css("h1"))[0].cut(' ').0)
+    score = mark(tab)
+    readings.push(Reading { name, score, words: answers(tab) })
+    give(tab, verdict(name, score))
+  }
+
+  tab.click("Break the seals")
+  readings
+}
+
+pub fn proficient_if(passes: Bool) -> Level {
+  if passes { :proficient } else { :basic }
+}
