@@ -3,18 +3,11 @@ import test_tabs { BrowserTab, css, open_tab, role }
 import ./testing/acting { end_after_one }
 import ./testing/example_reports { open_adopted_example, open_rough_example, pinpoint_at_17 }
 import ./testing/saves { open_report, save_as_ended }
+import ./testing/screen { cutoffs, download, headline, nudges, report_tabs }
 
 with test_tabs
 
-fn nudges(tab: BrowserTab) -> Text { tab.texts(css("output")).join(" ").replace("from ", "") }
-
-fn cutoffs(tab: BrowserTab) -> Text { tab.texts(css(".cutoff")).join(" ") }
-
-fn headline(tab: BrowserTab) -> List<Text> { tab.texts(css(".adopted, h1, .lede")) }
-
 fn proposals(tab: BrowserTab) -> List<Text> { tab.texts(css(".finding h3")) }
-
-fn tabs(tab: BrowserTab) -> List<Text> { tab.texts(css("[aria-label='Rounds'] [role='tab']")) }
 
 const same = "The proposal was the same"
 
@@ -26,10 +19,9 @@ const adopted_at_16: List<Text> = [
 
 // What the report says of the verdicts alone, and its download.
 fn evidence(tab: BrowserTab) -> List<Text> {
-  tab.click("Verdicts")
-  file = tab.downloads().last() else panic("there is a download")
+  file = download(tab)
   tab.texts(css(".finding p:not(.cutoff, .doubt), .pinpointed, .chart, .panelists"))
-    + [file.name, file.text()]
+    + [file.name, file.text]
 }
 
 test "a report leads with its adopted cutoffs, after a reload, in another tab and in print" {
@@ -39,7 +31,7 @@ test "a report leads with its adopted cutoffs, after a reload, in another tab an
   before = evidence(tab)
   for button in ["Raise the Proficient cutoff", "Adopt"] { tab.click(button) }
   expect evidence(tab) == before and tab.texts(css(".flag"))[1] == "Proficient 15"
-  expect headline(tab) == adopted_at_16 and cutoffs(tab) == "7 16 25"
+  expect headline(tab) == adopted_at_16 and cutoffs(tab) == ["7", "16", "25"]
   expect proposals(tab) == [same, "The proposal was 15", same]
 
   shown = tab.screen()
@@ -47,7 +39,7 @@ test "a report leads with its adopted cutoffs, after a reload, in another tab an
   expect tab.screen() == shown and other.screen() == shown
 
   tab.set_printing(true)
-  expect adopted_at_16.all(line => tab.is_visible(line)) and cutoffs(tab) == "7 16 25"
+  expect adopted_at_16.all(line => tab.is_visible(line)) and cutoffs(tab) == ["7", "16", "25"]
   expect tab.is_visible("The proposal was 15")
   expect not tab.is_visible("Adopt") and not tab.is_visible("Withdraw")
 }
@@ -56,7 +48,7 @@ test "the proposal can be adopted as it is, and then no card gives a second cuto
   tab = open_rough_example()
   tab.click("Adopt")
   expect headline(tab)[..2] == ["Adopted", "Passing begins at 15 out of 30."]
-  expect cutoffs(tab) == "7 15 25" and proposals(tab) == [same, same, same]
+  expect cutoffs(tab) == ["7", "15", "25"] and proposals(tab) == [same, same, same]
 }
 
 test "a placeholder can be adopted, but its boundary is still reported as unsupported" {
@@ -71,7 +63,7 @@ test "a placeholder can be adopted, but its boundary is still reported as unsupp
     "15 is unsupported, since the verdicts support no proposal for Proficient.",
     "The proposal is unsupported. {reason}",
   ]
-  expect cutoffs(tab) == "14 15 17" and evidence(tab) == before
+  expect cutoffs(tab) == ["14", "15", "17"] and evidence(tab) == before
   expect proposals(tab) == List.filled(3, Text("The proposal is unsupported"))
   expect tab.texts(css(".total .note"))
     == ["", "", "3,371 more than proposed. ", "3,371 fewer than proposed. "].map(
@@ -93,14 +85,14 @@ test "a nudge that isn't adopted is gone after a reload, and the totals go by th
   tab = open_adopted_example()
   expect tab.is_visible("These are the adopted cutoffs.") and tab.is_focused("Adopt")
   tab.click("Raise the Basic cutoff")
-  expect nudges(tab) == "8 16 25" and tab.is_visible("These aren't the adopted cutoffs.")
-  expect cutoffs(tab) == "7 16 25" and headline(tab) == adopted_at_16
+  expect nudges(tab) == [8, 16, 25] and tab.is_visible("These aren't the adopted cutoffs.")
+  expect cutoffs(tab) == ["7", "16", "25"] and headline(tab) == adopted_at_16
   tab.click("Back to the adopted cutoffs")
-  expect nudges(tab) == "7 16 25"
+  expect nudges(tab) == [7, 16, 25]
 
   tab.click("Raise the Basic cutoff")
   tab.reload()
-  expect nudges(tab) == "7 16 25"
+  expect nudges(tab) == [7, 16, 25]
   expect tab.texts(css(".total.level-basic :is(.count, .note)"))
     == ["22,309 36.3%", "3,277 more than proposed."]
 }
@@ -115,7 +107,7 @@ test "adopting again replaces all three, and withdrawing puts the report back as
   for level in ["Proficient", "Proficient", "Advanced"] { tab.click("Lower the {level} cutoff") }
   tab.click("Adopt")
   tab.reload()
-  expect nudges(tab) == "8 14 24" and cutoffs(tab) == "8 14 24"
+  expect nudges(tab) == [8, 14, 24] and cutoffs(tab) == ["8", "14", "24"]
   expect proposals(tab) == ["The proposal was 7", "The proposal was 15", "The proposal was 25"]
   expect headline(tab)[1..] == [
     "Passing begins at 14 out of 30.",
@@ -140,23 +132,23 @@ test "an adoption outlasts a canceled round or pinpointing, and can still be wit
   tab = open_adopted_example()
   before = tab.screen()
   for button in [begin, cancel] { tab.click(button) }
-  expect tab.screen() == before and cutoffs(tab) == "7 16 25"
+  expect tab.screen() == before and cutoffs(tab) == ["7", "16", "25"]
   tab.click("Withdraw")
-  expect cutoffs(tab) == "7 15 25" and nudges(tab) == "7 15 25"
+  expect cutoffs(tab) == ["7", "15", "25"] and nudges(tab) == [7, 15, 25]
 }
 
 test "a pinpointing goes by the proposal, and the earlier report keeps its adoption" {
   tab = open_adopted_example()
   scores = pinpoint_at_17(tab).map(it => Int(it.score))
   expect (scores.min(), scores.max()) == (some(11), some(18))
-  expect headline(tab)[0] == "Passing begins at 17 out of 30." and nudges(tab) == "7 17 25"
+  expect headline(tab)[0] == "Passing begins at 17 out of 30." and nudges(tab) == [7, 17, 25]
   expect tab.has_text(css(".pinpointed"), "Proficient stood at 15 before")
   expect tab.is_visible("Adopt") and not tab.is_visible("Withdraw")
   first = "Round 1: 7 · 16 · 25 adopted"
-  expect tabs(tab) == [first, "Round 1, Proficient pinpointed: 7 · 17 · 25"]
+  expect report_tabs(tab) == [first, "Round 1, Proficient pinpointed: 7 · 17 · 25"]
 
   tab.click(role(:tab, first))
-  expect headline(tab) == adopted_at_16 and nudges(tab) == "7 16 25"
+  expect headline(tab) == adopted_at_16 and nudges(tab) == [7, 16, 25]
   expect not tab.is_visible("Adopt") and not tab.is_visible("Withdraw")
 }
 
@@ -173,7 +165,7 @@ test "adopting or withdrawing on the latest report leaves its evidence and the o
   tab.click("Lower the Basic cutoff")
   for (button, latest) in [("Adopt", "27? · 29? · 30? adopted"), ("Withdraw", "? · ? · ?")] {
     tab.click(button)
-    expect tabs(tab) == [earlier[0], earlier[1], "Round 2, Basic pinpointed: {latest}"]
+    expect report_tabs(tab) == [earlier[0], earlier[1], "Round 2, Basic pinpointed: {latest}"]
     expect evidence(tab) == before
   }
 }
@@ -187,7 +179,7 @@ test "a new panel asks before it erases an adoption, even an earlier one by simu
   }
 
   tab.press("escape")
-  expect tabs(tab)[0].ends_with("adopted")
+  expect report_tabs(tab)[0].ends_with("adopted")
   for button in ["New panel", "Erase them", example] { tab.click(button) }
   expect tab.is_visible("Adopt") and not tab.is_visible("Adopted")
 }
@@ -202,7 +194,7 @@ test "the longest tab still ends in adopted on a phone" {
   }
 
   tab.resize(360, 740)
-  expect tabs(tab)[2] == "Round 1, Advanced pinpointed again: 7 · 15 · 25 adopted"
+  expect report_tabs(tab)[2] == "Round 1, Advanced pinpointed again: 7 · 15 · 25 adopted"
   expect not tab.overflows_horizontally(css("[aria-label='Rounds']"))
   expect not tab.overflows_horizontally(css("html"))
 }

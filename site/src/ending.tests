@@ -2,6 +2,7 @@
 import test_tabs { BrowserTab, css, open_tab }
 import ./testing/acting { give, open_with }
 import ./testing/example_reports { open_adopted_example }
+import ./testing/screen { cutoffs }
 
 with test_tabs
 
@@ -25,7 +26,7 @@ test "Cancel is the way out until a person has a verdict, and End early from the
   expect ways_out(tab) == [cancel]
 
   tab.click(cancel)
-  expect tab.screen() == before and tab.texts(css(".cutoff")) == ["7", "16", "25"]
+  expect tab.screen() == before and cutoffs(tab) == ["7", "16", "25"]
   expect tab.is_visible("Withdraw") and tab.is_visible("Pinpoint Basic")
 }
 

@@ -1,33 +1,13 @@
 // Pinpointing a boundary, from its card to its report.
-import csv
 import test_tabs { BrowserTab, css, role }
 import ./testing/acting { Reading, end_after_one, give, pinpoint, proficient_if }
 import ./testing/example_reports { open_rough_example, pinpoint_at_17 }
 import ./testing/saves { open_report }
-import ./testing/screen { answers }
+import ./testing/screen { answers, cutoffs, download, nudges, panelist_rows, report_tabs }
 
 with test_tabs
 
-data Line { name: Text, score: Int, version: Int, pinpointing: Int }
-
-Line is csv.Csv {
-  name as "Panelist"
-  score as "Score"
-  version as "Version"
-  pinpointing as "Pinpointing"
-}
-
-fn download(tab: BrowserTab) -> (Text, Text) {
-  tab.click("Verdicts")
-  file = tab.downloads().last() else panic("there is a download")
-  (file.name, file.text())
-}
-
-fn cutoffs(tab: BrowserTab) -> List<Text> { tab.texts(css(".cutoff")) }
-
 fn offers(tab: BrowserTab) -> List<Text> { tab.texts(css(".offer")) }
-
-fn tabs(tab: BrowserTab) -> List<Text> { tab.texts(css("[aria-label='Rounds'] [role='tab']")) }
 
 fn read_by(readings: [Reading], name: Str) -> List<Reading> {
   readings.filter(it => it.name == name).sorted_by(it => it.score)
@@ -50,23 +30,23 @@ test "everyone reads the same eight papers, and the new report adds them to the 
     == ["Ana", "Ben", "Ana", "Ben"].map(name => name.repeat(4))
   expect_eight_from(readings, 11)
 
-  expect tabs(tab) == ["Round 1: 7 · 15 · 25", "Round 1, Proficient pinpointed: 7 · 17 · 25"]
+  expect report_tabs(tab) == ["Round 1: 7 · 15 · 25", "Round 1, Proficient pinpointed: 7 · 17 · 25"]
   expect tab.is_visible("2 panelists · 24 verdicts") and cutoffs(tab) == ["7", "17", "25"]
   expect tab.texts(css("h1")) == ["Passing begins at 17 out of 30."]
   expect tab.is_visible("31,830 of 61,400 students (51.8%) would be Proficient or Advanced.")
-  expect tab.texts(css(".panelists tbody tr > *")).chunks(6).map(row => row[2..5].join(" | "))
+  expect panelist_rows(tab).map(row => row.split_text(" | ")[2..5].join(" | "))
     == ["7 | 18 +1 | 25", "8 +1 | 17 | 23 −2"]
 
   // Ana had judged a paper that scored 11, and the new one goes by another version.
-  (name, text) = download(tab)
-  lines = csv.decode<Line>(text, ',')
-  expect name == "round-1-pinpointing-1-verdicts.csv"
-  expect lines.map(it => it.pinpointing) == List.filled(8, 0) + List.filled(16, 1)
+  file = download(tab)
+  lines = file.lines()
+  expect file.name == "round-1-pinpointing-1-verdicts.csv"
+  expect lines.map(it => it.pinpointing) == List.filled(8, some(0)) + List.filled(16, some(1))
   expect lines.filter(it => it.score == 11).map(it => it.version) == [1, 2, 2]
 
   tab.click(role(:tab, "Round 1: 7 · 15 · 25"))
   expect tab.texts(css("h1")) == ["Passing begins at 15 out of 30."]
-  expect tab.texts(css("output")) == ["from 7", "from 15", "from 25"]
+  expect nudges(tab) == [7, 15, 25]
   expect offers(tab).is_empty() and download(tab) == first
 }
 
@@ -90,14 +70,14 @@ test "a boundary can be pinpointed twice in a round, and the next round starts a
   )
   tab.click("Next round")
   end_after_one(tab)
-  expect tabs(tab) == [
+  expect report_tabs(tab) == [
     "Round 1: 7 · 15 · 25",
     "Round 1, Proficient pinpointed: 7 · 17 · 25",
     "Round 1, Proficient pinpointed again: 7 · 17 · 25",
     "Round 1, Basic pinpointed: 7 · 17 · 25",
     "Round 2: ? · ? · ?",
   ]
-  expect tab.is_visible("2 panelists · 1 verdict") and download(tab).0 == "round-2-verdicts.csv"
+  expect tab.is_visible("2 panelists · 1 verdict") and download(tab).name == "round-2-verdicts.csv"
   expect offers(tab) == ["Pinpoint", "Pinpoint", "Pinpoint"]
 }
 
@@ -127,7 +107,7 @@ test "a canceled pinpointing leaves the report as it was, and isn't one of the t
     for button in ["Pinpoint Basic", "Cancel this pinpointing"] { tab.click(button) }
   }
 
-  expect tab.screen() == before and tabs(tab).is_empty()
+  expect tab.screen() == before and report_tabs(tab).is_empty()
   for _ in 0..2 {
     tab.click("Pinpoint Basic")
     end_after_one(tab)

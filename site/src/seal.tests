@@ -5,9 +5,9 @@ import json
 import test_tabs { BrowserTab, css, open_tab }
 import ./papers/questions { Question, full_marks }
 import ./rules/chance { Seed }
+import ./rules/examples { round_of }
 import ./rules/levels { Level, Score }
-import ./rules/panel { Panel, Panelist, Reader }
-import ./rules/round { Round }
+import ./rules/panel { Reader }
 import ./testing/acting { give }
 import ./testing/saves { open_report }
 import ./testing/screen { answers, mark }
@@ -19,16 +19,11 @@ const telling: List<Text> = [
   "class", "style", "title", "data-tip", "aria-label", "aria-description", "alt", "value",
 ]
 
-fn round_of(readers: [Reader], seed: Seed) -> Round {
-  members = List.filled_by(readers.size, at => Panelist { name: "P{at}", reader: readers[at] })
-  Round.begin(Panel { members, length: :short }, seed) else panic("the panel is valid")
-}
-
 // Opens a second round. Its papers and the first round's cutoffs both depend on the seed.
 fn open_second_round(readers: [Reader], seed: Seed) -> BrowserTab {
-  var first = round_of([:erratic], seed)
+  var first = round_of([:erratic], seed: seed)
   first.end()
-  (earlier, current) = (json.encode(first), json.encode(round_of(readers, seed + 100)))
+  (earlier, current) = (json.encode(first), json.encode(round_of(readers, seed: seed + 100)))
   tab = open_tab("/", browser: "seed {seed}")
   tab.store(:local, "passing.study", "\{\"earlier\": [{earlier}], \"current\": {current}}")
   tab

@@ -8,11 +8,10 @@ import ./rules/proposal { propose }
 import ./testing/acting { end_after_one, nudge_to }
 import ./testing/example_reports { open_rough_example, open_thin_example }
 import ./testing/saves { open_report, saved_round }
+import ./testing/screen { headline, report_tabs }
 import ./testing/wording { none_over, none_under }
 
 with test_tabs
-
-fn headline(tab: BrowserTab) -> List<Text> { tab.texts(css("h1, .lede")) }
 
 fn says_unsupported(tab: BrowserTab, parts: Str) -> List<Bool> {
   tab.texts(css(parts)).map(text => text.lower_ascii().contains("unsupported"))
@@ -21,8 +20,6 @@ fn says_unsupported(tab: BrowserTab, parts: Str) -> List<Bool> {
 fn flags_nothing(tab: BrowserTab) -> Bool {
   says_unsupported(tab, ".results > header, .findings, .totals") == [false, false, false]
 }
-
-fn first_tab(tab: BrowserTab) -> Text { tab.texts(css("[aria-label='Rounds'] [role='tab']"))[0] }
 
 fn adopt(tab: BrowserTab, cutoffs: Cutoffs) {
   nudge_to(tab, cutoffs)
@@ -46,6 +43,7 @@ test "the totals warn of a nudge past the evidence, and the headline and card on
   for is_printing in [true, false] {
     tab.set_printing(is_printing)
     expect headline(tab) == [
+      "Adopted",
       "Passing begins at 17 out of 30.",
       "31,830 of 61,400 students (51.8%) would be Proficient or Advanced.",
       reason,
@@ -69,7 +67,7 @@ test "an adopted cutoff keeps its support as far as its near papers reach, and n
 
   adopt(tab, Cutoffs(7, 13, 25))
   reason = "13 is unsupported, since {none_over("Proficient")}."
-  expect headline(tab)[2..] == [reason] and tab.has_text(css(".finding.level-proficient"), reason)
+  expect headline(tab)[3..] == [reason] and tab.has_text(css(".finding.level-proficient"), reason)
 }
 
 test "Basic and Advanced are flagged on their cards, in the totals and on the tab" {
@@ -86,21 +84,21 @@ test "Basic and Advanced are flagged on their cards, in the totals and on the ta
   expect says_unsupported(tab, ".total") == [true, true, true, true]
   tab.click("Next round")
   end_after_one(tab)
-  expect first_tab(tab) == "Round 1: 2? · 15 · 29? adopted"
+  expect report_tabs(tab)[0] == "Round 1: 2? · 15 · 29? adopted"
 }
 
 test "adopted placeholders keep their question marks on the tab" {
   tab = open_thin_example()
   for button in ["Adopt", "Pinpoint Basic"] { tab.click(button) }
   end_after_one(tab)
-  expect first_tab(tab) == "Round 1: 1? · 15 · 30? adopted"
+  expect report_tabs(tab)[0] == "Round 1: 1? · 15 · 30? adopted"
 }
 
 test "near papers don't support an adopted cutoff whose proposal is unsupported" {
   tab = open_report(["Ana"], [(5, :basic), (12, :proficient), (20, :basic), (25, :basic)])
   adopt(tab, Cutoffs(1, 9, 30))
   reason = "9 is unsupported, since the verdicts support no proposal for Proficient."
-  expect headline(tab)[2] == reason and tab.has_text(css(".finding.level-proficient"), reason)
+  expect headline(tab)[3] == reason and tab.has_text(css(".finding.level-proficient"), reason)
 }
 
 // A plain model of support, from the rule's words.
@@ -140,10 +138,7 @@ test "wherever a report shows cutoffs, it flags just those that lack support" (
   lacks = Boundary.all.map(it => not is_supported(calls, adopted else proposed, it))
   expect says_unsupported(tab, ".finding") == lacks
   expect headline(tab).any(it => it.contains("unsupported") or it.contains("can't say")) == lacks[1]
-  expect tab.texts(css("[aria-label='Rounds'] [role='tab']"))[1]
-      .split_text(" · ")
-      .map(it => it.has('?'))
-    == lacks
+  expect report_tabs(tab)[1].split_text(" · ").map(it => it.has('?')) == lacks
   expect says_unsupported(tab, ".total")
     == [lacks[0], lacks[0] or lacks[1], lacks[1] or lacks[2], lacks[2]]
 }

@@ -3,7 +3,7 @@ import test_tabs { BrowserTab, css, open_tab, wait }
 import ./testing/acting { give, open_with }
 import ./testing/example_reports { open_adopted_example, open_rough_example }
 import ./testing/saves { save_as_ended }
-import ./testing/screen { answers }
+import ./testing/screen { answers, nudges }
 
 with test_tabs
 
@@ -230,13 +230,13 @@ test "two tabs nudge apart, and both start again from what either adopts or with
   other = open_tab("/")
   tab.click("Raise the Basic cutoff")
   other.click("Lower the Advanced cutoff")
-  expect tab.texts(css("output")) == ["from 8", "from 16", "from 25"]
+  expect nudges(tab) == [8, 16, 25]
 
   other.click("Adopt")
-  expect tab.texts(css("output")) == ["from 7", "from 16", "from 24"]
+  expect nudges(tab) == [7, 16, 24]
   expect tab.screen() == other.screen()
   tab.click("Withdraw")
-  expect other.texts(css("output")) == ["from 7", "from 15", "from 25"]
+  expect nudges(other) == [7, 15, 25]
   expect tab.screen() == other.screen()
 }
 

@@ -1,8 +1,6 @@
-fn scores(pinpoint: Pinpoint) -> List<Int> { pinpoint.papers.map(paper => Int(paper.score)) }
+import ./examples { words }
 
-fn words(seed: Seed, sample: Sample) -> List<Text> {
-  make_up(seed, sample).paper.answers.map(answer => answer.words)
-}
+fn scores(pinpoint: Pinpoint) -> List<Int> { pinpoint.papers.map(paper => Int(paper.score)) }
 
 test "the papers run from four under the cutoff to three over it, and slide to fit the scale" {
   (cutoff, lowest) = each((15, 11), (5, 1), (4, 0), (3, 0), (1, 0), (26, 22), (27, 23), (30, 23))

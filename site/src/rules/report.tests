@@ -1,5 +1,5 @@
 import json
-import ../papers/paper { make_up }
+import ./examples { words }
 import ./panel { Panelist }
 
 const pair = Panel {
@@ -26,10 +26,6 @@ fn sit(seed: Seed, papers: Int, pinpoint: Pinpoint? = none) -> Round {
 
 fn reports_of(held: [Round]) -> List<Report> {
   reports_on(held[..held.size - 1], held[held.size - 1])
-}
-
-fn words(seed: Seed, sample: Sample) -> List<Text> {
-  make_up(seed, sample).paper.answers.map(answer => answer.words)
 }
 
 type Papers = Int where 0 <= it <= 8

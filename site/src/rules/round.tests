@@ -1,16 +1,6 @@
-import ./panel { Length, Panelist, Reader }
+import ./examples { panel_of, round_of }
+import ./panel { Reader }
 import ./proposal { propose }
-
-fn panel_of(readers: [Reader], length: Length = :short) -> Panel {
-  Panel {
-    members: List.filled_by(readers.size, at => Panelist { name: "P{at}", reader: readers[at] }),
-    length,
-  }
-}
-
-fn round_of(readers: [Reader], seed: Seed = 1, length: Length = :short) -> Round {
-  Round.begin(panel_of(readers, length: length), seed) else panic("the panel is valid")
-}
 
 fn judge_next(edit round: Round, level: Level, times: Int = 1) {
   for _ in 0..times {

@@ -1,7 +1,7 @@
 // Helpers with which the page tests act as panelists.
 import test_tabs { BrowserTab, css, open_tab, wait }
 import ../rules/levels { Boundary, Cutoffs, Level, Score }
-import ./screen { answers, mark }
+import ./screen { answers, mark, nudges }
 
 // Begins a round with just these people.
 pub fn open_with(names: [Text]) -> BrowserTab {
@@ -33,7 +33,7 @@ pub fn end_after_one(tab: BrowserTab, level: Level = :basic) {
 
 // Cutoffs go down from the lowest and up from the highest, so none is blocked by its neighbor.
 pub fn nudge_to(tab: BrowserTab, wanted: Cutoffs) {
-  shown = tab.texts(css("output")).filter_map(text => text.replace("from ", "").to_int())
+  shown = nudges(tab)
   for at, it in Boundary.all {
     for _ in wanted.at(it)..shown[at] { tab.click("Lower the {it.level.title} cutoff") }
   }

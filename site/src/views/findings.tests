@@ -6,7 +6,7 @@ import ../rules/proposal { propose }
 import ../testing/acting { end_after_one, give, open_with }
 import ../testing/example_reports { open_thin_example, open_worked_example }
 import ../testing/saves { open_report, save_as_ended }
-import ../testing/screen { mark }
+import ../testing/screen { cutoffs, mark }
 import ../testing/wording { none_over, none_under }
 
 with test_tabs
@@ -30,7 +30,7 @@ test "the report gives each cutoff, its evidence, and who moves it most" {
 
 test "a boundary without judged papers on both sides is reported as unsupported" {
   tab = open_thin_example()
-  expect tab.texts(css(".cutoff")) == ["Unsupported", "15", "Unsupported"]
+  expect cutoffs(tab) == ["Unsupported", "15", "Unsupported"]
   expect tab.has_text(
     css(".finding.level-basic"),
     "no score low enough to fall short of Basic. A placeholder of 1 stands",
@@ -44,7 +44,7 @@ test "a boundary without judged papers on both sides is reported as unsupported"
 
 test "a cutoff that was moved to keep the order says so" {
   tab = open_report(["Ana"], [(11, :below_basic), (19, :proficient)])
-  expect tab.texts(css(".cutoff")) == ["14", "15", "Unsupported"]
+  expect cutoffs(tab) == ["14", "15", "Unsupported"]
   expect tab.has_text(css(".finding.level-basic"), "The verdicts point to 15")
 }
 
@@ -53,7 +53,7 @@ test "when all three cutoffs collide, Basic and Advanced give way" {
     ["Ana"],
     [(12, :below_basic), (14, :below_basic), (15, :advanced), (18, :advanced)],
   )
-  expect tab.texts(css(".cutoff")) == ["14", "15", "16"]
+  expect cutoffs(tab) == ["14", "15", "16"]
   expect Boundary.all.map(it => tab.has_text(css(".finding.level-{it.name}"), "point to 15,"))
     == [true, false, true]
   expect tab.texts(css(".total .count"))
@@ -65,7 +65,7 @@ test "a round that was saved with no verdicts still opens, and proposes nothing"
   save_as_ended(tab)
   tab.reload()
   expect tab.texts(css("h1")) == ["This round can't say where passing begins."]
-  expect tab.texts(css(".cutoff")) == ["Unsupported", "Unsupported", "Unsupported"]
+  expect cutoffs(tab) == ["Unsupported", "Unsupported", "Unsupported"]
 }
 
 test "the cutoffs reproduce every verdict of a panelist who holds to one standard" {
@@ -78,7 +78,7 @@ test "the cutoffs reproduce every verdict of a panelist who holds to one standar
   }
 
   tab.click("Break the seals")
-  shown = tab.texts(css(".cutoff")).map(text => text.to_int() else panic("all are supported"))
+  shown = cutoffs(tab).map(text => text.to_int() else panic("all are supported"))
   found = Cutoffs(shown[0], shown[1], shown[2])
   expect scores.all(score => found.level_of(score) == standard.level_of(score))
 }
@@ -86,7 +86,7 @@ test "the cutoffs reproduce every verdict of a panelist who holds to one standar
 test "a cutoff that was moved past its evidence is only a placeholder" {
   tab = open_report(["Ana"], [(14, :below_basic), (15, :advanced)])
   expect tab.texts(css("h1")) == ["Passing begins at 15 out of 30."]
-  expect tab.texts(css(".cutoff")) == ["Unsupported", "15", "Unsupported"]
+  expect cutoffs(tab) == ["Unsupported", "15", "Unsupported"]
   expect tab.has_text(css(".finding.level-advanced"), "its evidence. A placeholder of 16 stands")
   expect tab.texts(css(".flag")) == ["15"]
 }
@@ -96,7 +96,7 @@ test "there's no passing score if the end of the scale moves Proficient past its
   expect tab.texts(css("h1")) == ["This round can't say where passing begins."]
   expect tab.texts(css(".lede"))
     == ["Making room for the other levels moved Proficient past its evidence."]
-  expect tab.texts(css(".cutoff")) == ["Unsupported", "Unsupported", "30"]
+  expect cutoffs(tab) == ["Unsupported", "Unsupported", "30"]
   expect tab.has_text(
     css(".finding.level-proficient"),
     "past its evidence. A placeholder of 29 stands",
@@ -107,7 +107,7 @@ test "there's no passing score if the end of the scale moves Proficient past its
 test "a cutoff that either panelist would have set alone is said to stay put" {
   turn: List<(Score, Level)> = [(4, :below_basic), (10, :basic), (20, :proficient), (28, :advanced)]
   tab = open_report(["Ana", "Ben"], turn + turn[..3])
-  expect tab.texts(css(".cutoff")) == ["7", "15", "24"]
+  expect cutoffs(tab) == ["7", "15", "24"]
   expect tab.texts(css(".finding p:last-of-type")) == [
     "Stays put without any one panelist.",
     "Stays put without any one panelist.",
@@ -189,7 +189,7 @@ test "students who scored what the panel called Proficient don't fail to make ro
   expect tab.texts(css("h1")) == ["Passing begins at 15 out of 30."]
   expect tab.texts(css(".lede"))
     == ["38,478 of 61,400 students (62.7%) would be Proficient or Advanced."]
-  expect tab.texts(css(".cutoff")) == ["Unsupported", "15", "Unsupported"]
+  expect cutoffs(tab) == ["Unsupported", "15", "Unsupported"]
   expect tab.has_text(css(".finding.level-basic"), "past its evidence. A placeholder of 14 stands")
   expect tab.has_text(css(".finding.level-advanced"), "A placeholder of 30 stands")
 }

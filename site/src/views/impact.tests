@@ -2,6 +2,7 @@ import test_tabs { css, role, wait }
 import ../rules/levels { Level }
 import ../testing/example_reports { open_worked_example }
 import ../testing/saves { open_report }
+import ../testing/screen { cutoffs, nudges }
 
 with test_tabs
 
@@ -25,13 +26,13 @@ test "nudging a cutoff moves students, never passes a neighbor, and leaves the p
   expect tab.count(css(".bar.level-proficient")) == 8
 
   for _ in 0..7 { tab.click("Raise the Proficient cutoff") }
-  expect tab.texts(css("output")) == ["from 8", "from 24", "from 25"]
+  expect nudges(tab) == [8, 24, 25]
   expect tab.is_disabled("Raise the Proficient cutoff")
     and tab.is_disabled("Lower the Advanced cutoff")
-  expect tab.texts(css(".cutoff")) == ["8", "18", "25"]
+  expect cutoffs(tab) == ["8", "18", "25"]
 
   tab.click("Back to the proposal")
-  expect tab.texts(css("output")) == ["from 8", "from 18", "from 25"]
+  expect nudges(tab) == [8, 18, 25]
 }
 
 test "a count that rests on a placeholder says so" {

@@ -1,15 +1,12 @@
-import test_tabs { BrowserTab, css }
+import test_tabs { css }
 import ../testing/example_reports { open_thin_example, open_worked_example }
 import ../testing/saves { open_report }
+import ../testing/screen { cutoffs, panelist_rows }
 
 with test_tabs
 
-fn rows(tab: BrowserTab) -> List<Text> {
-  tab.texts(css(".panelists tbody tr > *")).chunks(6).map(cells => cells.join(" | "))
-}
-
 test "each row has the cutoffs without one panelist, and the students that they move" {
-  expect rows(open_worked_example()) == [
+  expect panelist_rows(open_worked_example()) == [
     "Ana | 7 the same, 1 lower | 8 | 21 +3 | 26 +1 | 12,198",
     "Ben | 4 the same, 4 lower | 8 | 15 −3 | 22 −3 | 18,166",
     "Cy | 6 the same, 2 higher | 12 +4 | 21 +3 | 25 | 18,740",
@@ -17,7 +14,7 @@ test "each row has the cutoffs without one panelist, and the students that they 
 }
 
 test "no shift is measured to a placeholder" {
-  expect rows(open_thin_example()) == [
+  expect panelist_rows(open_thin_example()) == [
     "Ana | 2 the same | Unsupported | Unsupported | Unsupported | Can't tell",
     "Ben | None given | Unsupported | 15 | Unsupported | 0",
   ]
@@ -31,9 +28,9 @@ test "a cutoff loses its support without the panelist who judged its near papers
       (5, :below_basic), (9, :basic), (23, :proficient), (26, :advanced),   // Ben
     ],
   )
-  expect tab.texts(css(".cutoff")) == ["7", "15", "25"]
+  expect cutoffs(tab) == ["7", "15", "25"]
   expect tab.has_text(css(".finding.level-proficient"), "Loses its support without Ana.")
-  expect rows(tab) == [
+  expect panelist_rows(tab) == [
     "Ana | 4 the same | 7 | Unsupported | 25 | Can't tell",
     "Ben | 4 the same | 8 +1 | 15 | 23 −2 | 6,631",
   ]

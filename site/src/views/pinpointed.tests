@@ -4,7 +4,7 @@ import ../testing/example_reports {
   open_largest_report, open_rough_example, open_thin_example, pinpoint_at_17,
 }
 import ../testing/saves { open_report }
-import ../testing/screen { answers, mark }
+import ../testing/screen { answers, cutoffs, mark }
 
 with test_tabs
 
@@ -84,7 +84,7 @@ test "another cutoff can move too, but only those who cross the pinpointed one a
     proficient_if(it >= 17)
   })
 
-  expect tab.texts(css(".cutoff")) == ["14", "17", "25"]
+  expect cutoffs(tab) == ["14", "17", "25"]
   expect move(tab)
     == "Proficient stood at 15 before, and now stands at 17, so 6,648 students change sides."
 }
@@ -94,7 +94,7 @@ test "no students are counted from a boundary that was unsupported" {
   _ = pinpoint(tab, "Proficient", (_, score) => proficient_if(score >= 16))
   expect tab.is_visible("35,201 of 61,400 students (57.3%) would be Proficient or Advanced.")
   expect move(tab) == "Proficient was Unsupported before, and now stands at 16."
-  expect tab.texts(css(".cutoff")) == ["Unsupported", "16", "Unsupported"]
+  expect cutoffs(tab) == ["Unsupported", "16", "Unsupported"]
   expect tab.has_text(css(".finding.level-basic"), "A placeholder of 6 stands")
   expect tab.has_text(css(".finding.level-advanced"), "A placeholder of 24 stands")
 }

@@ -1,8 +1,8 @@
-import csv
 import test_tabs { css, open_tab, role }
 import ../testing/acting { end_after_one, give, open_with }
 import ../testing/example_reports { open_worked_example }
 import ../testing/saves { save_as_ended }
+import ../testing/screen { Line, cutoffs, download, nudges }
 
 with test_tabs
 
@@ -18,10 +18,9 @@ test "another round hides every score until it ends, and then both reports can b
   tab.click("End the round")
   expect tab.attribute(role(:tab, "Round 2: ? · ? · ?"), "aria-selected") == "true"
   expect tab.is_visible("3 panelists · 1 verdict")
-  tab.click("Verdicts")
-  expect csv.decode<Line>(tab.downloads()[0].text(), ',').size == 1
+  expect download(tab).lines().size == 1
   tab.click(role(:tab, "Round 1: 8 · 18 · 25"))
-  expect tab.texts(css("output")) == ["from 8", "from 18", "from 25"]
+  expect nudges(tab) == [8, 18, 25]
   expect tab.is_focused(role(:tab, "Round 1: 8 · 18 · 25"))
 }
 
@@ -29,7 +28,7 @@ test "a new panel erases people's verdicts only after asking" {
   tab = open_worked_example()
   tab.click("New panel")
   tab.press("escape")
-  expect tab.texts(css(".cutoff")) == ["8", "18", "25"]
+  expect cutoffs(tab) == ["8", "18", "25"]
   tab.click("New panel")
   tab.click("Erase them")
   tab.reload()
@@ -63,28 +62,18 @@ test "the example says that it's simulated, and leaves the form as it was" {
   expect tab.value("Name of panelist 1") == "Ana"
 }
 
-data Line { name: Text, score: Int, verdict: Text }
-
-Line is csv.Csv {
-  name as "Panelist"
-  score as "Score"
-  verdict as "Verdict"
-}
-
 test "the download has every verdict" {
-  tab = open_worked_example()
-  tab.click("Verdicts")
-  [file] = tab.downloads() else panic("there is one download")
-  lines = csv.decode<Line>(file.text(), ',')
+  file = download(open_worked_example())
+  lines = file.lines()
   expect file.name == "round-1-verdicts.csv" and lines.size == 24
-  expect lines[6] == Line { name: "Ben", score: 18, verdict: "Basic" }
+  expect lines[6] == Line { name: "Ben", score: 18, version: 1, verdict: "Basic" }
 }
 
 test "a round that was begun by mistake can be canceled, until a person has judged a paper" {
   tab = open_worked_example()
   tab.click("Next round")
   tab.click("Cancel this round")
-  expect tab.texts(css(".cutoff")) == ["8", "18", "25"]
+  expect cutoffs(tab) == ["8", "18", "25"]
   expect not tab.is_visible("Round 1: 8 · 18 · 25")
 
   tab.click("Next round")
@@ -105,10 +94,8 @@ test "every round keeps its place, its report and its own download" {
   for number in 1..=4 {
     tab.click(role(:tab, "Round {number}: ? · ? · ?"))
     expect tab.count(css(".tile")) == number
-    tab.click("Verdicts")
-    file = tab.downloads()[number - 1]
-    expect file.name == "round-{number}-verdicts.csv"
-    expect csv.decode<Line>(file.text(), ',').size == number
+    file = download(tab)
+    expect file.name == "round-{number}-verdicts.csv" and file.lines().size == number
   }
 }
 
