@@ -1,7 +1,7 @@
 import test_tabs { css, open_tab, wait }
 import ./testing/acting { give }
 import ./testing/example_reports { open_worked_example }
-import ./testing/saves { open_report }
+import ./testing/saves { edit_saved_study, open_report }
 
 with test_tabs
 
@@ -41,9 +41,8 @@ test "Tab and the arrows reach every tooltip in the report" {
 
 test "a saved round that breaks the rules is refused, and a new one can begin" {
   tab = open_report(["Ana"], [(10, :basic)])
-  saved = tab.stored(:local, "passing.study") else panic("the round was saved")
   (good, bad) = each((`"score":10`, `"score":31`), (`"seat":0`, `"seat":1`))
-  tab.store(:local, "passing.study", saved.replace(good, bad))
+  edit_saved_study(tab, good, bad)
   tab.reload()
   expect tab.is_visible("The round that was saved here can't be read.")
   tab.click("Begin the round")
@@ -54,12 +53,11 @@ test "so is a saved pinpointing whose papers skip a score, or that has a verdict
   tab = open_report(["Ana"], [(10, :basic), (20, :proficient)])
   tab.click("Pinpoint Proficient")
   give(tab, :basic)
-  saved = tab.stored(:local, "passing.study") else panic("the pinpointing was saved")
   (good, bad) = each(
     (`"papers":[{"score":11`, `"papers":[{"score":9`),
     (`0},"level":"basic"}],"pinpoint"`, `7},"level":"basic"}],"pinpoint"`),
   )
-  tab.store(:local, "passing.study", saved.replace(good, bad))
+  edit_saved_study(tab, good, bad)
   tab.reload()
   expect tab.is_visible("The round that was saved here can't be read.")
 }

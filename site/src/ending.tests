@@ -1,6 +1,6 @@
 // If the panel has a person on it, no round or pinpointing ends without a person's verdict.
 import test_tabs { BrowserTab, css, open_tab }
-import ./testing/acting { give, open_with }
+import ./testing/acting { end_early, give, open_with }
 import ./testing/example_reports { open_adopted_example }
 import ./testing/screen { cutoffs }
 
@@ -39,7 +39,8 @@ test "the verdicts of simulated colleagues who sit ahead of the person don't off
   expect ways_out(tab) == ["Cancel this round"]
 
   give(tab, :basic)
-  for button in ["End early", "End the round", "Pinpoint Proficient"] { tab.click(button) }
+  end_early(tab, "round")
+  tab.click("Pinpoint Proficient")
   expect tab.texts(css(".done")) == ["4/8", "4/8", "0/8", "0/8"]
   expect ways_out(tab) == ["Cancel this pinpointing"]
 }

@@ -1,7 +1,7 @@
 // The page never shows unsaved verdicts or an unsaved adoption without saying so.
 import random
 import test_tabs { BrowserTab, css, open_tab, wait }
-import ./testing/acting { give, open_with }
+import ./testing/acting { confirm_if_asked, end_early, give, open_with }
 import ./testing/example_reports { open_rough_example }
 import ./testing/saves { open_report }
 
@@ -66,7 +66,7 @@ test "whatever is pressed, the page warns if a reload would lose it, and not onc
     wait(1s)
     offered = saving_buttons(tab)
     tab.click(offered[rng.below(offered.size)])
-    if tab.count(css("dialog")) > 0 { tab.click(css("dialog .primary, dialog .danger")) }
+    confirm_if_asked(tab)
     try_to_dismiss(tab)
 
     if study_shown(tab) != study_shown(other) { expect warns(tab) }
@@ -139,7 +139,7 @@ test "the warning is in sight on a paper, after Adopt and on a marked paper, and
   tab.set_storage_full(true)
   give(tab, :basic)
   expect_in_sight(tab, height)
-  for button in ["End early", "End the round"] { tab.click(button) }
+  end_early(tab, "round")
   expect_in_sight(tab, height)
   for button in ["Adopt", "Withdraw"] {
     tab.click(button)

@@ -9,7 +9,7 @@ import ./rules/examples { round_of }
 import ./rules/levels { Level, Score }
 import ./rules/panel { Reader }
 import ./testing/acting { give }
-import ./testing/saves { open_report }
+import ./testing/saves { open_report, save_study }
 import ./testing/screen { answers, mark }
 
 with test_tabs
@@ -25,7 +25,7 @@ fn open_second_round(readers: [Reader], seed: Seed) -> BrowserTab {
   first.end()
   (earlier, current) = (json.encode(first), json.encode(round_of(readers, seed: seed + 100)))
   tab = open_tab("/", browser: "seed {seed}")
-  tab.store(:local, "passing.study", "\{\"earlier\": [{earlier}], \"current\": {current}}")
+  save_study(tab, "\{\"earlier\": [{earlier}], \"current\": {current}}")
   tab
 }
 

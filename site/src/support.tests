@@ -7,7 +7,7 @@ import ./rules/levels { Boundary, Cutoffs, Level, Score }
 import ./rules/proposal { propose }
 import ./testing/acting { end_after_one, nudge_to }
 import ./testing/example_reports { open_rough_example, open_thin_example }
-import ./testing/saves { open_report, saved_round }
+import ./testing/saves { open_report, save_study, saved_round }
 import ./testing/screen { headline, report_tabs }
 import ./testing/wording { none_over, none_under }
 
@@ -129,11 +129,7 @@ test "wherever a report shows cutoffs, it flags just those that lack support" (
   round = saved_round(["Ana"], calls)
   adoptions = adopted.map(it => "[1, {json.encode(it)}]") else ""
   tab = open_tab("/")
-  tab.store(
-    :local,
-    "passing.study",
-    "\{\"earlier\": [{round}], \"current\": {round}, \"adoptions\": [{adoptions}]}",
-  )
+  save_study(tab, "\{\"earlier\": [{round}], \"current\": {round}, \"adoptions\": [{adoptions}]}")
 
   lacks = Boundary.all.map(it => not is_supported(calls, adopted else proposed, it))
   expect says_unsupported(tab, ".finding") == lacks

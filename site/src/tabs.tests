@@ -1,34 +1,32 @@
 // Several tabs share one saved study.
 import test_tabs { BrowserTab, css, open_tab, wait }
-import ./testing/acting { give, open_with }
+import ./testing/acting { confirm_if_asked, end_early, give, open_with }
 import ./testing/example_reports { open_adopted_example, open_rough_example }
-import ./testing/saves { save_as_ended }
+import ./testing/saves { edit_saved_study, save_as_ended, save_study, saved_study }
 import ./testing/screen { answers, nudges }
 
 with test_tabs
 
-fn saved(tab: BrowserTab) -> Text? { tab.stored(:local, "passing.study") }
-
 // What's saved after no papers, one and all, then at the report, in the next round and at the end.
 fn stages(tab: BrowserTab) -> List<Text?> {
-  var found: List<Text?> = [saved(tab)]
+  var found: List<Text?> = [saved_study(tab)]
   for papers in [1, 11] {
     give(tab, :basic, times: papers)
-    found.push(saved(tab))
+    found.push(saved_study(tab))
   }
 
   for button in ["Break the seals", "Next round"] {
     tab.click(button)
-    found.push(saved(tab))
+    found.push(saved_study(tab))
   }
 
   for button in ["Cancel this round", "New panel", "Erase them"] { tab.click(button) }
 
-  found + [saved(tab)]
+  found + [saved_study(tab)]
 }
 
 fn go_to(tab: BrowserTab, stage: Text?) {
-  tab.store(:local, "passing.study", stage)
+  save_study(tab, stage)
   wait(1s)
 }
 
@@ -45,10 +43,10 @@ test "no button of a tab that's behind changes a study that it hasn't shown" {
   for newer in all.filter(stage => stage != shown) {
     for button in buttons {
       go_to(tab, shown)
-      tab.store(:local, "passing.study", newer, is_heard: false)
+      save_study(tab, newer, is_heard: false)
       tab.click(css("button", text: button))
-      if tab.count(css("dialog")) > 0 { tab.click(css("dialog .primary, dialog .danger")) }
-      expect (button, saved(tab)) == (button, newer)
+      confirm_if_asked(tab)
+      expect (button, saved_study(tab)) == (button, newer)
     }
   }
 }
@@ -87,9 +85,9 @@ test "once the next person has started, no tab can take back the turn before the
 
 test "a tab that hears of a new round, but missed the end of the last, asks who is at the screen" {
   tab = open_with(["Ana", "Ben"])
-  newer = saved(tab)
+  newer = saved_study(tab)
   for button in ["Cancel this round", "Begin the round", "Start my turn"] { tab.click(button) }
-  tab.store(:local, "passing.study", newer)
+  save_study(tab, newer)
   expect tab.texts(css("h1")) == ["Ana"]
 }
 
@@ -125,9 +123,7 @@ test "all through a round, a tab shows just what another does, even after a relo
 
 test "an open round that was saved without a sign-in goes on, once someone has started their turn" {
   tab = finish_anas_turn()
-  before = saved(tab) else panic("the round was saved")
-  expect before.contains(`"signed_in":0,`)
-  tab.store(:local, "passing.study", before.replace(`"signed_in":0,`, ""))
+  edit_saved_study(tab, `"signed_in":0,`, "")
   tab.reload()
   tab.click("Start my turn")
   give(tab, :basic)
@@ -136,7 +132,7 @@ test "an open round that was saved without a sign-in goes on, once someone has s
 
 test "a tab that's behind can't begin a pinpointing over another, or bring back an old report" {
   tab = open_rough_example()
-  shown = saved(tab)
+  shown = saved_study(tab)
   var later = List<Text?>()
   buttons = [
     "Pinpoint Basic",
@@ -149,14 +145,14 @@ test "a tab that's behind can't begin a pinpointing over another, or bring back 
   for button in buttons {
     wait(1s)
     tab.click(button)
-    later.push(saved(tab))
+    later.push(saved_study(tab))
   }
 
   for newer in later {
     go_to(tab, shown)
-    tab.store(:local, "passing.study", newer, is_heard: false)
+    save_study(tab, newer, is_heard: false)
     tab.click("Pinpoint Proficient")
-    expect saved(tab) == newer
+    expect saved_study(tab) == newer
   }
 }
 
@@ -169,10 +165,8 @@ test "two tabs share a pinpointing, and a question that's left open doesn't end 
   expect tab.screen() == other.screen() and other.texts(css(".done")) == ["2/8", "0/8"]
 
   tab.click("End early")
-  for button in ["End early", "End the pinpointing", "Pinpoint Basic", "Start my turn"] {
-    other.click(button)
-  }
-
+  end_early(other, "pinpointing")
+  for button in ["Pinpoint Basic", "Start my turn"] { other.click(button) }
   give(other, :basic)
   tab.click("End the pinpointing")
   expect other.texts(css("h1")) == ["Ana Paper 2 of 8"]
@@ -195,14 +189,15 @@ test "a round that was saved before there was pinpointing has the same papers, a
     "432 cubes",
     "Yes because Sam is smart",
   ]
-  for button in ["End early", "End the round", "Pinpoint Advanced"] { tab.click(button) }
+  end_early(tab, "round")
+  tab.click("Pinpoint Advanced")
   expect tab.texts(css("h1")) == ["Ana Paper 1 of 8"]
 }
 
 test "a tab that's behind can't adopt or withdraw over a decision or a report that it hasn't shown" {
   set_time_limit(120s)
   tab = open_adopted_example()
-  shown = saved(tab)
+  shown = saved_study(tab)
   tab.click("Raise the Basic cutoff")
   var later = List<Text?>()
   buttons = [
@@ -212,15 +207,15 @@ test "a tab that's behind can't adopt or withdraw over a decision or a report th
   for button in buttons {
     wait(1s)
     tab.click(button)
-    later.push(saved(tab))
+    later.push(saved_study(tab))
   }
 
   for newer in later {
     for button in ["Adopt", "Withdraw"] {
       go_to(tab, shown)
-      tab.store(:local, "passing.study", newer, is_heard: false)
+      save_study(tab, newer, is_heard: false)
       tab.click(button)
-      expect (button, saved(tab)) == (button, newer)
+      expect (button, saved_study(tab)) == (button, newer)
     }
   }
 }
@@ -244,7 +239,7 @@ test "a study that was saved before there was adopting opens with nothing adopte
   tab = open_rough_example()
   tab.click("Pinpoint Basic")
   save_as_ended(tab)
-  (shown, now) = (tab.screen(), saved(tab) else panic("the study was saved"))
+  (shown, now) = (tab.screen(), saved_study(tab) else panic("the study was saved"))
   expect now.ends_with(`,"adoptions":[]}`)
   go_to(tab, now.replace(`,"adoptions":[]`, ""))
   tab.reload()

@@ -23,12 +23,20 @@ pub fn give(tab: BrowserTab, level: Level, times: Int = 1) {
   }
 }
 
+// `noun` is what the question's button calls it: "round" or "pinpointing".
+pub fn end_early(tab: BrowserTab, noun: Str) {
+  for button in ["End early", "End the {noun}"] { tab.click(button) }
+}
+
+pub fn confirm_if_asked(tab: BrowserTab) {
+  if tab.count(css("dialog")) > 0 { tab.click(css("dialog .primary, dialog .danger")) }
+}
+
 // Has the first person judge one paper, and ends the round or pinpointing there.
 pub fn end_after_one(tab: BrowserTab, level: Level = :basic) {
   if tab.is_visible("Start my turn") { tab.click("Start my turn") }
   give(tab, level)
-  tab.click("End early")
-  tab.click(css("dialog .primary"))
+  end_early(tab, if tab.count(css(".aim")) == 0 { "round" } else { "pinpointing" })
 }
 
 // Cutoffs go down from the lowest and up from the highest, so none is blocked by its neighbor.

@@ -1,8 +1,23 @@
-// Helpers that forge what the page saves.
+// Helpers that read and forge what the page saves.
 import json
 import test_tabs { BrowserTab, open_tab }
 import ../rules/levels { Level, Score }
 import ../rules/verdicts { Sample, Verdict }
+
+const study_key = "passing.study"
+
+pub fn saved_study(tab: BrowserTab) -> Text? { tab.stored(:local, study_key) }
+
+// The page takes this for another browser tab's save.
+pub fn save_study(tab: BrowserTab, study: Text?, is_heard: Bool = true) {
+  tab.store(:local, study_key, study, is_heard: is_heard)
+}
+
+pub fn edit_saved_study(tab: BrowserTab, part: Str, replacement: Str) {
+  saved = saved_study(tab) else panic("a study was saved")
+  expect saved.contains(part)
+  save_study(tab, saved.replace(part, replacement))
+}
 
 // The saved form of a finished round in which these people gave these verdicts, four to a turn.
 pub fn saved_round(names: [Text], calls: [(Score, Level)]) -> Text {
@@ -26,13 +41,12 @@ pub fn saved_round(names: [Text], calls: [(Score, Level)]) -> Text {
 
 pub fn open_report(names: [Text], calls: [(Score, Level)], browser: Str = "tab") -> BrowserTab {
   tab = open_tab("/", browser: browser)
-  tab.store(:local, "passing.study", `{"current": ` + saved_round(names, calls) + "}")
+  save_study(tab, `{"current": ` + saved_round(names, calls) + "}")
   tab
 }
 
 // Ends the open round or pinpointing in the browser's storage, as earlier versions of the page
 // could before anyone had judged a paper.
 pub fn save_as_ended(tab: BrowserTab) {
-  saved = tab.stored(:local, "passing.study") else panic("the round was saved")
-  tab.store(:local, "passing.study", saved.replace(`"has_ended":false`, `"has_ended":true`))
+  edit_saved_study(tab, `"has_ended":false`, `"has_ended":true`)
 }

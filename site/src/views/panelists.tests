@@ -1,6 +1,5 @@
 import test_tabs { css }
-import ../testing/example_reports { open_thin_example, open_worked_example }
-import ../testing/saves { open_report }
+import ../testing/example_reports { open_rough_example, open_thin_example, open_worked_example }
 import ../testing/screen { cutoffs, panelist_rows }
 
 with test_tabs
@@ -21,13 +20,7 @@ test "no shift is measured to a placeholder" {
 }
 
 test "a cutoff loses its support without the panelist who judged its near papers" {
-  tab = open_report(
-    ["Ana", "Ben"],
-    [
-      (4, :below_basic), (11, :basic), (19, :proficient), (27, :advanced),  // Ana
-      (5, :below_basic), (9, :basic), (23, :proficient), (26, :advanced),   // Ben
-    ],
-  )
+  tab = open_rough_example()
   expect cutoffs(tab) == ["7", "15", "25"]
   expect tab.has_text(css(".finding.level-proficient"), "Loses its support without Ana.")
   expect panelist_rows(tab) == [

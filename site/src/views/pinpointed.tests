@@ -1,5 +1,5 @@
 import test_tabs { BrowserTab, css, role }
-import ../testing/acting { give, pinpoint, proficient_if }
+import ../testing/acting { end_early, give, pinpoint, proficient_if }
 import ../testing/example_reports {
   open_largest_report, open_rough_example, open_thin_example, pinpoint_at_17,
 }
@@ -16,10 +16,6 @@ fn rows(tab: BrowserTab) -> List<Text> {
 }
 
 fn own_cutoffs(tab: BrowserTab) -> List<Text> { tab.texts(css(".own dt, .own dd, .own p")) }
-
-fn end_early(tab: BrowserTab) {
-  for button in ["End early", "End the pinpointing"] { tab.click(button) }
-}
 
 test "the section has the move, every verdict and each own cutoff, and only on its own report" {
   tab = open_rough_example()
@@ -132,7 +128,7 @@ test "after an early end, nobody who fell short has a cutoff, and even an unread
   }
 
   (unread, score) = (answers(tab), mark(tab))
-  end_early(tab)
+  end_early(tab, "pinpointing")
   expect own_cutoffs(tab)
     == ["Ana and Ben didn't judge all eight papers, and so have no cutoff of their own."]
   anas = List.filled_by(8, at => Text(if judged.has(21 + at) { "Advanced" } else { "Not judged" }))
@@ -149,7 +145,7 @@ test "someone who finished before an early end still has their own cutoff" {
     give(tab, :basic, times: papers)
   }
 
-  end_early(tab)
+  end_early(tab, "pinpointing")
   expect own_cutoffs(tab) == [
     "Ana",
     "3 or lower",

@@ -1,5 +1,6 @@
 import test_tabs { BrowserTab, css, open_tab, wait }
-import ../testing/acting { end_after_one, give, open_with }
+import ../testing/acting { end_after_one, end_early, give, open_with }
+import ../testing/saves { save_study, saved_study }
 import ../testing/screen { answers, mark }
 
 with test_tabs
@@ -100,8 +101,7 @@ test "ending early asks first, and the keys judge nothing behind the question" {
   tab.press("2")
   tab.press("escape")
   expect tab.texts(css(".done")) == ["1/12"]
-  tab.click("End early")
-  tab.click("End the round")
+  end_early(tab, "round")
   expect tab.count(css(".done")) == 0
 }
 
@@ -119,13 +119,13 @@ test "every paper is sealed, and the last verdict can be taken back until the se
 
 // Saves what these steps do as if another tab had just taken them, and this one hadn't heard yet.
 fn unheard(tab: BrowserTab, steps: fn()) -> Text? {
-  before = tab.stored(:local, "passing.study")
+  before = saved_study(tab)
   steps()
-  after = tab.stored(:local, "passing.study")
+  after = saved_study(tab)
   expect after != before
-  tab.store(:local, "passing.study", before)
+  save_study(tab, before)
   wait(1s)
-  tab.store(:local, "passing.study", after, is_heard: false)
+  save_study(tab, after, is_heard: false)
   after
 }
 
@@ -134,26 +134,23 @@ test "when two tabs judge one paper at once, the second verdict doesn't land on 
   saved = unheard(tab, () => give(tab, :basic))
   expect tab.texts(css(".done")) == ["0/12"]
   tab.click("Advanced")
-  expect tab.stored(:local, "passing.study") == saved
+  expect saved_study(tab) == saved
 }
 
 test "a tab that hasn't heard that the scores are out can't add a verdict or take one back" {
   tab = open_with(["Ana"])
   give(tab, :basic)
-  saved = unheard(tab, () => {
-    tab.click("End early")
-    tab.click("End the round")
-  })
+  saved = unheard(tab, () => { end_early(tab, "round") })
 
   tab.click(each("Advanced", "Take back"))
-  expect tab.stored(:local, "passing.study") == saved
+  expect saved_study(tab) == saved
 }
 
 test "a tab that hasn't heard of a person's verdict can't cancel the round" {
   tab = open_with(["Ana"])
   saved = unheard(tab, () => give(tab, :basic))
   tab.click("Cancel this round")
-  expect tab.stored(:local, "passing.study") == saved
+  expect saved_study(tab) == saved
 }
 
 test "a tab that hasn't heard of a verdict can't take it back" {
@@ -161,7 +158,7 @@ test "a tab that hasn't heard of a verdict can't take it back" {
   give(tab, :basic)
   saved = unheard(tab, () => give(tab, :advanced))
   tab.click("Take back")
-  expect tab.stored(:local, "passing.study") == saved
+  expect saved_study(tab) == saved
 
   // It has now caught up, so a second press works.
   expect tab.texts(css(".done")) == ["2/12"]
@@ -174,7 +171,7 @@ test "a tab that hasn't heard that a paper is waiting again can't break the seal
   give(tab, :basic, times: 12)
   saved = unheard(tab, () => tab.click("Take back"))
   tab.click("Break the seals")
-  expect tab.stored(:local, "passing.study") == saved
+  expect saved_study(tab) == saved
 }
 
 test "a turn that was started in a canceled round doesn't carry over to the next panel" {

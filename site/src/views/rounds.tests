@@ -1,5 +1,5 @@
 import test_tabs { css, open_tab, role }
-import ../testing/acting { end_after_one, give, open_with }
+import ../testing/acting { end_after_one, end_early, give, open_with }
 import ../testing/example_reports { open_worked_example }
 import ../testing/saves { save_as_ended }
 import ../testing/screen { Line, cutoffs, download, nudges }
@@ -14,8 +14,7 @@ test "another round hides every score until it ends, and then both reports can b
   expect tab.count(css(".cutoff")) == 0 and tab.texts(css(".score")) == ["Score sealed"]
 
   give(tab, :basic)
-  tab.click("End early")
-  tab.click("End the round")
+  end_early(tab, "round")
   expect tab.attribute(role(:tab, "Round 2: ? · ? · ?"), "aria-selected") == "true"
   expect tab.is_visible("3 panelists · 1 verdict")
   expect download(tab).lines().size == 1
@@ -87,7 +86,7 @@ test "every round keeps its place, its report and its own download" {
   for number in 1..=4 {
     if number > 1 { tab.click("Next round") }
     give(tab, :basic, times: number)
-    for button in ["End early", "End the round"] { tab.click(button) }
+    end_early(tab, "round")
   }
 
   tab.reload()
@@ -103,7 +102,8 @@ test "a new panel asks first even if a person's verdicts are outnumbered, or in 
   tab = open_tab("/")
   tab.click("Begin the round")
   give(tab, :basic, times: 4)
-  for button in ["End early", "End the round", "New panel"] { tab.click(button) }
+  end_early(tab, "round")
+  tab.click("New panel")
   expect tab.is_visible("Erase them")
 
   tab.press("escape")
