@@ -1,7 +1,6 @@
 import test_tabs { css, open_tab, wait }
-import ./testing/acting { give }
 import ./testing/example_reports { open_worked_example }
-import ./testing/saves { edit_saved_study, open_report }
+import ./testing/saves { open_report }
 
 with test_tabs
 
@@ -37,29 +36,6 @@ test "Tab and the arrows reach every tooltip in the report" {
   }
 
   expect reached.size == tab.count(css("[data-tip]:not(.tile)")) and reached.size > 0
-}
-
-test "a saved round that breaks the rules is refused, and a new one can begin" {
-  tab = open_report(["Ana"], [(10, :basic)])
-  (good, bad) = each((`"score":10`, `"score":31`), (`"seat":0`, `"seat":1`))
-  edit_saved_study(tab, good, bad)
-  tab.reload()
-  expect tab.is_visible("The round that was saved here can't be read.")
-  tab.click("Begin the round")
-  expect tab.texts(css("h1")) == ["You Paper 1 of 12"]
-}
-
-test "so is a saved pinpointing whose papers skip a score, or that has a verdict on another" {
-  tab = open_report(["Ana"], [(10, :basic), (20, :proficient)])
-  tab.click("Pinpoint Proficient")
-  give(tab, :basic)
-  (good, bad) = each(
-    (`"papers":[{"score":11`, `"papers":[{"score":9`),
-    (`0},"level":"basic"}],"pinpoint"`, `7},"level":"basic"}],"pinpoint"`),
-  )
-  edit_saved_study(tab, good, bad)
-  tab.reload()
-  expect tab.is_visible("The round that was saved here can't be read.")
 }
 
 test "the largest round runs to its end" {

@@ -153,3 +153,14 @@ test "the warning is in sight on a paper, after Adopt and on a marked paper, and
   tab.set_printing(true)
   expect tab.texts(css(".unsaved strong")) == [warning]
 }
+
+test "a tab that can't save isn't taken to be behind, and saves its verdicts once there's room" {
+  tab = open_with(["Ana"])
+  tab.set_storage_full(true)
+  give(tab, :basic, times: 3)
+  expect tab.is_visible(warning)
+  tab.set_storage_full(false)
+  give(tab, :basic)
+  tab.reload()
+  expect tab.texts(css(".done")) == ["4/12"]
+}

@@ -23,6 +23,14 @@ pub fn give(tab: BrowserTab, level: Level, times: Int = 1) {
   }
 }
 
+// Begins a round of Ana and Ben, and leaves the screen waiting for Ben.
+pub fn finish_anas_turn() -> BrowserTab {
+  tab = open_with(["Ana", "Ben"])
+  tab.click("Start my turn")
+  give(tab, :basic, times: 4)
+  tab
+}
+
 // `noun` is what the question's button calls it: "round" or "pinpointing".
 pub fn end_early(tab: BrowserTab, noun: Str) {
   for button in ["End early", "End the {noun}"] { tab.click(button) }

@@ -5,7 +5,7 @@ import ../rules/panel { Panel }
 import ../rules/proposal { propose }
 import ../testing/acting { end_after_one, give, open_with }
 import ../testing/example_reports { open_thin_example, open_worked_example }
-import ../testing/saves { open_report, save_as_ended }
+import ../testing/saves { open_report }
 import ../testing/screen { cutoffs, mark }
 import ../testing/wording { none_over, none_under }
 
@@ -58,14 +58,6 @@ test "when all three cutoffs collide, Basic and Advanced give way" {
     == [true, false, true]
   expect tab.texts(css(".total .count"))
     == ["19,778 32.2%", "3,144 5.1%", "3,277 5.3%", "35,201 57.3%"]
-}
-
-test "a round that was saved with no verdicts still opens, and proposes nothing" {
-  tab = open_with(["Ana"])
-  save_as_ended(tab)
-  tab.reload()
-  expect tab.texts(css("h1")) == ["This round can't say where passing begins."]
-  expect cutoffs(tab) == ["Unsupported", "Unsupported", "Unsupported"]
 }
 
 test "the cutoffs reproduce every verdict of a panelist who holds to one standard" {

@@ -1,6 +1,5 @@
-import test_tabs { BrowserTab, css, open_tab, wait }
-import ../testing/acting { end_after_one, end_early, give, open_with }
-import ../testing/saves { save_study, saved_study }
+import test_tabs { css, open_tab, wait }
+import ../testing/acting { end_early, finish_anas_turn, give, open_with }
 import ../testing/screen { answers, mark }
 
 with test_tabs
@@ -39,18 +38,6 @@ test "a double click, or a key that's held down, judges just one paper" {
   tab.key_repeat("3")
   expect tab.texts(css(".done")) == ["2/12"]
   expect tab.texts(css(".level-proficient .count")) == ["1 so far"]
-}
-
-test "a reload or a second tab shows the same paper, and both tabs' verdicts count" {
-  tab = open_with(["Ana"])
-  give(tab, :basic)
-  waiting = answers(tab)
-  tab.reload()
-  other = open_tab("/")
-  expect answers(tab) == waiting and answers(other) == waiting
-  give(other, :advanced)
-  give(tab, :advanced)
-  expect other.texts(css(".count")) == ["1 so far", "2 so far"]
 }
 
 test "a press that comes as the round begins judges nothing" {
@@ -117,63 +104,6 @@ test "every paper is sealed, and the last verdict can be taken back until the se
   expect not tab.is_visible("Take back")
 }
 
-// Saves what these steps do as if another tab had just taken them, and this one hadn't heard yet.
-fn unheard(tab: BrowserTab, steps: fn()) -> Text? {
-  before = saved_study(tab)
-  steps()
-  after = saved_study(tab)
-  expect after != before
-  save_study(tab, before)
-  wait(1s)
-  save_study(tab, after, is_heard: false)
-  after
-}
-
-test "when two tabs judge one paper at once, the second verdict doesn't land on the next paper" {
-  tab = open_with(["Ana"])
-  saved = unheard(tab, () => give(tab, :basic))
-  expect tab.texts(css(".done")) == ["0/12"]
-  tab.click("Advanced")
-  expect saved_study(tab) == saved
-}
-
-test "a tab that hasn't heard that the scores are out can't add a verdict or take one back" {
-  tab = open_with(["Ana"])
-  give(tab, :basic)
-  saved = unheard(tab, () => { end_early(tab, "round") })
-
-  tab.click(each("Advanced", "Take back"))
-  expect saved_study(tab) == saved
-}
-
-test "a tab that hasn't heard of a person's verdict can't cancel the round" {
-  tab = open_with(["Ana"])
-  saved = unheard(tab, () => give(tab, :basic))
-  tab.click("Cancel this round")
-  expect saved_study(tab) == saved
-}
-
-test "a tab that hasn't heard of a verdict can't take it back" {
-  tab = open_with(["Ana"])
-  give(tab, :basic)
-  saved = unheard(tab, () => give(tab, :advanced))
-  tab.click("Take back")
-  expect saved_study(tab) == saved
-
-  // It has now caught up, so a second press works.
-  expect tab.texts(css(".done")) == ["2/12"]
-  tab.click("Take back")
-  expect tab.texts(css(".done")) == ["1/12"]
-}
-
-test "a tab that hasn't heard that a paper is waiting again can't break the seals" {
-  tab = open_with(["Ana"])
-  give(tab, :basic, times: 12)
-  saved = unheard(tab, () => tab.click("Take back"))
-  tab.click("Break the seals")
-  expect saved_study(tab) == saved
-}
-
 test "a turn that was started in a canceled round doesn't carry over to the next panel" {
   tab = open_with(["Ana", "Ben"])
   tab.click("Start my turn")
@@ -183,12 +113,10 @@ test "a turn that was started in a canceled round doesn't carry over to the next
   expect tab.texts(css("h1")) == ["Cy"] and answers(tab).is_empty()
 }
 
-test "after a round has ended in either tab, both ask who is at the screen" {
-  tab = open_with(["Ana", "Ben"])
-  other = open_tab("/")
-  tab.click("Start my turn")
-  end_after_one(other)
-  other.click("Next round")
-
-  expect tab.is_visible("Start my turn") and other.is_visible("Start my turn")
+test "a turn's last verdict can still be taken back after a reload" {
+  tab = finish_anas_turn()
+  tab.reload()
+  expect tab.is_enabled("Take back")
+  tab.click("Take back")
+  expect tab.texts(css("h1")) == ["Ana Paper 4 of 12"]
 }

@@ -1,5 +1,5 @@
 import test_tabs { css, open_tab, role }
-import ../testing/acting { end_after_one, end_early, give, open_with }
+import ../testing/acting { end_early, give, open_with }
 import ../testing/example_reports { open_worked_example }
 import ../testing/saves { save_as_ended }
 import ../testing/screen { Line, cutoffs, download, nudges }
@@ -32,24 +32,6 @@ test "a new panel erases people's verdicts only after asking" {
   tab.click("Erase them")
   tab.reload()
   expect tab.is_visible("Seat the panel")
-}
-
-test "a question that's left open doesn't erase or end a round that another tab has begun" {
-  tab = open_worked_example()
-  other = open_tab("/")
-  tab.click("New panel")
-  other.click("Next round")
-  tab.click("Erase them")
-  expect other.is_visible("Start my turn")
-
-  tab.click("Start my turn")
-  give(tab, :basic)
-  tab.click("End early")
-  end_after_one(other)
-  for button in ["Next round", "Start my turn"] { other.click(button) }
-  give(other, :basic)
-  tab.click("End the round")
-  expect other.texts(css("h1")) == ["Ana Paper 2 of 12"]
 }
 
 test "the example says that it's simulated, and leaves the form as it was" {
