@@ -24,7 +24,7 @@ fn evidence(tab: BrowserTab) -> List<Text> {
     + [file.name, file.text]
 }
 
-test "a report leads with its adopted cutoffs, after a reload, in another tab and in print" {
+test "a report leads with its adopted cutoffs, after a reload, in another browser tab and in print" {
   set_time_limit(120s)
   tab = open_rough_example()
   other = open_tab("/")
@@ -184,7 +184,7 @@ test "a new panel asks before it erases an adoption, even an earlier one by simu
   expect tab.is_visible("Adopt") and not tab.is_visible("Adopted")
 }
 
-test "the longest tab still ends in adopted on a phone" {
+test "the report's tab with the longest label still ends in adopted on a phone" {
   set_time_limit(120s)
   tab = open_rough_example()
   for _ in 0..2 {

@@ -69,7 +69,7 @@ test "a saved round that breaks the rules is refused, and a new one can begin" {
   expect tab.texts(css("h1")) == ["You Paper 1 of 12"]
 }
 
-test "so is a saved pinpointing whose papers skip a score, or that has a verdict on another" {
+test "a saved pinpointing is refused if its papers skip a score, or it has a verdict on another" {
   tab = open_report(["Ana"], [(10, :basic), (20, :proficient)])
   tab.click("Pinpoint Proficient")
   give(tab, :basic)

@@ -106,7 +106,7 @@ test "the form and the study have one warning, and a save of either saves both" 
   expect tab.is_visible("Seat the panel")
 }
 
-test "a tab keeps warning if another has saved over what it couldn't, and erases none of that" {
+test "a browser tab keeps warning if another has saved over what it couldn't, and erases nothing" {
   tab = open_with(["Ana"])
   other = open_tab("/")
   tab.set_storage_full(true)
@@ -154,7 +154,7 @@ test "the warning is in sight on a paper, after Adopt and on a marked paper, and
   expect tab.texts(css(".unsaved strong")) == [warning]
 }
 
-test "a tab that can't save isn't taken to be behind, and saves its verdicts once there's room" {
+test "a browser tab that can't save isn't taken to be behind, and saves once there's room" {
   tab = open_with(["Ana"])
   tab.set_storage_full(true)
   give(tab, :basic, times: 3)

@@ -70,7 +70,7 @@ test "an adopted cutoff keeps its support as far as its near papers reach, and n
   expect headline(tab)[3..] == [reason] and tab.has_text(css(".finding.level-proficient"), reason)
 }
 
-test "Basic and Advanced are flagged on their cards, in the totals and on the tab" {
+test "an unsupported Basic or Advanced is flagged on its card, the totals and the report's tab" {
   tab = open_rough_example()
   adopt(tab, Cutoffs(2, 15, 29))
   for (level, cutoff) in [("Basic", 2), ("Advanced", 29)] {
@@ -87,7 +87,7 @@ test "Basic and Advanced are flagged on their cards, in the totals and on the ta
   expect report_tabs(tab)[0] == "Round 1: 2? · 15 · 29? adopted"
 }
 
-test "adopted placeholders keep their question marks on the tab" {
+test "adopted placeholders keep their question marks on the report's tab" {
   tab = open_thin_example()
   for button in ["Adopt", "Pinpoint Basic"] { tab.click(button) }
   end_after_one(tab)

@@ -153,7 +153,7 @@ test "in a pinpointing, everyone reads each of the eight once, whatever is taken
   }
 }
 
-test "each panelist has their own order, in which a paper's place says nothing about its score" {
+test "each panelist reads the eight in their own order, which says nothing about the scores" {
   var places = [0; 8]
   for seed in 0..100 {
     round = pinpointing_by(List.filled(4, Reader.moderate), seed: u32(seed))

@@ -156,7 +156,7 @@ test "whenever there's no passing score, the headline and the card give the true
 }
 
 // This draws no page, so it can try many more rounds.
-test "the reason is true of distant papers too, and at the ends of the scale" {
+test "the reason for having no passing score is true of distant papers, and at the scale's ends" {
   scores: List<Score> = [0, 1, 12, 18, 29, 30]
   levels: List<Level?> = [none, :basic, :proficient]
   given = [each(levels), each(levels), each(levels), each(levels), each(levels), each(levels)]

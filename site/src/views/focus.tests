@@ -53,7 +53,7 @@ fn expect_keys_change_nothing_after(tab: BrowserTab, press: fn()) {
 
 type Click = single | double | right
 
-test "however one of the buttons is clicked, Space and Enter then change no verdict" {
+test "however a judging button is clicked, Space and Enter then change no verdict" {
   (button, click) = (each(buttons), each(Click.all))
   tab = open_with(["Ana"])
   give(tab, :basic, times: 4)
@@ -64,7 +64,7 @@ test "however one of the buttons is clicked, Space and Enter then change no verd
   })
 }
 
-test "nor do they after a tap" {
+test "after a tap on a judging button, Space and Enter change no verdict" {
   set_time_limit(120s)
   button = each(buttons)
   tab = open_with(["Ana"])
@@ -72,7 +72,7 @@ test "nor do they after a tap" {
   expect_keys_change_nothing_after(tab, () => tab.tap(button))
 }
 
-test "a button that has the keyboard's focus can be pressed by either key, and keeps the focus" {
+test "Space or Enter presses a judging button that has the keyboard's focus, which it keeps" {
   (button, key) = (each(buttons), each("space", "enter"))
   tab = open_with(["Ana"])
   give(tab, :basic, times: 3)

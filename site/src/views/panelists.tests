@@ -4,7 +4,7 @@ import ../testing/screen { cutoffs, panelist_rows }
 
 with test_tabs
 
-test "each row has the cutoffs without one panelist, and the students that they move" {
+test "a panelist's row has the cutoffs without them, and the students that they move" {
   expect panelist_rows(open_worked_example()) == [
     "Ana | 7 the same, 1 lower | 8 | 21 +3 | 26 +1 | 12,198",
     "Ben | 4 the same, 4 lower | 8 | 15 −3 | 22 −3 | 18,166",
@@ -12,7 +12,7 @@ test "each row has the cutoffs without one panelist, and the students that they 
   ]
 }
 
-test "no shift is measured to a placeholder" {
+test "a panelist's row measures no shift to a placeholder" {
   expect panelist_rows(open_thin_example()) == [
     "Ana | 2 the same | Unsupported | Unsupported | Unsupported | Can't tell",
     "Ben | None given | Unsupported | 15 | Unsupported | 0",

@@ -17,7 +17,7 @@ fn rows(tab: BrowserTab) -> List<Text> {
 
 fn own_cutoffs(tab: BrowserTab) -> List<Text> { tab.texts(css(".own dt, .own dd, .own p")) }
 
-test "the section has the move, every verdict and each own cutoff, and only on its own report" {
+test "just a pinpointing's own report has its move, its verdicts and each panelist's own cutoff" {
   tab = open_rough_example()
   expect tab.count(css(".pinpointed")) == 0
   _ = pinpoint_at_17(tab)
@@ -72,7 +72,7 @@ test "an own cutoff at either end of the scale names no score that doesn't exist
   expect own_cutoffs(tab) == ["Ana", "no score is high enough", "Ben", "no score is high enough"]
 }
 
-test "another cutoff can move too, but only those who cross the pinpointed one are counted" {
+test "a pinpointing can move another cutoff, but counts only the students who cross its own" {
   tab = open_rough_example()
   _ = pinpoint(tab, "Proficient", (_, it) => if it <= 13 {
     :below_basic
@@ -85,7 +85,7 @@ test "another cutoff can move too, but only those who cross the pinpointed one a
     == "Proficient stood at 15 before, and now stands at 17, so 6,648 students change sides."
 }
 
-test "no students are counted from a boundary that was unsupported" {
+test "no students are counted as changing sides of a boundary that was unsupported" {
   tab = open_report(["Ana"], [(0, :below_basic), (30, :advanced)])
   _ = pinpoint(tab, "Proficient", (_, score) => proficient_if(score >= 16))
   expect tab.is_visible("35,201 of 61,400 students (57.3%) would be Proficient or Advanced.")
@@ -95,14 +95,14 @@ test "no students are counted from a boundary that was unsupported" {
   expect tab.has_text(css(".finding.level-advanced"), "A placeholder of 24 stands")
 }
 
-test "nor to one that has lost its support" {
+test "no students are counted as changing sides of a boundary that has lost its support" {
   tab = open_report(["Ana"], [(10, :basic), (20, :proficient)])
   _ = pinpoint(tab, "Proficient", (_, _) => :basic)
   _ = pinpoint(tab, "Proficient", (_, _) => :basic)
   expect move(tab) == "Proficient stood at 19 before, and is now Unsupported."
 }
 
-test "each of the eight opens from the table as it was read, and so do the round's own papers" {
+test "a pinpointing's papers open from its table as they were read, and so do its round's" {
   tab = open_rough_example()
   tab.click(css("[data-score='19'] .tile"))
   from_the_round = answers(tab)
@@ -137,7 +137,7 @@ test "after an early end, nobody who fell short has a cutoff, and even an unread
   expect answers(tab) == unread and tab.is_visible("Nobody judged this paper.")
 }
 
-test "someone who finished before an early end still has their own cutoff" {
+test "someone who finished a pinpointing before its early end still has their own cutoff" {
   tab = open_rough_example()
   tab.click("Pinpoint Basic")
   for papers in [4, 4, 4, 3] {

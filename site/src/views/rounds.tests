@@ -34,7 +34,7 @@ test "a new panel erases people's verdicts only after asking" {
   expect tab.is_visible("Seat the panel")
 }
 
-test "the example says that it's simulated, and leaves the form as it was" {
+test "the simulated panel's report says that it's simulated, and leaves the form as it was" {
   tab = open_tab("/")
   tab.type("Name of panelist 1", "Ana")
   tab.click("Or see a simulated panel's report")

@@ -31,7 +31,7 @@ test "a tile opens the very paper that was judged, and its marks add up to its s
   expect marks.size == 6 and marks.sum() == score
 }
 
-test "leafing stops at the first paper and the last" {
+test "leafing through the marked papers stops at the first and the last" {
   tab = open_worked_example()
   tab.click("Leaf through every paper")
   expect tab.is_disabled("Previous paper")
