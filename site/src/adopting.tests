@@ -198,3 +198,16 @@ test "the report's tab with the longest label still ends in adopted on a phone" 
   expect not tab.overflows_horizontally(css("[aria-label='Rounds']"))
   expect not tab.overflows_horizontally(css("html"))
 }
+
+test "an adoption's headline gives its students, then why it's unsupported, then the proposal" {
+  tab = open_report(["Ana"], [(27, :basic), (29, :basic), (30, :proficient)])
+  for _ in 0..2 { tab.click("Lower the Proficient cutoff") }
+  tab.click("Adopt")
+  expect headline(tab) == [
+    "Adopted",
+    "Passing begins at 27 out of 30.",
+    "3,218 of 61,400 students (5.2%) would be Proficient or Advanced.",
+    "27 is unsupported, since no paper within 5 points under it was judged to fall short of Proficient.",
+    "The proposal was 29. The verdicts point to 30, but that would leave a level with no scores.",
+  ]
+}

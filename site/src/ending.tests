@@ -53,3 +53,20 @@ test "a question that's left open doesn't end a round whose only verdict has bee
   tab.click("End the round")
   expect ways_out(tab) == ["Cancel this round"]
 }
+
+test "End early says how many papers are unread, and what that costs a round or a pinpointing" {
+  tab = open_with(["Ana"])
+  give(tab, :basic, times: 11)
+  tab.click("End early")
+  expect tab.has_text(
+    css("dialog"),
+    "That leaves 1 paper unread, so a boundary may be unsupported.",
+  )
+  for button in ["End the round", "Pinpoint Basic"] { tab.click(button) }
+  give(tab, :basic, times: 2)
+  tab.click("End early")
+  expect tab.has_text(
+    css("dialog"),
+    "That leaves 6 papers unread, so some panelists will get no cutoff of their own.",
+  )
+}

@@ -3,7 +3,7 @@ import test_tabs { css, open_tab }
 import ./testing/acting { end_early, finish_anas_turn, give, open_with }
 import ./testing/example_reports { open_rough_example }
 import ./testing/saves { edit_saved_study, open_report, save_as_ended, save_study, saved_study }
-import ./testing/screen { answers, cutoffs }
+import ./testing/screen { answers, cutoffs, report_tabs }
 
 with test_tabs
 
@@ -80,4 +80,47 @@ test "a saved pinpointing is refused if its papers skip a score, or it has a ver
   edit_saved_study(tab, good, bad)
   tab.reload()
   expect tab.is_visible("The round that was saved here can't be read.")
+}
+
+// The page saved this in the rough example, once 7, 16 and 25 were adopted and Ana had judged one
+// paper of a pinpointing of Proficient.
+const open_pinpointing = `{"earlier":[{"panel":{"members":[{"name":"Ana","reader":"person"},`
+  + `{"name":"Ben","reader":"person"}],"length":"short"},"has_ended":true,"seed":1,"verdicts":[`
+  + `{"seat":0,"sample":{"score":4,"version":0},"level":"below_basic"},`
+  + `{"seat":0,"sample":{"score":11,"version":0},"level":"basic"},`
+  + `{"seat":0,"sample":{"score":19,"version":0},"level":"proficient"},`
+  + `{"seat":0,"sample":{"score":27,"version":0},"level":"advanced"},`
+  + `{"seat":1,"sample":{"score":5,"version":0},"level":"below_basic"},`
+  + `{"seat":1,"sample":{"score":9,"version":0},"level":"basic"},`
+  + `{"seat":1,"sample":{"score":23,"version":0},"level":"proficient"},`
+  + `{"seat":1,"sample":{"score":26,"version":0},"level":"advanced"}]}],`
+  + `"current":{"panel":{"members":[{"name":"Ana","reader":"person"},`
+  + `{"name":"Ben","reader":"person"}],"length":"short"},"has_ended":false,"signed_in":0,`
+  + `"seed":3828429747,"verdicts":[{"seat":0,"sample":{"score":18,"version":0},"level":"basic"}],`
+  + `"pinpoint":{"boundary":"proficient","seed":1,"papers":[{"score":11,"version":1},`
+  + `{"score":12,"version":0},{"score":13,"version":0},{"score":14,"version":0},`
+  + `{"score":15,"version":0},{"score":16,"version":0},{"score":17,"version":0},`
+  + `{"score":18,"version":0}]}},"adoptions":[[0,{"basic":7,"proficient":16,"advanced":25}]]}`
+
+test "a saved pinpointing opens on the same paper, keeps its form, and keeps the adoption before it" {
+  tab = open_tab("/")
+  save_study(tab, open_pinpointing)
+  tab.reload()
+  expect tab.texts(css("h1")) == ["Ana Paper 2 of 8"]
+  expect answers(tab) == [
+    "More than half but not all of it. Maybe 3/4",
+    "0.7 I added a zero",
+    "24 × 36 = 864",
+    "130 - 40 = 90 buses",
+    "A cube has 6 sides so it takes 6 to fill it",
+    "No. 5 × 0 = 0",
+  ]
+
+  give(tab, :basic)
+  expect saved_study(tab) != open_pinpointing
+  tab.click("Take back")
+  expect saved_study(tab) == open_pinpointing
+
+  end_early(tab, "pinpointing")
+  expect report_tabs(tab)[0] == "Round 1: 7 · 16 · 25 adopted"
 }

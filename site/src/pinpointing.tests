@@ -1,5 +1,5 @@
 // Pinpointing a boundary, from its card to its report.
-import test_tabs { BrowserTab, css, role }
+import test_tabs { BrowserTab, css, open_tab, role }
 import ./testing/acting { Reading, end_after_one, give, pinpoint, proficient_if }
 import ./testing/example_reports { open_rough_example, pinpoint_at_17 }
 import ./testing/saves { open_report }
@@ -120,4 +120,23 @@ test "at the ends of the scale, the eight papers slide together" {
   (boundary, lowest) = each(("Basic", 0), ("Proficient", 23), ("Advanced", 23))
   tab = open_report(["Ana"], [(27, :basic), (29, :basic), (30, :proficient)])
   expect_eight_from(pinpoint(tab, boundary, (_, _) => :basic), lowest)
+}
+
+test "a simulated panel's pinpointing is judged at once, and is counted within its own round" {
+  set_time_limit(120s)
+  tab = open_tab("/")
+  tab.click("Or see a simulated panel's report")
+  before = tab.screen()
+  tab.click("Pinpoint Basic")
+  expect tab.is_visible("All 40 verdicts are in") and tab.is_visible("Break the seals")
+  expect not tab.is_visible("End early")
+  tab.click("Cancel this pinpointing")
+  expect tab.screen() == before
+
+  for begin in ["Next round", "Pinpoint Advanced", "Pinpoint Basic"] {
+    for button in [begin, "Break the seals"] { tab.click(button) }
+  }
+
+  expect tab.is_visible("5 panelists · 180 verdicts, 180 simulated")
+  expect download(tab).name == "round-2-pinpointing-2-verdicts.csv"
 }

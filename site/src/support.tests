@@ -1,14 +1,14 @@
 // Whether nudged and adopted cutoffs are shown as supported. The rough example proposes 7, 15 and
 // 25, and the thin one only a Proficient of 15.
 import json
-import test_tabs { BrowserTab, css, open_tab }
+import test_tabs { BrowserTab, css, open_tab, role }
 import ./rules/examples { judged }
 import ./rules/levels { Boundary, Cutoffs, Level, Score }
 import ./rules/proposal { propose }
 import ./testing/acting { end_after_one, nudge_to }
-import ./testing/example_reports { open_rough_example, open_thin_example }
+import ./testing/example_reports { open_rough_example, open_thin_example, pinpoint_at_17 }
 import ./testing/saves { open_report, save_study, saved_round }
-import ./testing/screen { headline, report_tabs }
+import ./testing/screen { headline, nudges, report_tabs }
 import ./testing/wording { none_over, none_under }
 
 with test_tabs
@@ -137,4 +137,39 @@ test "wherever a report shows cutoffs, it flags just those that lack support" (
   expect report_tabs(tab)[1].split_text(" · ").map(it => it.has('?')) == lacks
   expect says_unsupported(tab, ".total")
     == [lacks[0], lacks[0] or lacks[1], lacks[1] or lacks[2], lacks[2]]
+}
+
+fn dashed_cards(tab: BrowserTab) -> List<Text> { tab.texts(css(".finding.unsupported h2")) }
+
+const adopted_at_17 = "Round 1: 7 · 17? · 25 adopted"
+const pinpointed_at_17 = "Round 1, Proficient pinpointed: 7 · 17 · 25"
+
+test "a pinpointing that supports an adopted cutoff leaves it flagged on the earlier report" {
+  tab = open_rough_example()
+  nudge_to(tab, Cutoffs(7, 17, 25))
+  expect dashed_cards(tab).is_empty()
+  tab.click("Adopt")
+  expect dashed_cards(tab) == ["Proficient"]
+
+  _ = pinpoint_at_17(tab)
+  expect report_tabs(tab) == [adopted_at_17, pinpointed_at_17]
+  expect flags_nothing(tab) and dashed_cards(tab).is_empty() and tab.count(css(".uncertain")) == 0
+  tab.click(role(:tab, adopted_at_17))
+  expect dashed_cards(tab) == ["Proficient"]
+  expect says_unsupported(tab, ".results > header, .finding") == [true, false, true, false]
+  expect says_unsupported(tab, ".total") == [false, true, true, false]
+}
+
+test "on an earlier report the totals follow a nudge, which is gone once another is chosen" {
+  tab = open_rough_example()
+  adopt(tab, Cutoffs(7, 17, 25))
+  _ = pinpoint_at_17(tab)
+  tab.click(role(:tab, adopted_at_17))
+  tab.click("Lower the Proficient cutoff")
+  expect says_unsupported(tab, ".total") == [false, false, false, false]
+  expect tab.texts(css(".total.level-basic .note")) == ["3,277 more than proposed."]
+  expect headline(tab)[3..] == ["17 is unsupported, since {none_under("Proficient")}."]
+
+  for label in [pinpointed_at_17, adopted_at_17] { tab.click(role(:tab, label)) }
+  expect nudges(tab) == [7, 17, 25]
 }

@@ -1,7 +1,7 @@
 import test_tabs { css, open_tab, role }
 import ../testing/acting { end_early, give, open_with }
 import ../testing/example_reports { open_worked_example }
-import ../testing/saves { save_as_ended }
+import ../testing/saves { open_report, save_as_ended }
 import ../testing/screen { Line, cutoffs, download, nudges }
 
 with test_tabs
@@ -93,4 +93,14 @@ test "a new panel asks first even if a person's verdicts are outnumbered, or in 
   save_as_ended(tab)
   tab.click("New panel")
   expect tab.is_visible("Erase them")
+}
+
+test "the download quotes a name with commas or quotes, and keeps one from running as a formula" {
+  tab = open_report(
+    ["=1+1", `Li, "Ana"`],
+    [(4, :below_basic), (11, :basic), (19, :proficient), (27, :advanced), (5, :below_basic)],
+  )
+  rows = download(tab).text.lines().map(row => Text(row))
+  expect rows.size == 6 and rows[1] == `"'=1+1","Person","4","1","Below Basic"`
+  expect rows[5] == `"Li, ""Ana""",Person,5,1,Below Basic`
 }
