@@ -14,8 +14,8 @@ view Page() {
       "Where Passing Begins"
     </header>
     <main tabindex="-1">
-      if not study.reports.is_empty() {
-        <Rounds reports={study.reports} adoptions={study.adoptions}/>
+      if not study.standings.is_empty() {
+        <Rounds standings={study.standings}/>
       } else if study.current is some(round) {
         <Room round={round}/>
       } else {

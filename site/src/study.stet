@@ -6,6 +6,7 @@ import ./rules/levels { Boundary, Cutoffs, Level }
 import ./rules/panel { Panel, Panelist }
 import ./rules/report { Report, reports_on }
 import ./rules/round { Desk, Round }
+import ./rules/standing { Standing }
 import ./rules/study { Study }
 
 const colleagues: List<Panelist> = [
@@ -28,11 +29,13 @@ pub live current = @saved.value.current
 pub live is_unreadable = @saved.is_unreadable
 pub live is_unsaved = @saved.has_failed or @saved_draft.has_failed
 
-pub live reports: List<Report> =
+live reports: List<Report> =
   @current.map(latest => reports_on(@saved.value.earlier, latest)) else []
 
-// There's an entry for each report.
-pub live adoptions: List<Cutoffs?> = List.filled_by(@reports.size, at => @saved.value.adopted(at))
+pub live standings: List<Standing> = List.filled_by(@reports.size, at => Standing {
+  report: @reports[at],
+  adopted: @saved.value.adopted(at),
+})
 
 // The panel and the study share one warning, so a save of either tries the other again.
 pub fn set_draft(panel: Panel) {
@@ -77,7 +80,7 @@ pub action start_over() {
   skip if running
 
   seen = copy @saved.value
-  has_adopted = @adoptions.any(adopted => adopted is not none)
+  has_adopted = @standings.any(standing => standing.adopted is not none)
   if has_adopted or @reports.any(report => report.simulated_verdicts() < report.verdicts.size) {
     detail = "This erases the panel's verdicts and reports from this browser."
     is_sure = await dialog.confirm(

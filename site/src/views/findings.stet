@@ -3,12 +3,15 @@ import ../rules/influence { dependence }
 import ../rules/levels { Boundary, Cutoffs, Score, top_score }
 import ../rules/proposal { Side, near_points }
 import ../rules/report { Report }
+import ../rules/standing { Standing }
 import ../rules/students
 import ../rules/support { doubt_about, is_supported }
 import ../study
 
-pub view Headline(report: Report, adopted: Cutoffs?) {
-  live cutoffs = adopted else report.proposal.cutoffs
+pub view Headline(standing: Standing) {
+  live cutoffs = standing.cutoffs()
+
+  Standing { report, adopted } = standing
 
   if adopted is not none { <p class="adopted"><span class="badge">"Adopted"</span></p> }
   if adopted is not none or report.proposal.finding(:proficient).is_supported() {
@@ -34,18 +37,20 @@ pub view Headline(report: Report, adopted: Cutoffs?) {
   }
 }
 
-pub view Findings(report: Report, adopted: Cutoffs?, is_latest: Bool) {
+pub view Findings(standing: Standing, is_latest: Bool) {
   <div class="findings">
     for boundary in Boundary.all {
-      <FindingCard report={report} adopted={adopted} boundary={boundary} is_latest={is_latest}/>
+      <FindingCard standing={standing} boundary={boundary} is_latest={is_latest}/>
     }
   </div>
 }
 
-view FindingCard(report: Report, adopted: Cutoffs?, boundary: Boundary, is_latest: Bool) {
-  live finding = report.proposal.finding(boundary)
-  live cutoff = report.proposal.cutoffs.at(boundary)
-  live has_support = is_supported(report, adopted else report.proposal.cutoffs, boundary)
+view FindingCard(standing: Standing, boundary: Boundary, is_latest: Bool) {
+  live finding = standing.report.proposal.finding(boundary)
+  live cutoff = standing.report.proposal.cutoffs.at(boundary)
+  live has_support = is_supported(standing.report, standing.cutoffs(), boundary)
+
+  Standing { report, adopted } = standing
 
   <section class="finding level-{boundary.name}" class.unsupported={not @has_support}>
     <div class="facts">

@@ -4,21 +4,23 @@ import icons { Icon }
 import widgets/list_keys
 import ../rules/levels { Boundary, Cutoffs, Level, score_count, top_score }
 import ../rules/report { Report }
+import ../rules/standing { Standing }
 import ../rules/students
 import ../rules/support { is_settled }
 import ../study
 import ./axis { Axis }
 import ./unsaved { Unsaved }
 
-pub view Impact(report: Report, adopted: Cutoffs?, is_latest: Bool) {
-  live standing = adopted else report.proposal.cutoffs
-  var tried = adopted else report.proposal.cutoffs
+pub view Impact(standing: Standing, is_latest: Bool) {
+  live report = standing.report
+  live adopted = standing.adopted
+  var tried = standing.cutoffs()
 
   // The adoption may have been changed in another tab.
   task start_again {
-    restart on adopted
+    restart on @adopted
 
-    @tried = @standing
+    @tried = standing.cutoffs()
   }
 
   <section class="part">
@@ -29,13 +31,13 @@ pub view Impact(report: Report, adopted: Cutoffs?, is_latest: Bool) {
       </p>
     </hgroup>
     <div>
-      <Histogram report={report} tried={@tried}/>
+      <Histogram report={@report} tried={@tried}/>
       <Axis/>
     </div>
     <div class="totals">
       for level in Level.all {
         <div class="total level-{level.name}">
-          <Total level={level} report={report} tried={@tried}/>
+          <Total level={level} report={@report} tried={@tried}/>
           if Boundary.all.first_where(it => it.level == level) is some(boundary) {
             <Stepper boundary={boundary} cutoffs={edit @tried}/>
           }
@@ -43,19 +45,19 @@ pub view Impact(report: Report, adopted: Cutoffs?, is_latest: Bool) {
       }
     </div>
     if is_latest {
-      <Decision tried={@tried} can_withdraw={adopted is not none}/>
+      <Decision tried={@tried} can_withdraw={@adopted is not none}/>
     }
-    if @tried != @standing {
-      (whose, start) = if adopted is none {
+    if @tried != standing.cutoffs() {
+      (whose, start) = if @adopted is none {
         ("panel's", "proposal")
       } else {
         ("adopted", "adopted cutoffs")
       }
       <div class="row what-if">
         <strong>"These aren't the {whose} cutoffs."</strong>
-        <button class="small" on.click={@tried = @standing}>"Back to the {start}"</button>
+        <button class="small" on.click={@tried = standing.cutoffs()}>"Back to the {start}"</button>
       </div>
-    } else if adopted is not none {
+    } else if @adopted is not none {
       <p role="status"><strong>"These are the adopted cutoffs."</strong></p>
     }
   </section>

@@ -1,8 +1,8 @@
 // The screen of a finished round or pinpointing.
 import widgets/tooltips
-import ../rules/levels { Cutoffs }
 import ../rules/outcome { outcome_of }
 import ../rules/report { Report }
+import ../rules/standing { Standing }
 import ../rules/verdicts { Sample }
 import ./curves { Curves }
 import ./findings { Findings, Headline }
@@ -11,22 +11,23 @@ import ./panelists { Panelists }
 import ./pinpointed { Pinpointed }
 import ./unsealed { Unsealed }
 
-pub view Results(report: Report, adopted: Cutoffs?, is_latest: Bool) {
+pub view Results(standing: Standing, is_latest: Bool) {
   var opened: Sample? = none
+  live report = standing.report
 
   <div class="results">
     <header>
-      <p class="eyebrow">{provenance(report)}</p>
-      <Headline report={report} adopted={adopted}/>
+      <p class="eyebrow">{provenance(@report)}</p>
+      <Headline standing={standing}/>
     </header>
-    <Findings report={report} adopted={adopted} is_latest={is_latest}/>
-    if outcome_of(report) is some(found) {
-      <Pinpointed report={report} found={found} on.open={@opened = value}/>
+    <Findings standing={standing} is_latest={is_latest}/>
+    if outcome_of(@report) is some(found) {
+      <Pinpointed report={@report} found={found} on.open={@opened = value}/>
     }
-    <Curves report={report} on.open={@opened = value}/>
-    <Impact report={report} adopted={adopted} is_latest={is_latest}/>
-    <Panelists report={report}/>
-    <Unsealed report={report} opened={edit @opened}/>
+    <Curves report={@report} on.open={@opened = value}/>
+    <Impact standing={standing} is_latest={is_latest}/>
+    <Panelists report={@report}/>
+    <Unsealed report={@report} opened={edit @opened}/>
     <tooltips.Tooltips/>
   </div>
 }

@@ -2,18 +2,22 @@
 import browser
 import icons { Icon }
 import widgets/tabs
-import ../rules/levels { Boundary, Cutoffs }
-import ../rules/report { Report }
+import ../rules/levels { Boundary }
+import ../rules/standing { Standing }
 import ../rules/support { is_supported }
 import ../study
 import ./results { Results }
 
-pub view Rounds(reports: [Report], adoptions: [Cutoffs?]) {
+pub view Rounds(standings: [Standing]) {
   var chosen: Size? = none
-  live shown: Size = if @chosen is some(at) and at < reports.size { at } else { reports.size - 1 }
-  live report = reports[@shown]
-  live adopted = adoptions[@shown]
-  live is_latest = @shown + 1 == reports.size
+  live shown: Size = if @chosen is some(at) and at < standings.size {
+    at
+  } else {
+    standings.size - 1
+  }
+
+  live standing = standings[@shown]
+  live is_latest = @shown + 1 == standings.size
 
   task announce {
     Window.focus("headline")
@@ -21,10 +25,7 @@ pub view Rounds(reports: [Report], adoptions: [Cutoffs?]) {
   }
 
   <div class="actions">
-    <button
-      class="ghost"
-      on.click={Files.download(File([@report.verdicts_as_csv()], file_name(reports, @shown)))}
-    >
+    <button class="ghost" on.click={download_verdicts(standings, @shown)}>
       <Icon name={icons.download}/>"Verdicts"
     </button>
     <button class="ghost wide-only" on.click={Window.print()}>
@@ -33,10 +34,10 @@ pub view Rounds(reports: [Report], adoptions: [Cutoffs?]) {
     <button class="ghost" on.click={study.start_over()}>"New panel"</button>
     <button class="primary" on.click={study.hold_another_round()}>"Next round"</button>
   </div>
-  if reports.size == 1 {
-    <Results report={@report} adopted={@adopted} is_latest={@is_latest} key={@report.seed}/>
+  if standings.size == 1 {
+    <Results standing={@standing} is_latest={@is_latest} key={@standing.report.seed}/>
   } else {
-    numbers: List<Size> = List.filled_by(reports.size, at => at)
+    numbers: List<Size> = List.filled_by(standings.size, at => at)
     <tabs.Tabs
       id="rounds"
       aria-label="Rounds"
@@ -44,47 +45,42 @@ pub view Rounds(reports: [Report], adoptions: [Cutoffs?]) {
       selected={@shown}
       on.select={@chosen = value}
     >
-      view label(at) {
-        "{title(reports, at)}: {summary(reports[at], adoptions[at])}"
-      }
+      view label(at) { "{title(standings, at)}: {summary(standings[at])}" }
     </tabs.Tabs>
     <tabs.Panel id="rounds">
-      <Results
-        report={@report}
-        adopted={@adopted}
-        is_latest={@is_latest}
-        key={(@report.seed, @shown)}
-      />
+      <Results standing={@standing} is_latest={@is_latest} key={(@standing.report.seed, @shown)}/>
     </tabs.Panel>
   }
 }
 
 // A pinpointing goes by the number of its round.
-fn round_number(reports: [Report], at: Size) -> Size {
-  reports[..at + 1].count(report => report.pinpoint() is none)
+fn round_number(standings: [Standing], at: Size) -> Size {
+  standings[..at + 1].count(it => it.report.pinpoint() is none)
 }
 
-fn title(reports: [Report], at: Size) -> Text {
-  round = "Round {round_number(reports, at)}"
-  boundary = reports[at].pinpoint()?.boundary else return round
-  again = if reports[at].times_pinpointed(boundary) > 1 { " again" } else { "" }
+fn title(standings: [Standing], at: Size) -> Text {
+  report = standings[at].report
+  round = "Round {round_number(standings, at)}"
+  boundary = report.pinpoint()?.boundary else return round
+  again = if report.times_pinpointed(boundary) > 1 { " again" } else { "" }
   "{round}, {boundary.level.title} pinpointed{again}"
 }
 
-fn file_name(reports: [Report], at: Size) -> Text {
-  (round, number) = ("round-{round_number(reports, at)}", reports[at].pinpointings())
-  if number == 0 { "{round}-verdicts.csv" } else { "{round}-pinpointing-{number}-verdicts.csv" }
+fn download_verdicts(standings: [Standing], at: Size) {
+  report = standings[at].report
+  part = if report.pinpointings() == 0 { "" } else { "-pinpointing-{report.pinpointings()}" }
+  name = "round-{round_number(standings, at)}{part}-verdicts.csv"
+  Files.download(File([report.verdicts_as_csv()], name))
 }
 
-fn summary(report: Report, adopted: Cutoffs?) -> Text {
-  if adopted is some(decided) {
-    numbers = Boundary.all.map(
-      it => "{decided.at(it)}" + if is_supported(report, decided, it) { "" } else { "?" }
-    )
-    return "{numbers.join(" · ")} adopted"
-  }
+fn summary(standing: Standing) -> Text {
+  cutoffs = Boundary.all.map(boundary => label_cutoff(standing, boundary)).join(" · ")
+  if standing.adopted is none { cutoffs } else { "{cutoffs} adopted" }
+}
 
-  Boundary.all
-    .map(it => report.proposal.supported(it).map(cutoff => "{cutoff}") else "?")
-    .join(" · ")
+// A placeholder's number is left out, unless it has been adopted.
+fn label_cutoff(standing: Standing, boundary: Boundary) -> Text {
+  cutoffs = standing.cutoffs()
+  if is_supported(standing.report, cutoffs, boundary) { return "{cutoffs.at(boundary)}" }
+  if standing.adopted is none { "?" } else { "{cutoffs.at(boundary)}?" }
 }
