@@ -2,7 +2,7 @@
 // in falling_behind.tests.
 import test_tabs { BrowserTab, css, open_tab }
 import ./testing/acting { end_after_one, finish_anas_turn, give, open_with }
-import ./testing/example_reports { open_adopted_example }
+import ./testing/example_reports { open_adopted_example, open_rough_example }
 import ./testing/screen { answers, nudges }
 
 with test_tabs
@@ -78,4 +78,13 @@ test "after a round has ended in either tab, both ask who is at the screen" {
   other.click("Next round")
 
   expect tab.is_visible("Start my turn") and other.is_visible("Start my turn")
+}
+
+test "the headline keeps the focus when another browser tab adopts or withdraws" {
+  tab = open_rough_example()
+  other = open_tab("/")
+  for (button, labels) in [("Adopt", 1), ("Withdraw", 0)] {
+    other.click(button)
+    expect tab.count(css(".adopted")) == labels and tab.is_focused(css("h1"))
+  }
 }

@@ -8,16 +8,39 @@ import ../rules/students
 import ../rules/support { doubt_about, is_supported }
 import ../study
 
+// What the headline says. `cutoffs` is none if it can't say where passing begins.
+data Lead { label: Text? = none, cutoffs: Cutoffs?, warning: Text? = none, note: Text? }
+
+fn proposed_lead(report: Report) -> Lead {
+  has_passing_score = report.proposal.finding(:proficient).is_supported()
+  Lead {
+    cutoffs: if has_passing_score { report.proposal.cutoffs } else { none },
+    note: caveat(report, :proficient),
+  }
+}
+
+fn adopted_lead(report: Report, adopted: Cutoffs) -> Lead {
+  proposal = describe_proposal(report, :proficient, adopted)
+  Lead {
+    label: "Adopted",
+    cutoffs: adopted,
+    warning: describe_doubt(report, :proficient, adopted),
+    note: caveat(report, :proficient).map(text => "{proposal}. {text}"),
+  }
+}
+
+// One view draws both kinds, so that the heading keeps the focus if another browser tab adopts.
 pub view Headline(standing: Standing) {
-  live cutoffs = standing.cutoffs()
+  live lead = match standing.adopted {
+    none => proposed_lead(standing.report)
+    some(adopted) => adopted_lead(standing.report, adopted)
+  }
 
-  Standing { report, adopted } = standing
-
-  if adopted is not none { <p class="adopted"><span class="badge">"Adopted"</span></p> }
-  if adopted is not none or report.proposal.finding(:proficient).is_supported() {
-    passing = students.passing(@cutoffs)
+  if @lead.label is some(text) { <p class="adopted"><span class="badge">{text}</span></p> }
+  if @lead.cutoffs is some(cutoffs) {
+    passing = students.passing(cutoffs)
     <h1 id="headline" tabindex="-1">
-      "Passing begins at " <em>"{@cutoffs.proficient}"</em> " out of {top_score}."
+      "Passing begins at " <em>"{cutoffs.proficient}"</em> " out of {top_score}."
     </h1>
     <p class="lede">
       "{passing.with_commas()} of {students.total.with_commas()} students "
@@ -26,15 +49,8 @@ pub view Headline(standing: Standing) {
   } else {
     <h1 id="headline" tabindex="-1">"This round can't say where passing begins."</h1>
   }
-  if adopted is some(decided) and describe_doubt(report, :proficient, decided) is some(text) {
-    <p class="lede"><strong>{text}</strong></p>
-  }
-  if caveat(report, :proficient) is some(text) {
-    <p class="lede">
-      if adopted is some(decided) { "{describe_proposal(report, :proficient, decided)}. " }
-      {text}
-    </p>
-  }
+  if @lead.warning is some(text) { <p class="lede"><strong>{text}</strong></p> }
+  if @lead.note is some(text) { <p class="lede">{text}</p> }
 }
 
 pub view Findings(standing: Standing, is_latest: Bool) {
@@ -46,42 +62,50 @@ pub view Findings(standing: Standing, is_latest: Bool) {
 }
 
 view FindingCard(standing: Standing, boundary: Boundary, is_latest: Bool) {
-  live finding = standing.report.proposal.finding(boundary)
-  live cutoff = standing.report.proposal.cutoffs.at(boundary)
   live has_support = is_supported(standing.report, standing.cutoffs(), boundary)
-
-  Standing { report, adopted } = standing
 
   <section class="finding level-{boundary.name}" class.unsupported={not @has_support}>
     <div class="facts">
       <h2>{boundary.level.title}</h2>
-      if adopted is some(decided) {
-        <p class="cutoff">"{decided.at(boundary)}"</p>
-        if describe_doubt(report, boundary, decided) is some(text) { <p class="doubt">{text}</p> }
-        <h3>{describe_proposal(report, boundary, decided)}</h3>
-      } else if @finding.is_supported() {
-        <p class="cutoff">"{@cutoff}"</p>
+      if standing.adopted is some(adopted) {
+        <AdoptedCutoff report={standing.report} boundary={boundary} adopted={adopted}/>
       } else {
-        <p class="cutoff missing">"Unsupported"</p>
+        <ProposedCutoff report={standing.report} boundary={boundary}/>
       }
-      if @finding.is_supported() {
-        under = report.verdicts.count(verdict => verdict.sample.score < @cutoff)
-        <p>
-          "{under.with_noun("verdict", "verdicts")} on lower scores, {report.verdicts.size - under} from here up."
-        </p>
-        <p>{describe_dependence(report, boundary, @cutoff)}</p>
-      }
-      if caveat(report, boundary) is some(text) {
-        <p>
-          {text}
-          if not @finding.is_supported() {
-            " A placeholder of {@cutoff} stands in, so that every score has a level."
-          }
-        </p>
-      }
+      <Evidence report={standing.report} boundary={boundary}/>
     </div>
-    if is_latest { <Offer report={report} boundary={boundary}/> }
+    if is_latest { <Offer report={standing.report} boundary={boundary}/> }
   </section>
+}
+
+view ProposedCutoff(report: Report, boundary: Boundary) {
+  if report.proposal.supported(boundary) is some(cutoff) {
+    <p class="cutoff">"{cutoff}"</p>
+  } else {
+    <p class="cutoff missing">"Unsupported"</p>
+  }
+}
+
+// This ends in a heading for the rest of the card, which is about the proposal.
+view AdoptedCutoff(report: Report, boundary: Boundary, adopted: Cutoffs) {
+  <p class="cutoff">"{adopted.at(boundary)}"</p>
+  if describe_doubt(report, boundary, adopted) is some(text) { <p class="doubt">{text}</p> }
+  <h3>{describe_proposal(report, boundary, adopted)}</h3>
+}
+
+// What a card says of the proposal, whether or not anything is adopted.
+view Evidence(report: Report, boundary: Boundary) {
+  if report.proposal.supported(boundary) is some(cutoff) {
+    under = report.verdicts.count(verdict => verdict.sample.score < cutoff)
+    <p>
+      "{under.with_noun("verdict", "verdicts")} on lower scores, {report.verdicts.size - under} from here up."
+    </p>
+    <p>{describe_dependence(report, boundary, cutoff)}</p>
+    if caveat(report, boundary) is some(text) { <p>{text}</p> }
+  } else if caveat(report, boundary) is some(text) {
+    placeholder = report.proposal.cutoffs.at(boundary)
+    <p>"{text} A placeholder of {placeholder} stands in, so that every score has a level."</p>
+  }
 }
 
 view Offer(report: Report, boundary: Boundary) {
