@@ -20,7 +20,7 @@ const adopted_at_16: List<Text> = [
 // What the report says of the verdicts alone, and its download.
 fn evidence(tab: BrowserTab) -> List<Text> {
   file = download(tab)
-  tab.texts(css(".finding p:not(.cutoff, .doubt), .pinpointed, .chart, .panelists"))
+  tab.texts(css(".finding p:not(.cutoff, .why-unsupported), .pinpointed, .chart, .panelists"))
     + [file.name, file.text]
 }
 

@@ -16,18 +16,18 @@ pub live can_take_back = @at_screen is some(seat) and study.current?.can_take_ba
 
 // A paper can only be judged once it has been showing for a moment. Otherwise the second half of a
 // double click would judge a paper that nobody has read.
-var settled: Desk? = none
+var ready_to_judge: Desk? = none
 
-task settle {
+task show_paper {
   restart on @reading
 
   Window.scroll("html", 0, 0)
   await sleep(500ms)
-  @settled = @reading
+  @ready_to_judge = @reading
 }
 
 pub fn give(level: Level) {
-  if @reading is some(seen) and @settled == seen { study.judge(seen, level) }
+  if @reading is some(seen) and @ready_to_judge == seen { study.judge(seen, level) }
 }
 
 pub fn take_back() {

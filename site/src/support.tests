@@ -33,7 +33,8 @@ test "the totals warn of a nudge past the evidence, and the headline and card on
   nudge_to(tab, Cutoffs(7, 17, 25))
   expect tab.texts(css(".total .count"))[1..3] == ["25,680 41.8%", "24,753 40.3%"]
   expect says_unsupported(tab, ".total") == [false, true, true, false]
-  expect tab.count(css(".uncertain")) == 18 and tab.texts(css("h1, .lede, .finding")) == before
+  expect tab.count(css(".bar.unsupported")) == 18
+    and tab.texts(css("h1, .lede, .finding")) == before
 
   tab.click("Adopt")
   shown = tab.screen()
@@ -153,7 +154,9 @@ test "a pinpointing that supports an adopted cutoff leaves it flagged on the ear
 
   _ = pinpoint_at_17(tab)
   expect report_tabs(tab) == [adopted_at_17, pinpointed_at_17]
-  expect flags_nothing(tab) and dashed_cards(tab).is_empty() and tab.count(css(".uncertain")) == 0
+  expect flags_nothing(tab)
+    and dashed_cards(tab).is_empty()
+    and tab.count(css(".bar.unsupported")) == 0
   tab.click(role(:tab, adopted_at_17))
   expect dashed_cards(tab) == ["Proficient"]
   expect says_unsupported(tab, ".results > header, .finding") == [true, false, true, false]

@@ -19,7 +19,7 @@ pub type Finding =
   | nothing_above
   | nothing_near(Side)
 
-pub fn Finding.is_supported(self) -> Bool { self is :at_crossing | :moved(_) }
+fn Finding.is_supported(self) -> Bool { self is :at_crossing | :moved(_) }
 
 pub type Proposal {
   pub readonly cutoffs: Cutoffs,

@@ -1,13 +1,14 @@
-// Whether a report supports a set of cutoffs, which may be proposed, nudged or adopted.
+// Whether a report supports a set of cutoffs, which may be proposed, nudged or adopted. To ask
+// about the proposal alone, use `Proposal.supported`.
 import ./levels { Boundary, Cutoffs, Level }
 import ./proposal { Side, has_near_over, has_near_under, propose, side_without_near_paper }
 import ./report { Report }
 
 // Why a cutoff is unsupported.
-pub type Doubt = unsupported_proposal | nothing_near(Side)
+pub type Reason = unsupported_proposal | nothing_near(Side)
 
 // This is none if the cutoff is supported.
-pub fn doubt_about(report: Report, cutoffs: Cutoffs, boundary: Boundary) -> Doubt? {
+pub fn why_unsupported(report: Report, cutoffs: Cutoffs, boundary: Boundary) -> Reason? {
   spec cutoff = cutoffs.at(boundary)
   spec near = (
     has_near_under(report.verdicts, boundary, cutoff),
@@ -37,24 +38,25 @@ pub fn doubt_about(report: Report, cutoffs: Cutoffs, boundary: Boundary) -> Doub
   :nothing_near(try side_without_near_paper(report.verdicts, boundary, cutoffs.at(boundary)))
 }
 
-pub fn is_supported(report: Report, cutoffs: Cutoffs, boundary: Boundary) -> Bool {
-  doubt_about(report, cutoffs, boundary) is none
+pub fn supports_cutoff(report: Report, cutoffs: Cutoffs, boundary: Boundary) -> Bool {
+  why_unsupported(report, cutoffs, boundary) is none
 }
 
 // Whether the cutoffs at both ends of a level are supported.
-pub fn is_settled(report: Report, cutoffs: Cutoffs, level: Level) -> Bool {
+pub fn supports_level(report: Report, cutoffs: Cutoffs, level: Level) -> Bool {
   claim result == every boundary in Boundary.all {
     if Int(level) - 1 <= Int(boundary) <= Int(level) {
-      doubt_about(report, cutoffs, boundary) is none
+      why_unsupported(report, cutoffs, boundary) is none
     }
   }
 
   match level {
-    :below_basic => is_supported(report, cutoffs, :basic)
-    :basic => is_supported(report, cutoffs, :basic) and is_supported(report, cutoffs, :proficient)
+    :below_basic => supports_cutoff(report, cutoffs, :basic)
+    :basic =>
+      supports_cutoff(report, cutoffs, :basic) and supports_cutoff(report, cutoffs, :proficient)
     :proficient =>
-      is_supported(report, cutoffs, :proficient) and is_supported(report, cutoffs, :advanced)
-    :advanced => is_supported(report, cutoffs, :advanced)
+      supports_cutoff(report, cutoffs, :proficient) and supports_cutoff(report, cutoffs, :advanced)
+    :advanced => supports_cutoff(report, cutoffs, :advanced)
   }
 }
 
@@ -62,5 +64,6 @@ pub fn is_settled(report: Report, cutoffs: Cutoffs, level: Level) -> Bool {
 pub proof fn agrees_with_the_proposal(report: Report, cutoffs: Cutoffs, boundary: Boundary) {
   require report.proposal == propose(report.verdicts)
   require cutoffs.at(boundary) == report.proposal.cutoffs.at(boundary)
-  claim is_supported(report, cutoffs, boundary) == (report.proposal.supported(boundary) is not none)
+  claim supports_cutoff(report, cutoffs, boundary)
+    == (report.proposal.supported(boundary) is not none)
 }

@@ -23,7 +23,7 @@ h1 em { color: var(--primary-text); font-style: normal; }
 .facts > * { margin: 0; }
 .finding p { grid-column: 1 / -1; color: var(--muted-foreground); overflow-wrap: anywhere; }
 .finding .cutoff { grid-column: 2; color: var(--level); font: 600 3rem/3.4rem var(--font-heading); }
-.finding .doubt { margin-bottom: 0.3rem; color: var(--foreground); font-style: italic; }
+.finding .why-unsupported { margin-bottom: 0.3rem; color: var(--foreground); font-style: italic; }
 .finding h3 { grid-column: 1 / -1; padding-top: 0.5rem; border-top: 1px solid var(--border); font: 700 1rem var(--font-sans); }
 .finding .offer { margin-top: 0.7rem; color: var(--muted-foreground); }
 .unsupported { border-top-style: dashed; }

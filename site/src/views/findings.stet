@@ -5,17 +5,17 @@ import ../rules/proposal { Side, near_points }
 import ../rules/report { Report }
 import ../rules/standing { Standing }
 import ../rules/students
-import ../rules/support { doubt_about, is_supported }
+import ../rules/support { supports_cutoff, why_unsupported }
 import ../study
 
 // What the headline says. `cutoffs` is none if it can't say where passing begins.
 data Lead { label: Text? = none, cutoffs: Cutoffs?, warning: Text? = none, note: Text? }
 
 fn proposed_lead(report: Report) -> Lead {
-  has_passing_score = report.proposal.finding(:proficient).is_supported()
+  has_passing_score = report.proposal.supported(:proficient) is not none
   Lead {
     cutoffs: if has_passing_score { report.proposal.cutoffs } else { none },
-    note: caveat(report, :proficient),
+    note: explain_proposed(report, :proficient),
   }
 }
 
@@ -24,8 +24,8 @@ fn adopted_lead(report: Report, adopted: Cutoffs) -> Lead {
   Lead {
     label: "Adopted",
     cutoffs: adopted,
-    warning: describe_doubt(report, :proficient, adopted),
-    note: caveat(report, :proficient).map(text => "{proposal}. {text}"),
+    warning: explain_adopted(report, :proficient, adopted),
+    note: explain_proposed(report, :proficient).map(text => "{proposal}. {text}"),
   }
 }
 
@@ -62,7 +62,7 @@ pub view Findings(standing: Standing, is_latest: Bool) {
 }
 
 view FindingCard(standing: Standing, boundary: Boundary, is_latest: Bool) {
-  live has_support = is_supported(standing.report, standing.cutoffs(), boundary)
+  live has_support = supports_cutoff(standing.report, standing.cutoffs(), boundary)
 
   <section class="finding level-{boundary.name}" class.unsupported={not @has_support}>
     <div class="facts">
@@ -89,7 +89,9 @@ view ProposedCutoff(report: Report, boundary: Boundary) {
 // This ends in a heading for the rest of the card, which is about the proposal.
 view AdoptedCutoff(report: Report, boundary: Boundary, adopted: Cutoffs) {
   <p class="cutoff">"{adopted.at(boundary)}"</p>
-  if describe_doubt(report, boundary, adopted) is some(text) { <p class="doubt">{text}</p> }
+  if explain_adopted(report, boundary, adopted) is some(text) {
+    <p class="why-unsupported">{text}</p>
+  }
   <h3>{describe_proposal(report, boundary, adopted)}</h3>
 }
 
@@ -101,8 +103,8 @@ view Evidence(report: Report, boundary: Boundary) {
       "{under.with_noun("verdict", "verdicts")} on lower scores, {report.verdicts.size - under} from here up."
     </p>
     <p>{describe_dependence(report, boundary, cutoff)}</p>
-    if caveat(report, boundary) is some(text) { <p>{text}</p> }
-  } else if caveat(report, boundary) is some(text) {
+    if explain_proposed(report, boundary) is some(text) { <p>{text}</p> }
+  } else if explain_proposed(report, boundary) is some(text) {
     placeholder = report.proposal.cutoffs.at(boundary)
     <p>"{text} A placeholder of {placeholder} stands in, so that every score has a level."</p>
   }
@@ -121,8 +123,8 @@ view Offer(report: Report, boundary: Boundary) {
 }
 
 // Why an adopted cutoff is unsupported.
-fn describe_doubt(report: Report, boundary: Boundary, adopted: Cutoffs) -> Text? {
-  reason = match try doubt_about(report, adopted, boundary) {
+fn explain_adopted(report: Report, boundary: Boundary, adopted: Cutoffs) -> Text? {
+  reason = match try why_unsupported(report, adopted, boundary) {
     :unsupported_proposal => "the verdicts support no proposal for {boundary.level.title}"
     :nothing_near(side) => describe_lack(boundary, side)
   }
@@ -154,7 +156,7 @@ fn any_of(report: Report, seats: [Size]) -> Text {
 }
 
 // Why a proposed cutoff isn't at its curve's crossing, or is unsupported.
-fn caveat(report: Report, boundary: Boundary) -> Text? {
+fn explain_proposed(report: Report, boundary: Boundary) -> Text? {
   if report.verdicts.is_empty() { return "No paper was judged." }
 
   level = boundary.level.title

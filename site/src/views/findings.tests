@@ -172,7 +172,7 @@ test "the reason for having no passing score is true of distant papers, and at t
   }
 
   if report.proposal.supported(:proficient) is none {
-    expect caveat(report, :proficient) is some(reason) and is_true_reason(reason, calls)
+    expect explain_proposed(report, :proficient) is some(reason) and is_true_reason(reason, calls)
   }
 }
 
@@ -209,7 +209,7 @@ test "one distant paper on each side supports nothing" {
   }
 
   expect tab.texts(css(".total .note")) == List.filled(4, Text("Rests on an unsupported boundary."))
-  expect tab.count(css(".uncertain")) == 31 and tab.count(css(".flag")) == 0
+  expect tab.count(css(".bar.unsupported")) == 31 and tab.count(css(".flag")) == 0
   tab.click("Next round")
   end_after_one(tab)
   expect tab.is_visible("Round 1: ? · ? · ?")

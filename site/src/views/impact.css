@@ -1,6 +1,6 @@
 .bars { height: clamp(7rem, 14vw, 10rem); align-items: end; }
 .bar { margin: 0 6%; border-radius: 3px 3px 0 0; background-color: var(--level); transition: background-color 200ms; }
-.uncertain { background-image: repeating-linear-gradient(45deg, transparent 0 3px, var(--card) 3px 6px); }
+.unsupported { background-image: repeating-linear-gradient(45deg, transparent 0 3px, var(--card) 3px 6px); }
 
 .totals { display: grid; grid-template-columns: repeat(4, minmax(0, 1fr)); gap: 1.5rem 1rem; }
 .total { display: flex; flex-direction: column; gap: 0.2rem; }

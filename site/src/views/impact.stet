@@ -6,7 +6,7 @@ import ../rules/levels { Boundary, Cutoffs, Level, score_count, top_score }
 import ../rules/report { Report }
 import ../rules/standing { Standing }
 import ../rules/students
-import ../rules/support { is_settled }
+import ../rules/support { supports_level }
 import ../study
 import ./axis { Axis }
 import ./unsaved { Unsaved }
@@ -92,7 +92,7 @@ view Decision(tried: Cutoffs, can_withdraw: Bool) {
 // The bars are one stop for the Tab key, and the arrows move between them.
 view Histogram(report: Report, tried: Cutoffs) {
   var current: Size = 0
-  live unsettled = Level.all.filter(level => not is_settled(report, tried, level))
+  live unsupported = Level.all.filter(level => not supports_level(report, tried, level))
 
   fn press(key: KeyEvent) {
     if key.alt or key.ctrl or key.meta { return }
@@ -114,7 +114,7 @@ view Histogram(report: Report, tried: Cutoffs) {
       <div
         id="bar-{score}"
         class="bar level-{level.name}"
-        class.uncertain={@unsettled.has(level)}
+        class.unsupported={@unsupported.has(level)}
         style.height="{100 * count / students.most_with_one_score}%"
         role="img"
         aria-label={label}
@@ -136,7 +136,7 @@ view Total(level: Level, report: Report, tried: Cutoffs) {
     if @change != 0 {
       "{@change.abs().with_commas()} {if @change > 0 { "more" } else { "fewer" }} than proposed. "
     }
-    if not is_settled(report, tried, level) { "Rests on an unsupported boundary." }
+    if not supports_level(report, tried, level) { "Rests on an unsupported boundary." }
   </p>
 }
 

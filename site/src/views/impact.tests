@@ -15,7 +15,7 @@ test "each level shows its scores, its students and its bars" {
   expect Level.all.map(level => tab.count(css(".bar.level-{level.name}"))) == [8, 10, 7, 6]
   expect tab.attribute(css(".bar:nth-child(6)"), "data-tip") == "955 students scored 5"
   expect tab.attribute(css(".bar:nth-child(6)"), "style")?.contains("27%") == true
-  expect tab.count(css(".uncertain")) == 0
+  expect tab.count(css(".bar.unsupported")) == 0
 }
 
 test "nudging a cutoff moves students, never passes a neighbor, and leaves the proposal alone" {
@@ -39,7 +39,7 @@ test "a count that rests on a placeholder says so" {
   tab = open_report(["Ana"], [(0, :below_basic), (10, :basic), (20, :proficient)])
   expect Level.all.map(level => tab.has_text(css(".total.level-{level.name}"), "unsupported"))
     == [false, false, true, true]
-  expect tab.count(css(".uncertain")) == 16
+  expect tab.count(css(".bar.unsupported")) == 16
 }
 
 test "the keyboard can find out how many students have a score" {

@@ -39,7 +39,7 @@ pub view Panelists(report: Report) {
     data_table.column("advanced", "Advanced"),
     data_table.column("moved", "Students moved", numeric: true),
   ]
-  live has_cutoffs = Boundary.all.any(boundary => report.proposal.finding(boundary).is_supported())
+  live has_cutoffs = Boundary.all.any(boundary => report.proposal.supported(boundary) is not none)
   live rows = report.influences.map(influence => row_for(report, influence))
   live table = data_table.table(@rows, row => "{row.seat}", @columns)
 

@@ -4,7 +4,7 @@ import icons { Icon }
 import widgets/tabs
 import ../rules/levels { Boundary }
 import ../rules/standing { Standing }
-import ../rules/support { is_supported }
+import ../rules/support { supports_cutoff }
 import ../study
 import ./results { Results }
 
@@ -81,6 +81,6 @@ fn summary(standing: Standing) -> Text {
 // A placeholder's number is left out, unless it has been adopted.
 fn label_cutoff(standing: Standing, boundary: Boundary) -> Text {
   cutoffs = standing.cutoffs()
-  if is_supported(standing.report, cutoffs, boundary) { return "{cutoffs.at(boundary)}" }
+  if supports_cutoff(standing.report, cutoffs, boundary) { return "{cutoffs.at(boundary)}" }
   if standing.adopted is none { "?" } else { "{cutoffs.at(boundary)}?" }
 }
