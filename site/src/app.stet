@@ -16,8 +16,8 @@ view Page() {
     <main tabindex="-1">
       if not study.standings.is_empty() {
         <Rounds standings={study.standings}/>
-      } else if study.current is some(round) {
-        <Room round={round}/>
+      } else if study.current is some(sitting) {
+        <Room sitting={sitting}/>
       } else {
         <Welcome/>
       }

@@ -1,8 +1,8 @@
-// What the person at the screen can do while a round is open, by the buttons or by the keys.
+// What the person at the screen can do while a sitting is open, by the buttons or by the keys.
 import widgets/dialog
 import widgets/shortcuts
 import ./rules/levels { Level }
-import ./rules/round { Desk, Round }
+import ./rules/sitting { Desk, Sitting }
 import ./study
 
 pub live desk = study.current?.desk()
@@ -34,17 +34,17 @@ pub fn take_back() {
   if @at_screen is some(seat) { study.take_back(seat) }
 }
 
-pub fn noun_for(round: Round) -> Text {
-  if round.pinpointed() is none { "round" } else { "pinpointing" }
+pub fn noun_for(sitting: Sitting) -> Text {
+  if sitting.pinpointed() is none { "round" } else { "pinpointing" }
 }
 
-pub action end_round() {
+pub action end_sitting() {
   skip if running
 
-  round = study.current else return
-  left = round.planned() - round.judged()
+  sitting = study.current else return
+  left = sitting.planned() - sitting.judged()
   if left > 0 {
-    cost = if round.pinpointed() is none {
+    cost = if sitting.pinpointed() is none {
       "a boundary may be unsupported"
     } else {
       "some panelists will get no cutoff of their own"
@@ -52,11 +52,11 @@ pub action end_round() {
 
     detail = "That leaves {left.with_noun("paper", "papers")} unread, so {cost}. "
       + "Once the scores are out, no verdict can be added or changed."
-    end = "End the {noun_for(round)}"
+    end = "End the {noun_for(sitting)}"
     if not await dialog.confirm("{end} early?", detail: detail, accept: end) { return }
   }
 
-  study.end(round)
+  study.end(sitting)
 }
 
 type Move = give(Level) | take_back

@@ -1,11 +1,11 @@
-// The page's state, which is kept in the browser: the panel being set up, and its rounds.
+// The page's state, which is kept in the browser: the panel being set up, and its study.
 import storage
 import widgets/dialog
 import ./rules/chance { Seed }
 import ./rules/levels { Boundary, Cutoffs, Level }
 import ./rules/panel { Panel, Panelist }
 import ./rules/report { Report, reports_on }
-import ./rules/round { Desk, Round }
+import ./rules/sitting { Desk, Sitting }
 import ./rules/standing { Standing }
 import ./rules/study { Study }
 
@@ -46,7 +46,7 @@ pub fn set_draft(panel: Panel) {
 }
 
 pub fn begin() {
-  if Round.begin(@draft, new_seed()) is some(first) { open(first) }
+  if Sitting.begin(@draft, new_seed()) is some(first) { open(first) }
 }
 
 pub fn show_example() {
@@ -54,7 +54,7 @@ pub fn show_example() {
     Panelist { name: "Mr. Tanaka", reader: :erratic },
     Panelist { name: "Ms. Haddad", reader: :moderate },
   ]
-  var example = Round.begin(Panel { members: colleagues + guests, length: :standard }, new_seed())
+  var example = Sitting.begin(Panel { members: colleagues + guests, length: :standard }, new_seed())
     else panic("the example's panel is valid")
   example.end()
   open(example)
@@ -62,13 +62,13 @@ pub fn show_example() {
 
 pub fn hold_another_round() {
   latest = @current else return
-  if Round.begin(latest.panel, new_seed()) is some(next) { follow_with(next) }
+  if Sitting.begin(latest.panel, new_seed()) is some(next) { follow_with(next) }
 }
 
 pub fn pinpoint(boundary: Boundary) {
   latest = @reports.last() else return
   eight = latest.next_pinpoint(boundary) else return
-  if Round.begin(latest.panel, new_seed(), pinpoint: eight) is some(next) { follow_with(next) }
+  if Sitting.begin(latest.panel, new_seed(), pinpoint: eight) is some(next) { follow_with(next) }
 }
 
 pub fn adopt(cutoffs: Cutoffs) { change(it => it.adopt(cutoffs)) }
@@ -102,13 +102,13 @@ pub fn judge(seen: Desk, level: Level) { change(it => it.judge(seen, level)) }
 
 pub fn take_back(seat: Size) { change(it => it.take_back(seat)) }
 
-pub fn end(meant: Round) { change(it => it.end(meant)) }
+pub fn end(meant: Sitting) { change(it => it.end(meant)) }
 
-pub fn cancel_round() { change(it => it.cancel_round()) }
+pub fn cancel_sitting() { change(it => it.cancel_sitting()) }
 
-fn open(first: Round) { change(it => it.open(first)) }
+fn open(first: Sitting) { change(it => it.open(first)) }
 
-fn follow_with(next: Round) { change(it => it.follow_with(next)) }
+fn follow_with(next: Sitting) { change(it => it.follow_with(next)) }
 
 // Every change goes through here. If another tab has saved since this one last heard, the press was
 // about something else, so it only brings this tab up to date.

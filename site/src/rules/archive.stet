@@ -1,4 +1,4 @@
-// A finished round's verdicts, gathered by paper.
+// A report's verdicts, gathered by paper.
 import ./levels { Level }
 import ./verdicts { Sample, Verdict }
 

@@ -1,9 +1,9 @@
-// All of a round's luck comes from its seed, so a reload or an undo brings back the same paper.
+// All of a sitting's luck comes from its seed, so a reload or an undo brings back the same paper.
 import random
 
 pub type Seed = u32
 
-// Adding a purpose would change every generator, and so rewrite the papers of saved rounds.
+// Adding a purpose would change every generator, and so rewrite the papers of saved sittings.
 pub type Purpose = opening | dealing | judging | writing
 
 // Returns the generator for the given occasion of one purpose, which no other occasion shares.

@@ -3,7 +3,7 @@ import ../papers/paper { make_up }
 import ./chance { Seed }
 import ./levels { Level, Score }
 import ./panel { Length, Panel, Panelist, Reader }
-import ./round { Round }
+import ./sitting { Sitting }
 import ./verdicts { Sample, Verdict }
 
 pub fn judged(calls: [(Score, Level)], seat: Size = 0) -> List<Verdict> {
@@ -17,8 +17,8 @@ pub fn panel_of(readers: [Reader], length: Length = :short) -> Panel {
   }
 }
 
-pub fn round_of(readers: [Reader], seed: Seed = 1, length: Length = :short) -> Round {
-  Round.begin(panel_of(readers, length: length), seed) else panic("the panel is valid")
+pub fn round_of(readers: [Reader], seed: Seed = 1, length: Length = :short) -> Sitting {
+  Sitting.begin(panel_of(readers, length: length), seed) else panic("the panel is valid")
 }
 
 pub fn words(seed: Seed, sample: Sample) -> List<Text> {

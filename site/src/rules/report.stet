@@ -6,7 +6,7 @@ import ./levels { Boundary }
 import ./panel { Panel }
 import ./pinpoint { Pinpoint }
 import ./proposal { Proposal, propose }
-import ./round { Revealed, Round }
+import ./sitting { EndedSitting, Sitting }
 import ./verdicts { Sample, Verdict }
 
 const tries_a_boundary = 2
@@ -14,7 +14,7 @@ const tries_a_boundary = 2
 pub data Report {
   panel: Panel,
   seed: Seed,
-  sittings: List<Revealed>,  // The round, and then each of its pinpointings.
+  sittings: List<EndedSitting>,  // The round, and then each of its pinpointings.
   verdicts: List<Verdict>,
   proposal: Proposal,
   influences: List<Influence>,
@@ -31,7 +31,7 @@ spec fn Report.is_whole(self) -> Bool {
     and every seat, found in @influences { found == measure(@verdicts, @proposal, seat) }
 }
 
-pub fn Report.new(sittings: [Revealed]) -> Report {
+pub fn Report.new(sittings: [EndedSitting]) -> Report {
   require not sittings.is_empty()
   claim result.sittings == sittings and result.is_whole()
 
@@ -44,7 +44,7 @@ pub fn Report.new(sittings: [Revealed]) -> Report {
 
 // The sittings are the one that was held at this position, and those before it back to the nearest
 // that wasn't a pinpointing.
-spec fn lead_up_to(sittings: [Revealed], held: [Round], at: Int) -> Bool {
+spec fn lead_up_to(sittings: [EndedSitting], held: [Sitting], at: Int) -> Bool {
   from = at + 1 - sittings.size
   0 <= from <= at
     and (from == 0 or sittings[0].pinpoint is none)
@@ -55,7 +55,7 @@ spec fn lead_up_to(sittings: [Revealed], held: [Round], at: Int) -> Bool {
 
 // A report for each round and pinpointing so far. While the latest is open there are none, since
 // even an earlier one's marked papers would give scores away.
-pub fn reports_on(earlier: [Round], latest: Round) -> List<Report> {
+pub fn reports_on(earlier: [Sitting], latest: Sitting) -> List<Report> {
   claim result.is_empty() == not latest.has_ended
   claim if latest.reveal() is some(shown) {
     result.last() is some(last)
@@ -66,22 +66,22 @@ pub fn reports_on(earlier: [Round], latest: Round) -> List<Report> {
   claim every report in result { report.is_whole() }
 
   // None is left out or out of order, and each counts its own round up to that point.
-  claim if latest.has_ended and earlier.all(round => round.has_ended) {
+  claim if latest.has_ended and earlier.all(sitting => sitting.has_ended) {
     result.size == earlier.size + 1
       and every at, report in result { lead_up_to(report.sittings, earlier + [latest], at) }
   }
 
   if not latest.has_ended { return [] }
   held = earlier + [latest]
-  var reports = List<Report>(), sittings = List<Revealed>()
-  for done, round in held {
+  var reports = List<Report>(), sittings = List<EndedSitting>()
+  for done, sitting in held {
     invariant if held.all(it => it.has_ended) {
       reports.size == done
         and (if done == 0 { sittings.is_empty() } else { lead_up_to(sittings, held, done - 1) })
         and every at, report in reports { lead_up_to(report.sittings, held, at) }
     }
 
-    shown = round.reveal() else continue
+    shown = sitting.reveal() else continue
     if shown.pinpoint is none { sittings.clear() }
     sittings.push(shown)
     reports.push(Report(sittings))

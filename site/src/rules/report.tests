@@ -9,22 +9,22 @@ const pair = Panel {
 
 // Ana calls up to this many papers Basic, and then ends the sitting. One with no verdicts can only
 // have been saved by an earlier version of the page.
-fn sit(seed: Seed, papers: Int, pinpoint: Pinpoint? = none) -> Round {
-  var round = Round.begin(pair, seed, pinpoint: pinpoint) else panic("the panel is valid")
+fn sit(seed: Seed, papers: Int, pinpoint: Pinpoint? = none) -> Sitting {
+  var sitting = Sitting.begin(pair, seed, pinpoint: pinpoint) else panic("the panel is valid")
   for _ in 0..papers {
-    if round.desk() is some(desk) { round.judge(desk, :basic) }
+    if sitting.desk() is some(desk) { sitting.judge(desk, :basic) }
   }
 
   if papers == 0 {
-    saved = json.encode(round).replace(`"has_ended":false`, `"has_ended":true`)
-    return json.try_decode<Round>(saved) else panic("an empty round still opens")
+    saved = json.encode(sitting).replace(`"has_ended":false`, `"has_ended":true`)
+    return json.try_decode<Sitting>(saved) else panic("an empty round still opens")
   }
 
-  round.end()
-  round
+  sitting.end()
+  sitting
 }
 
-fn reports_of(held: [Round]) -> List<Report> {
+fn reports_of(held: [Sitting]) -> List<Report> {
   reports_on(held[..held.size - 1], held[held.size - 1])
 }
 
@@ -36,7 +36,7 @@ test "each report counts just its round so far, and leaves the earlier ones alon
   steps: [(Boundary?, Papers); 8],
 ) {
   set_time_limit(120s)
-  var held: List<Round> = [sit(seed, 4)]
+  var held: List<Sitting> = [sit(seed, 4)]
   var reports = reports_of(held), pinpointed = List<Boundary>()
   var counted = copy reports[0].verdicts
   var shown = counted.map(it => words(seed, it.sample))
@@ -67,7 +67,7 @@ test "each report counts just its round so far, and leaves the earlier ones alon
 }
 
 test "only a pinpointing's download has the last column, which counts across the boundaries" {
-  var held: List<Round> = [sit(1, 1)]
+  var held: List<Sitting> = [sit(1, 1)]
   for boundary in [Boundary.advanced, Boundary.basic] {
     held.push(sit(2, 2, pinpoint: reports_of(held).last()?.next_pinpoint(boundary)))
   }

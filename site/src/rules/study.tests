@@ -18,7 +18,7 @@ test "an adoption stays with its report through any steps, and is read back as i
     has_report = not is_open and not expected.is_empty()
     match step {
       :begin => {
-        round = Round.begin(alone, u32(seed)) else panic("the panel is valid")
+        round = Sitting.begin(alone, u32(seed)) else panic("the panel is valid")
         if study.current is none { study.open(round) } else { study.follow_with(round) }
         if not is_open { given = 0 }
         is_open = true
@@ -39,7 +39,7 @@ test "an adoption stays with its report through any steps, and is read back as i
         }
       }
       :cancel => {
-        study.cancel_round()
+        study.cancel_sitting()
         if given == 0 { is_open = false }
       }
       :adopt(basic, proficient, advanced) => {
@@ -61,7 +61,7 @@ test "an adoption stays with its report through any steps, and is read back as i
 
 test "a saved adoption is refused if it doesn't rise, is off the scale, or has no report" {
   var study = Study()
-  round = Round.begin(alone, 1) else panic("the panel is valid")
+  round = Sitting.begin(alone, 1) else panic("the panel is valid")
   study.open(round)
   judge_one(edit study)
   study.end(round)

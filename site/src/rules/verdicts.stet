@@ -1,4 +1,4 @@
-// What a round records.
+// What a sitting records.
 import json { Json }
 import ./levels { Level, Score }
 

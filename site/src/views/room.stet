@@ -5,49 +5,49 @@ import icons { Icon }
 import widgets/shortcuts
 import ../judging
 import ../rules/levels { Level }
-import ../rules/round { Round }
+import ../rules/sitting { Sitting }
 import ../study
 import ./sheet { Sheet }
 
-pub view Room(round: Round) {
+pub view Room(sitting: Sitting) {
   <div class="room">
     <div>
-      if round.pinpointed() is some(boundary) {
+      if sitting.pinpointed() is some(boundary) {
         <p class="eyebrow aim swatch level-{boundary.name}">"Pinpointing {boundary.level.title}"</p>
       }
       if judging.reading is some(desk) {
-        number = round.levels_given_by(desk.seat).size + 1
+        number = sitting.levels_given_by(desk.seat).size + 1
         <h1 aria-live="polite">
-          "{round.panel.members[desk.seat].name} "
-          <small>"Paper {number} of {round.papers_each()}"</small>
+          "{sitting.panel.members[desk.seat].name} "
+          <small>"Paper {number} of {sitting.papers_each()}"</small>
         </h1>
-        <div class="dealt" key={round.judged()}><Sheet paper={desk.paper}/></div>
+        <div class="dealt" key={sitting.judged()}><Sheet paper={desk.paper}/></div>
       } else if judging.desk is some(desk) {
-        <Folder eyebrow="Pass the screen on to" title={round.panel.members[desk.seat].name}>
+        <Folder eyebrow="Pass the screen on to" title={sitting.panel.members[desk.seat].name}>
           <p>"Judge each paper on its own. The others' verdicts stay hidden until the end."</p>
           <button class="primary" on.click={study.sign_in(desk.seat)}>"Start my turn"</button>
         </Folder>
       } else {
-        <Folder eyebrow="The queue is empty" title="All {round.judged()} verdicts are in">
+        <Folder eyebrow="The queue is empty" title="All {sitting.judged()} verdicts are in">
           <p>"Once the scores are out, no verdict can be changed."</p>
-          <button class="primary" on.click={judging.end_round()}>"Break the seals"</button>
+          <button class="primary" on.click={judging.end_sitting()}>"Break the seals"</button>
         </Folder>
       }
     </div>
     <aside>
-      <Piles given={judging.reading.map(desk => round.levels_given_by(desk.seat)) else []}/>
-      <Roster round={round}/>
+      <Piles given={judging.reading.map(desk => sitting.levels_given_by(desk.seat)) else []}/>
+      <Roster sitting={sitting}/>
       <div class="row">
         <JudgingButton disabled={not judging.can_take_back} on.click={judging.take_back()}>
           <Icon name={icons.undo_2}/>"Take back"
         </JudgingButton>
-        if judging.desk is not none and round.has_heard_from_a_person() {
-          <button class="ghost end" on.click={judging.end_round()}>"End early"</button>
+        if judging.desk is not none and sitting.has_heard_from_a_person() {
+          <button class="ghost end" on.click={judging.end_sitting()}>"End early"</button>
         }
       </div>
-      if not round.has_heard_from_a_person() {
-        <button class="link" on.click={study.cancel_round()}>
-          "Cancel this {judging.noun_for(round)}"
+      if not sitting.has_heard_from_a_person() {
+        <button class="link" on.click={study.cancel_sitting()}>
+          "Cancel this {judging.noun_for(sitting)}"
         </button>
       }
     </aside>
@@ -91,10 +91,10 @@ view Piles(given: [Level]) {
   </section>
 }
 
-view Roster(round: Round) {
+view Roster(sitting: Sitting) {
   <ul class="roster" aria-label="The panel's progress">
-    for seat, member in round.panel.members key seat {
-      (done, due) = (round.levels_given_by(seat).size, round.papers_each())
+    for seat, member in sitting.panel.members key seat {
+      (done, due) = (sitting.levels_given_by(seat).size, sitting.papers_each())
       <li aria-current={judging.desk?.seat == seat}>
         <span>
           {member.name} if member.reader != :person { <small>" simulated"</small> }

@@ -5,7 +5,7 @@ import ../papers/paper { Paper }
 import ../papers/questions { Answer, Points, Question, Sketch, full_marks }
 import ../rules/chance { Seed }
 
-// `marks` are the scorer's, which only a finished round can supply.
+// `marks` are the scorer's, which only an ended sitting can supply.
 pub view Sheet(paper: Paper, marks: [Points] = []) {
   <article class="sheet light" aria-label="Student's paper">
     <header>

@@ -1,5 +1,5 @@
-// One round of judging, or one pinpointing, which is judged in the same way. Its verdicts, its seed
-// and its papers are private, and apart from its saved form, only `reveal` gives out a score.
+// A sitting is one round or one pinpointing, which are judged in the same way. Its verdicts, its
+// seed and its papers are private, and apart from its saved form, only `reveal` gives out a score.
 import json { Json }
 import ../papers/paper { Paper, make_up, reads_the_same }
 import ./chance { Seed, dice }
@@ -11,7 +11,7 @@ import ./verdicts { Sample, Verdict }
 
 pub const papers_a_turn = 4
 
-pub type Round {
+pub type Sitting {
   pub readonly panel: Panel,
   pub readonly has_ended: Bool,
   pub readonly signed_in: Size? = none,  // The seat of the last person to start a turn.
@@ -24,15 +24,15 @@ pub type Round {
   claim every at, verdict in @verdicts { verdict.seat == at / papers_a_turn % @panel.members.size }
   // In a pinpointing, a panelist judges only its eight papers, and none of them twice.
   claim if @pinpoint is some(eight) { are_once_each(@verdicts, eight.papers) }
-  // A round keeps its panel and its papers, and nothing in it changes once the scores are out.
+  // A sitting keeps its panel and its papers, and nothing in it changes once the scores are out.
   claim every pub method {
     @panel == old @panel
       and @seed == old @seed
       and @pinpoint == old @pinpoint
       and if old @has_ended { identical(self, old self) }
   }
-  // If the panel has a person on it, a round only ends with a person's verdict. This is a rule
-  // about ending, and not about ended rounds, since some that were saved have none.
+  // If the panel has a person on it, a sitting only ends with a person's verdict. This is a rule
+  // about ending, and not about ended sittings, since some that were saved have none.
   claim every pub method {
     if @has_ended and not old @has_ended and @panel.members.any(it => it.reader == :person) {
       any verdict in @verdicts { @is_person(verdict.seat) }
@@ -41,7 +41,7 @@ pub type Round {
   claim every pub method except [end] { @has_ended == old @has_ended }
   claim every pub method except [sign_in] { @signed_in == old @signed_in }
 
-pub Round is Json
+pub Sitting is Json
 
 fn are_once_each(verdicts: [Verdict], papers: [Sample]) -> Bool {
   every at, verdict in verdicts {
@@ -51,18 +51,18 @@ fn are_once_each(verdicts: [Verdict], papers: [Sample]) -> Bool {
   }
 }
 
-spec fn Round.is_person(self, seat: Size) -> Bool { @panel.members.get(seat)?.reader == :person }
+spec fn Sitting.is_person(self, seat: Size) -> Bool { @panel.members.get(seat)?.reader == :person }
 
 // No verdict from this position on is in a person's name.
-spec fn Round.is_simulated_from(self, from: Int) -> Bool {
+spec fn Sitting.is_simulated_from(self, from: Int) -> Bool {
   every at, verdict in @verdicts {
     if at >= from { not @is_person(verdict.seat) }
   }
 }
 
-// The round has these verdicts first. Any after them were planned, and are on papers that were new
-// to their readers.
-spec fn Round.carries_on_from(self, kept: [Verdict]) -> Bool {
+// The sitting has these verdicts first. Any after them were planned, and are on papers that were
+// new to their readers.
+spec fn Sitting.carries_on_from(self, kept: [Verdict]) -> Bool {
   kept.size <= @verdicts.size
     and @verdicts[..kept.size] == kept
     and every at in kept.size..@verdicts.size {
@@ -73,53 +73,55 @@ spec fn Round.carries_on_from(self, kept: [Verdict]) -> Bool {
     }
 }
 
-spec fn Round.waits_only_for_people(self) -> Bool { not @wants_more() or @is_person(@next_seat()) }
+spec fn Sitting.waits_only_for_people(self) -> Bool {
+  not @wants_more() or @is_person(@next_seat())
+}
 
 // Returns none if the panel has a problem.
-pub fn Round.begin(take panel: Panel, seed: Seed, take pinpoint: Pinpoint? = none) -> Round? {
+pub fn Sitting.begin(take panel: Panel, seed: Seed, take pinpoint: Pinpoint? = none) -> Sitting? {
   claim (result is none) == (panel.problem() is not none)
-  claim if result is some(round) {
-    not round.has_ended
-      and round.signed_in is none
-      and round.panel == panel
-      and round.seed == seed
-      and round.pinpoint == pinpoint
+  claim if result is some(sitting) {
+    not sitting.has_ended
+      and sitting.signed_in is none
+      and sitting.panel == panel
+      and sitting.seed == seed
+      and sitting.pinpoint == pinpoint
   }
 
-  claim if result is some(round) {
-    round.carries_on_from([]) and round.is_simulated_from(0) and round.waits_only_for_people()
+  claim if result is some(sitting) {
+    sitting.carries_on_from([]) and sitting.is_simulated_from(0) and sitting.waits_only_for_people()
   }
 
   if panel.problem() is not none { return none }
-  var round = Round { panel, has_ended: false, seed, verdicts: [], pinpoint }
-  round.play_simulated_turns()
-  round
+  var sitting = Sitting { panel, has_ended: false, seed, verdicts: [], pinpoint }
+  sitting.play_simulated_turns()
+  sitting
 }
 
-// Whether these are one round, though it may have moved on in between.
-pub fn Round.is_same_as(self, other: Round) -> Bool { @seed == other.seed }
+// Whether these are one sitting, though it may have moved on in between.
+pub fn Sitting.is_same_as(self, other: Sitting) -> Bool { @seed == other.seed }
 
-pub fn Round.judged(self) -> Size { @verdicts.size }
+pub fn Sitting.judged(self) -> Size { @verdicts.size }
 
-// This is none for an ordinary round.
-pub fn Round.pinpointed(self) -> Boundary? { @pinpoint?.boundary }
+// This is none for a round.
+pub fn Sitting.pinpointed(self) -> Boundary? { @pinpoint?.boundary }
 
-pub fn Round.papers_each(self) -> Int {
+pub fn Sitting.papers_each(self) -> Int {
   claim result == if @pinpoint is none { @panel.length.papers_each } else { 8 }
 
   if @pinpoint is none { @panel.length.papers_each } else { papers_in_all }
 }
 
-pub fn Round.planned(self) -> Int { @panel.members.size * @papers_each() }
+pub fn Sitting.planned(self) -> Int { @panel.members.size * @papers_each() }
 
-pub fn Round.levels_given_by(self, seat: Size) -> List<Level> {
+pub fn Sitting.levels_given_by(self, seat: Size) -> List<Level> {
   @verdicts.filter(verdict => verdict.seat == seat).map(verdict => verdict.level)
 }
 
 // The paper that is waiting, and whose verdict it's waiting for.
 pub data Desk { seat: Size, paper: Paper }
 
-pub fn Round.desk(self) -> Desk? {
+pub fn Sitting.desk(self) -> Desk? {
   claim (result is none) == (@has_ended or @verdicts.size >= @panel.members.size * @papers_each())
 
   if not @wants_more() { return none }
@@ -127,22 +129,22 @@ pub fn Round.desk(self) -> Desk? {
 }
 
 // When several people share the screen, each says that it's them before their turn.
-pub fn Round.sign_in(edit self, seat: Size) {
+pub fn Sitting.sign_in(edit self, seat: Size) {
   spec is_their_turn = old @wants_more() and old @next_seat() == seat
   claim @signed_in == if is_their_turn { some(seat) } else { old @signed_in }
-  claim identical(self, Round { ..old self, signed_in: @signed_in })
+  claim identical(self, Sitting { ..old self, signed_in: @signed_in })
 
   if @desk()?.seat == seat { @signed_in = seat }
 }
 
 // The caller says what was on the screen, so that a verdict can't land on a paper nobody read.
-pub fn Round.judge(edit self, seen: Desk, level: Level) {
+pub fn Sitting.judge(edit self, seen: Desk, level: Level) {
   spec is_accepted = old @desk() == seen
   spec at = old @verdicts.size
   claim if not is_accepted { identical(self, old self) }
   claim @carries_on_from(old @verdicts)
 
-  // The round gains this verdict on that paper, and after it only simulated colleagues' verdicts.
+  // The sitting gains this verdict on that paper, and after it only simulated colleagues' ones.
   claim if is_accepted {
     @verdicts.get(at) is some(given)
       and given.seat == seen.seat
@@ -157,14 +159,14 @@ pub fn Round.judge(edit self, seen: Desk, level: Level) {
   @play_simulated_turns()
 }
 
-pub fn Round.has_heard_from_a_person(self) -> Bool {
+pub fn Sitting.has_heard_from_a_person(self) -> Bool {
   claim result == not @is_simulated_from(0)
 
   @latest_by_a_person() is not none
 }
 
 // Only the latest verdict by a person can be taken back, and only by that person.
-pub fn Round.can_take_back(self, seat: Size) -> Bool {
+pub fn Sitting.can_take_back(self, seat: Size) -> Bool {
   claim result
     == (not @has_ended
       and @is_person(seat)
@@ -175,7 +177,7 @@ pub fn Round.can_take_back(self, seat: Size) -> Bool {
 }
 
 // The simulated turns that followed go too, since their papers were dealt in light of the verdict.
-pub fn Round.take_back(edit self, seat: Size) {
+pub fn Sitting.take_back(edit self, seat: Size) {
   claim if not old @can_take_back(seat) { identical(self, old self) }
 
   // Of people's verdicts, just this seat's latest is lost.
@@ -189,10 +191,10 @@ pub fn Round.take_back(edit self, seat: Size) {
 }
 
 // Does nothing until a person has a verdict, unless the whole panel is simulated.
-pub fn Round.end(edit self) {
+pub fn Sitting.end(edit self) {
   spec may_end =
     (old @panel).members.all(it => it.reader != :person) or not old @is_simulated_from(0)
-  claim identical(self, Round { ..old self, has_ended: old @has_ended or may_end })
+  claim identical(self, Sitting { ..old self, has_ended: old @has_ended or may_end })
 
   // The seals can always be broken once the queue is empty.
   claim if not old @wants_more() { @has_ended }
@@ -207,10 +209,10 @@ pub fn Round.end(edit self) {
   }
 }
 
-// The seed is the one that its papers were written with.
-pub data Revealed { panel: Panel, seed: Seed, verdicts: List<Verdict>, pinpoint: Pinpoint? }
+// A sitting that has ended, with its scores out. Its papers were written with this seed.
+pub data EndedSitting { panel: Panel, seed: Seed, verdicts: List<Verdict>, pinpoint: Pinpoint? }
 
-pub fn Round.reveal(self) -> Revealed? {
+pub fn Sitting.reveal(self) -> EndedSitting? {
   claim (result is none) == not @has_ended
   claim if result is some(shown) {
     shown.verdicts == @verdicts
@@ -220,22 +222,22 @@ pub fn Round.reveal(self) -> Revealed? {
   }
 
   if not @has_ended { return none }
-  Revealed { panel: @panel, seed: @paper_seed(), verdicts: @verdicts, pinpoint: @pinpoint }
+  EndedSitting { panel: @panel, seed: @paper_seed(), verdicts: @verdicts, pinpoint: @pinpoint }
 }
 
 // Once a pinpointing has no paper waiting, every panelist has judged each of its eight just once.
-pub proof fn everyone_judges_all_eight(round: Round, eight: Pinpoint, seat: Size) {
-  require round.pinpoint == eight and seat < round.panel.members.size
-  require round.judged() >= round.planned()
+pub proof fn everyone_judges_all_eight(sitting: Sitting, eight: Pinpoint, seat: Size) {
+  require sitting.pinpoint == eight and seat < sitting.panel.members.size
+  require sitting.judged() >= sitting.planned()
 
-  spec own = round.verdicts.filter(it => it.seat == seat)
+  spec own = sitting.verdicts.filter(it => it.seat == seat)
   claim own.size == 8
   claim every paper in eight.papers {
     any verdict in own { verdict.sample == paper }
   }
 
   // They've given at least eight verdicts, on different papers, and there are only eight.
-  has_had_two_turns(round.verdicts, round.panel.members.size, seat)
+  has_had_two_turns(sitting.verdicts, sitting.panel.members.size, seat)
   pigeonhole(own, it => it.sample, eight.papers)
 }
 
@@ -253,7 +255,7 @@ proof fn has_had_two_turns(verdicts: [Verdict], seats: Size, seat: Size) {
 // Whatever their seeds and scores, two open rounds in which one panel gave the same levels answer
 // every question alike, apart from what the waiting student wrote. So do two pinpointings of one
 // boundary, whatever their papers.
-pub proof fn hides_its_scores(a: Round, b: Round, seat: Size) {
+pub proof fn hides_its_scores(a: Sitting, b: Sitting, seat: Size) {
   require not a.has_ended and not b.has_ended and a.panel == b.panel
   require a.pinpoint?.boundary == b.pinpoint?.boundary
   require a.verdicts.map(it => it.level) == b.verdicts.map(it => it.level)
@@ -284,30 +286,30 @@ proof fn same_levels_by_seat(a: [Verdict], b: [Verdict], seat: Size) {
   if a.size > 0 { same_levels_by_seat(a[..a.size - 1], b[..b.size - 1], seat) }
 }
 
-fn Round.wants_more(self) -> Bool { not @has_ended and @judged() < @planned() }
+fn Sitting.wants_more(self) -> Bool { not @has_ended and @judged() < @planned() }
 
-fn Round.next_seat(self) -> Size { @verdicts.size / papers_a_turn % @panel.members.size }
+fn Sitting.next_seat(self) -> Size { @verdicts.size / papers_a_turn % @panel.members.size }
 
 // A pinpointing has luck of its own, but its papers are written with its round's seed.
-fn Round.paper_seed(self) -> Seed { @pinpoint?.seed else @seed }
+fn Sitting.paper_seed(self) -> Seed { @pinpoint?.seed else @seed }
 
-fn Round.waiting_sample(self) -> Sample {
+fn Sitting.waiting_sample(self) -> Sample {
   match @pinpoint {
     some(eight) => next_of_eight(eight, @seed, @verdicts, @next_seat())
     none => next_sample(@seed, @verdicts, @next_seat())
   }
 }
 
-fn Round.latest_by_a_person(self) -> Size? {
+fn Sitting.latest_by_a_person(self) -> Size? {
   @verdicts.find_last_where(verdict => @panel.members[verdict.seat].reader == :person)
 }
 
-fn Round.record(edit self, level: Level) {
+fn Sitting.record(edit self, level: Level) {
   @verdicts.push(Verdict { seat: @next_seat(), sample: @waiting_sample(), level })
 }
 
-fn Round.play_simulated_turns(edit self) {
-  claim identical(self, Round { ..old self, verdicts: @verdicts })
+fn Sitting.play_simulated_turns(edit self) {
+  claim identical(self, Sitting { ..old self, verdicts: @verdicts })
   claim @carries_on_from(old @verdicts) and @is_simulated_from(old @verdicts.size)
   claim @waits_only_for_people()
 

@@ -2,9 +2,9 @@ import ./examples { panel_of, round_of }
 import ./panel { Reader }
 import ./proposal { propose }
 
-fn judge_next(edit round: Round, level: Level, times: Int = 1) {
+fn judge_next(edit sitting: Sitting, level: Level, times: Int = 1) {
   for _ in 0..times {
-    if round.desk() is some(desk) { round.judge(desk, level) }
+    if sitting.desk() is some(desk) { sitting.judge(desk, level) }
   }
 }
 
@@ -17,7 +17,7 @@ test "a panel needs one to eight members, whose names differ" {
   expect panel.problem() == :unnamed(1)
   panel.members[1].name = " p0 "
   expect panel.problem() == :repeated(1)
-  expect Round.begin(panel, 1) is none
+  expect Sitting.begin(panel, 1) is none
 }
 
 test "simulated colleagues take their turns, and the round waits for each person" {
@@ -124,40 +124,40 @@ test "a panelist who is sent to the ends of the scale never reads the same answe
 }
 
 // Its papers are scored 11 to 18.
-fn pinpointing_by(readers: [Reader], seed: Seed = 1) -> Round {
+fn pinpointing_by(readers: [Reader], seed: Seed = 1) -> Sitting {
   eight = Pinpoint(:proficient, 15, 7, [])
-  Round.begin(panel_of(readers, length: :thorough), seed, pinpoint: eight)
+  Sitting.begin(panel_of(readers, length: :thorough), seed, pinpoint: eight)
     else panic("the panel is valid")
 }
 
-fn scores_read_by(round: Round, seat: Size) -> List<Int> {
-  round.verdicts.filter(it => it.seat == seat).map(it => Int(it.sample.score))
+fn scores_read_by(sitting: Sitting, seat: Size) -> List<Int> {
+  sitting.verdicts.filter(it => it.seat == seat).map(it => Int(it.sample.score))
 }
 
 test "in a pinpointing, everyone reads each of the eight once, whatever is taken back" (
   seed: Seed,
   moves: List<Level?>,
 ) {
-  var round = pinpointing_by([:strict, :person, :erratic, :person], seed: seed)
+  var sitting = pinpointing_by([:strict, :person, :erratic, :person], seed: seed)
   for move in moves {
     match move {
-      some(level) => judge_next(edit round, level)
-      none => round.take_back(if round.can_take_back(1) { 1 } else { 3 })
+      some(level) => judge_next(edit sitting, level)
+      none => sitting.take_back(if sitting.can_take_back(1) { 1 } else { 3 })
     }
   }
 
-  judge_next(edit round, :basic, times: 20)
-  expect round.desk() is none and round.judged() == 32
+  judge_next(edit sitting, :basic, times: 20)
+  expect sitting.desk() is none and sitting.judged() == 32
   for seat in 0..4 {
-    expect scores_read_by(round, seat).sorted() == [11, 12, 13, 14, 15, 16, 17, 18]
+    expect scores_read_by(sitting, seat).sorted() == [11, 12, 13, 14, 15, 16, 17, 18]
   }
 }
 
 test "each panelist reads the eight in their own order, which says nothing about the scores" {
   var places = [0; 8]
   for seed in 0..100 {
-    round = pinpointing_by(List.filled(4, Reader.moderate), seed: u32(seed))
-    orders = List.filled_by(4, seat => scores_read_by(round, seat))
+    sitting = pinpointing_by(List.filled(4, Reader.moderate), seed: u32(seed))
+    orders = List.filled_by(4, seat => scores_read_by(sitting, seat))
     expect Set.of(orders).size == 4
     for order in orders { places[order.find(18) else panic("everyone reads it")] += 1 }
   }
@@ -166,6 +166,7 @@ test "each panelist reads the eight in their own order, which says nothing about
 }
 
 test "simulated colleagues judge a pinpointing's papers by their own standards" {
-  round = pinpointing_by([:lenient, :strict])
-  expect round.levels_given_by(0).has(:proficient) and not round.levels_given_by(1).has(:proficient)
+  sitting = pinpointing_by([:lenient, :strict])
+  expect sitting.levels_given_by(0).has(:proficient)
+    and not sitting.levels_given_by(1).has(:proficient)
 }
