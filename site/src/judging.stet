@@ -35,7 +35,7 @@ pub fn take_back() {
 }
 
 pub fn noun_for(sitting: Sitting) -> Text {
-  if sitting.pinpointed() is none { "round" } else { "pinpointing" }
+  if sitting.pinpointed_boundary() is none { "round" } else { "pinpointing" }
 }
 
 pub action end_sitting() {
@@ -44,7 +44,7 @@ pub action end_sitting() {
   sitting = study.current else return
   left = sitting.planned() - sitting.judged()
   if left > 0 {
-    cost = if sitting.pinpointed() is none {
+    cost = if sitting.pinpointed_boundary() is none {
       "a boundary may be unsupported"
     } else {
       "some panelists will get no cutoff of their own"

@@ -45,7 +45,7 @@ pub fn set_draft(panel: Panel) {
   }
 }
 
-pub fn begin() {
+pub fn begin_first_round() {
   if Sitting.begin(@draft, new_seed()) is some(first) { open(first) }
 }
 
@@ -60,15 +60,15 @@ pub fn show_example() {
   open(example)
 }
 
-pub fn hold_another_round() {
+pub fn begin_next_round() {
   latest = @current else return
   if Sitting.begin(latest.panel, new_seed()) is some(next) { follow_with(next) }
 }
 
-pub fn pinpoint(boundary: Boundary) {
+pub fn begin_pinpointing(boundary: Boundary) {
   latest = @reports.last() else return
-  eight = latest.next_pinpoint(boundary) else return
-  if Sitting.begin(latest.panel, new_seed(), pinpoint: eight) is some(next) { follow_with(next) }
+  eight = latest.next_eight(boundary) else return
+  if Sitting.begin(latest.panel, new_seed(), eight: eight) is some(next) { follow_with(next) }
 }
 
 pub fn adopt(cutoffs: Cutoffs) { change(it => it.adopt(cutoffs)) }

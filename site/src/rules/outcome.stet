@@ -1,7 +1,7 @@
 // What one pinpointing did to its boundary, and where each panelist drew the line.
 import ./curve { Curve }
 import ./levels { Boundary, Score, top_score }
-import ./pinpoint { Pinpoint, papers_in_all }
+import ./eight_papers { EightPapers, papers_in_all }
 import ./proposal { propose }
 import ./report { Report }
 import ./students
@@ -25,12 +25,12 @@ pub data Outcome {
 
 // This is none for a round's own report.
 pub fn outcome_of(report: Report) -> Outcome? {
-  claim (result is none) == (report.sittings.last()?.pinpoint is none)
+  claim (result is none) == (report.sittings.last()?.eight is none)
 
   // It's about the latest pinpointing, whose verdicts alone decide the own cutoffs.
   claim if result is some(found) {
     report.sittings.last() is some(latest)
-      and latest.pinpoint is some(eight)
+      and latest.eight is some(eight)
       and (found.boundary, found.papers) == (eight.boundary, eight.papers)
       and found.verdicts == latest.verdicts
       and found.own_cutoffs.size == report.panel.members.size
@@ -51,9 +51,8 @@ pub fn outcome_of(report: Report) -> Outcome? {
   }
 
   latest = try report.sittings.last()
-  eight = try latest.pinpoint
-  earlier = report.sittings[..report.pinpointings()].flat_map(it => it.verdicts)
-  before = propose(earlier).supported(eight.boundary)
+  eight = try latest.eight
+  before = propose(report.verdicts_before_latest()).supported(eight.boundary)
   now = report.proposal.supported(eight.boundary)
   Outcome {
     boundary: eight.boundary,
@@ -72,7 +71,7 @@ pub fn outcome_of(report: Report) -> Outcome? {
   }
 }
 
-fn own_cutoff(eight: Pinpoint, own: [Verdict]) -> OwnCutoff? {
+fn own_cutoff(eight: EightPapers, own: [Verdict]) -> OwnCutoff? {
   spec line = Curve(own, eight.boundary)
   spec lowest = eight.papers[0].score
   spec highest = eight.papers[7].score

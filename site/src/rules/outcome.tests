@@ -11,7 +11,7 @@ fn best_line(passes: [Bool]) -> Int {
 test "an own cutoff is the lowest line that contradicts the fewest of the eight verdicts" {
   (boundary, cutoff, lowest) =
     each((Boundary.basic, 1, 0), (Boundary.proficient, 15, 11), (Boundary.advanced, 30, 23))
-  eight = Pinpoint(boundary, cutoff, 1, [])
+  eight = EightPapers(boundary, cutoff, 1, [])
   for pattern in 0..256 {
     passes = List.filled_by(8, at => (pattern >> at) % 2 == 1)
     calls: List<(Score, Level)> = List.filled_by(

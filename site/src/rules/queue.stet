@@ -3,7 +3,7 @@ import ../papers/paper { make_up, reads_the_same }
 import ./chance { Seed, dice }
 import ./curve { Curve }
 import ./levels { Boundary, Score, score_count, top_score }
-import ./pinpoint { Pinpoint }
+import ./eight_papers { EightPapers }
 import ./verdicts { Sample, Verdict }
 
 // Everyone's first papers come one from each of these ranges, in a shuffled order.
@@ -29,7 +29,7 @@ pub fn next_sample(seed: Seed, verdicts: [Verdict], seat: Size) -> Sample {
 }
 
 // Each panelist goes through a pinpointing's papers in their own shuffled order.
-pub fn next_of_eight(eight: Pinpoint, seed: Seed, verdicts: [Verdict], seat: Size) -> Sample {
+pub fn next_of_eight(eight: EightPapers, seed: Seed, verdicts: [Verdict], seat: Size) -> Sample {
   claim eight.papers.has(result)
   claim every verdict in verdicts {
     verdict.seat != seat or not reads_the_same(eight.seed, verdict.sample, result)

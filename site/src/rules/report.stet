@@ -4,7 +4,7 @@ import ./chance { Seed }
 import ./influence { Influence, measure }
 import ./levels { Boundary }
 import ./panel { Panel }
-import ./pinpoint { Pinpoint }
+import ./eight_papers { EightPapers }
 import ./proposal { Proposal, propose }
 import ./sitting { EndedSitting, Sitting }
 import ./verdicts { Sample, Verdict }
@@ -46,11 +46,9 @@ pub fn Report.new(sittings: [EndedSitting]) -> Report {
 // that wasn't a pinpointing.
 spec fn lead_up_to(sittings: [EndedSitting], held: [Sitting], at: Int) -> Bool {
   from = at + 1 - sittings.size
-  0 <= from <= at
-    and (from == 0 or sittings[0].pinpoint is none)
-    and every step, sitting in sittings {
-      held[from + step].reveal() == sitting and (step == 0 or sitting.pinpoint is not none)
-    }
+  0 <= from <= at and (from == 0 or sittings[0].eight is none) and every step, sitting in sittings {
+    held[from + step].reveal() == sitting and (step == 0 or sitting.eight is not none)
+  }
 }
 
 // A report for each round and pinpointing so far. While the latest is open there are none, since
@@ -60,7 +58,7 @@ pub fn reports_on(earlier: [Sitting], latest: Sitting) -> List<Report> {
   claim if latest.reveal() is some(shown) {
     result.last() is some(last)
       and last.sittings.last() == shown
-      and if shown.pinpoint is none { last.sittings.size == 1 }
+      and if shown.eight is none { last.sittings.size == 1 }
   }
 
   claim every report in result { report.is_whole() }
@@ -82,7 +80,7 @@ pub fn reports_on(earlier: [Sitting], latest: Sitting) -> List<Report> {
     }
 
     shown = sitting.reveal() else continue
-    if shown.pinpoint is none { sittings.clear() }
+    if shown.eight is none { sittings.clear() }
     sittings.push(shown)
     reports.push(Report(sittings))
   }
@@ -91,13 +89,18 @@ pub fn reports_on(earlier: [Sitting], latest: Sitting) -> List<Report> {
 }
 
 // This is 0 for a round's own report, and then 1, 2 and so on.
-pub fn Report.pinpointings(self) -> Size { @sittings.size - 1 }
+pub fn Report.pinpointing_count(self) -> Size { @sittings.size - 1 }
 
-// The pinpointing that this report followed, if any.
-pub fn Report.pinpoint(self) -> Pinpoint? { @sittings.last()?.pinpoint }
+// The papers of the pinpointing that led to this report. A round's own report has none.
+pub fn Report.latest_eight(self) -> EightPapers? { @sittings.last()?.eight }
+
+// These are the verdicts of every sitting but the last.
+pub fn Report.verdicts_before_latest(self) -> List<Verdict> {
+  @sittings[..@sittings.size - 1].flat_map(it => it.verdicts)
+}
 
 pub fn Report.times_pinpointed(self, boundary: Boundary) -> Size {
-  @sittings.count(it => it.pinpoint?.boundary == boundary)
+  @sittings.count(it => it.eight?.boundary == boundary)
 }
 
 pub fn Report.can_pinpoint(self, boundary: Boundary) -> Bool {
@@ -105,8 +108,8 @@ pub fn Report.can_pinpoint(self, boundary: Boundary) -> Bool {
 }
 
 // The papers for a new pinpointing, unless the boundary has had its two.
-pub fn Report.next_pinpoint(self, boundary: Boundary) -> Pinpoint? {
-  claim (result is none) == (@sittings.count(it => it.pinpoint?.boundary == boundary) >= 2)
+pub fn Report.next_eight(self, boundary: Boundary) -> EightPapers? {
+  claim (result is none) == (@sittings.count(it => it.eight?.boundary == boundary) >= 2)
   claim if result is some(eight) {
     eight.boundary == boundary
       and eight.seed == @seed
@@ -116,7 +119,7 @@ pub fn Report.next_pinpoint(self, boundary: Boundary) -> Pinpoint? {
   // The panel has judged none of them, and no report has shown it their scores.
   claim if result is some(eight) {
     eight.avoids(@verdicts.map(it => it.sample)) and every sitting in @sittings {
-      if sitting.pinpoint is some(earlier) { eight.avoids(earlier.papers) }
+      if sitting.eight is some(earlier) { eight.avoids(earlier.papers) }
     }
   }
 
@@ -125,15 +128,15 @@ pub fn Report.next_pinpoint(self, boundary: Boundary) -> Pinpoint? {
   for done, sitting in @sittings {
     invariant every verdict in @verdicts { known.has(verdict.sample) }
     invariant every passed in @sittings[..done] {
-      if passed.pinpoint is some(earlier) {
+      if passed.eight is some(earlier) {
         every paper in earlier.papers { known.has(paper) }
       }
     }
 
-    if sitting.pinpoint is some(earlier) { known += earlier.papers }
+    if sitting.eight is some(earlier) { known += earlier.papers }
   }
 
-  Pinpoint(boundary, @proposal.cutoffs.at(boundary), @seed, known)
+  EightPapers(boundary, @proposal.cutoffs.at(boundary), @seed, known)
 }
 
 pub fn Report.name(self, seat: Size) -> Text { @panel.members[seat].name }
@@ -148,7 +151,7 @@ const headings: List<Text> = ["Panelist", "Kind", "Score", "Version", "Verdict",
 // elsewhere. A score and a version together name one paper. Only a pinpointing's has the last
 // column.
 pub fn Report.verdicts_as_csv(self) -> Text {
-  width = if @pinpointings() == 0 { 5 } else { 6 }
+  width = if @pinpointing_count() == 0 { 5 } else { 6 }
   var writer = csv.Writer.for_people(',', columns: [:words])
   writer.write_row(headings[..width])
   for number, sitting in @sittings {

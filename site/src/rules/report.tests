@@ -9,8 +9,8 @@ const pair = Panel {
 
 // Ana calls up to this many papers Basic, and then ends the sitting. One with no verdicts can only
 // have been saved by an earlier version of the page.
-fn sit(seed: Seed, papers: Int, pinpoint: Pinpoint? = none) -> Sitting {
-  var sitting = Sitting.begin(pair, seed, pinpoint: pinpoint) else panic("the panel is valid")
+fn sit(seed: Seed, papers: Int, eight: EightPapers? = none) -> Sitting {
+  var sitting = Sitting.begin(pair, seed, eight: eight) else panic("the panel is valid")
   for _ in 0..papers {
     if sitting.desk() is some(desk) { sitting.judge(desk, :basic) }
   }
@@ -42,9 +42,9 @@ test "each report counts just its round so far, and leaves the earlier ones alon
   var shown = counted.map(it => words(seed, it.sample))
   for at, (choice, papers) in steps {
     luck = u32(seed + at + 1)
-    var eight: Pinpoint? = none
+    var eight: EightPapers? = none
     if choice is some(boundary) {
-      eight = reports[reports.size - 1].next_pinpoint(boundary)
+      eight = reports[reports.size - 1].next_eight(boundary)
       expect (eight is none) == (pinpointed.count(it => it == boundary) == 2)
       dealt = eight else continue
       fresh = dealt.papers.map(paper => words(dealt.seed, paper))
@@ -55,7 +55,7 @@ test "each report counts just its round so far, and leaves the earlier ones alon
       (counted, shown, pinpointed) = ([], [], [])
     }
 
-    held.push(sit(luck, papers, pinpoint: eight))
+    held.push(sit(luck, papers, eight: eight))
     sitting = held[held.size - 1].reveal() else panic("it has ended")
     counted += sitting.verdicts
     shown += sitting.verdicts.map(it => words(sitting.seed, it.sample))
@@ -69,7 +69,7 @@ test "each report counts just its round so far, and leaves the earlier ones alon
 test "only a pinpointing's download has the last column, which counts across the boundaries" {
   var held: List<Sitting> = [sit(1, 1)]
   for boundary in [Boundary.advanced, Boundary.basic] {
-    held.push(sit(2, 2, pinpoint: reports_of(held).last()?.next_pinpoint(boundary)))
+    held.push(sit(2, 2, eight: reports_of(held).last()?.next_eight(boundary)))
   }
 
   files = reports_of(held).map(report => report.verdicts_as_csv().lines().map(it => Text(it)))

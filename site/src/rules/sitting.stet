@@ -5,7 +5,7 @@ import ../papers/paper { Paper, make_up, reads_the_same }
 import ./chance { Seed, dice }
 import ./levels { Boundary, Level }
 import ./panel { Panel, max_members }
-import ./pinpoint { Pinpoint, papers_in_all }
+import ./eight_papers { EightPapers, papers_in_all }
 import ./queue { next_of_eight, next_sample }
 import ./verdicts { Sample, Verdict }
 
@@ -17,18 +17,18 @@ pub type Sitting {
   pub readonly signed_in: Size? = none,  // The seat of the last person to start a turn.
   seed: Seed,
   verdicts: List<Verdict>,
-  pinpoint: Pinpoint? = none,
+  eight: EightPapers? = none,  // A pinpointing has these, and a round doesn't.
 }
   claim 1 <= @panel.members.size <= max_members
   // Panelists take turns in the order of their seats, and nobody is skipped.
   claim every at, verdict in @verdicts { verdict.seat == at / papers_a_turn % @panel.members.size }
   // In a pinpointing, a panelist judges only its eight papers, and none of them twice.
-  claim if @pinpoint is some(eight) { are_once_each(@verdicts, eight.papers) }
+  claim if @eight is some(eight) { are_once_each(@verdicts, eight.papers) }
   // A sitting keeps its panel and its papers, and nothing in it changes once the scores are out.
   claim every pub method {
     @panel == old @panel
       and @seed == old @seed
-      and @pinpoint == old @pinpoint
+      and @eight == old @eight
       and if old @has_ended { identical(self, old self) }
   }
   // If the panel has a person on it, a sitting only ends with a person's verdict. This is a rule
@@ -41,7 +41,8 @@ pub type Sitting {
   claim every pub method except [end] { @has_ended == old @has_ended }
   claim every pub method except [sign_in] { @signed_in == old @signed_in }
 
-pub Sitting is Json
+// Saved studies have the field's first name.
+pub Sitting is Json { eight as "pinpoint" }
 
 fn are_once_each(verdicts: [Verdict], papers: [Sample]) -> Bool {
   every at, verdict in verdicts {
@@ -78,14 +79,14 @@ spec fn Sitting.waits_only_for_people(self) -> Bool {
 }
 
 // Returns none if the panel has a problem.
-pub fn Sitting.begin(take panel: Panel, seed: Seed, take pinpoint: Pinpoint? = none) -> Sitting? {
+pub fn Sitting.begin(take panel: Panel, seed: Seed, take eight: EightPapers? = none) -> Sitting? {
   claim (result is none) == (panel.problem() is not none)
   claim if result is some(sitting) {
     not sitting.has_ended
       and sitting.signed_in is none
       and sitting.panel == panel
       and sitting.seed == seed
-      and sitting.pinpoint == pinpoint
+      and sitting.eight == eight
   }
 
   claim if result is some(sitting) {
@@ -93,7 +94,7 @@ pub fn Sitting.begin(take panel: Panel, seed: Seed, take pinpoint: Pinpoint? = n
   }
 
   if panel.problem() is not none { return none }
-  var sitting = Sitting { panel, has_ended: false, seed, verdicts: [], pinpoint }
+  var sitting = Sitting { panel, has_ended: false, seed, verdicts: [], eight }
   sitting.play_simulated_turns()
   sitting
 }
@@ -104,12 +105,12 @@ pub fn Sitting.is_same_as(self, other: Sitting) -> Bool { @seed == other.seed }
 pub fn Sitting.judged(self) -> Size { @verdicts.size }
 
 // This is none for a round.
-pub fn Sitting.pinpointed(self) -> Boundary? { @pinpoint?.boundary }
+pub fn Sitting.pinpointed_boundary(self) -> Boundary? { @eight?.boundary }
 
 pub fn Sitting.papers_each(self) -> Int {
-  claim result == if @pinpoint is none { @panel.length.papers_each } else { 8 }
+  claim result == if @eight is none { @panel.length.papers_each } else { 8 }
 
-  if @pinpoint is none { @panel.length.papers_each } else { papers_in_all }
+  if @eight is none { @panel.length.papers_each } else { papers_in_all }
 }
 
 pub fn Sitting.planned(self) -> Int { @panel.members.size * @papers_each() }
@@ -210,24 +211,24 @@ pub fn Sitting.end(edit self) {
 }
 
 // A sitting that has ended, with its scores out. Its papers were written with this seed.
-pub data EndedSitting { panel: Panel, seed: Seed, verdicts: List<Verdict>, pinpoint: Pinpoint? }
+pub data EndedSitting { panel: Panel, seed: Seed, verdicts: List<Verdict>, eight: EightPapers? }
 
 pub fn Sitting.reveal(self) -> EndedSitting? {
   claim (result is none) == not @has_ended
   claim if result is some(shown) {
     shown.verdicts == @verdicts
       and shown.panel == @panel
-      and shown.pinpoint == @pinpoint
-      and shown.seed == (@pinpoint?.seed else @seed)
+      and shown.eight == @eight
+      and shown.seed == (@eight?.seed else @seed)
   }
 
   if not @has_ended { return none }
-  EndedSitting { panel: @panel, seed: @paper_seed(), verdicts: @verdicts, pinpoint: @pinpoint }
+  EndedSitting { panel: @panel, seed: @paper_seed(), verdicts: @verdicts, eight: @eight }
 }
 
 // Once a pinpointing has no paper waiting, every panelist has judged each of its eight just once.
-pub proof fn everyone_judges_all_eight(sitting: Sitting, eight: Pinpoint, seat: Size) {
-  require sitting.pinpoint == eight and seat < sitting.panel.members.size
+pub proof fn everyone_judges_all_eight(sitting: Sitting, eight: EightPapers, seat: Size) {
+  require sitting.eight == eight and seat < sitting.panel.members.size
   require sitting.judged() >= sitting.planned()
 
   spec own = sitting.verdicts.filter(it => it.seat == seat)
@@ -257,12 +258,12 @@ proof fn has_had_two_turns(verdicts: [Verdict], seats: Size, seat: Size) {
 // boundary, whatever their papers.
 pub proof fn hides_its_scores(a: Sitting, b: Sitting, seat: Size) {
   require not a.has_ended and not b.has_ended and a.panel == b.panel
-  require a.pinpoint?.boundary == b.pinpoint?.boundary
+  require a.eight?.boundary == b.eight?.boundary
   require a.verdicts.map(it => it.level) == b.verdicts.map(it => it.level)
 
   claim a.reveal() is none and b.reveal() is none
   claim a.judged() == b.judged() and a.planned() == b.planned()
-  claim a.pinpointed() == b.pinpointed() and a.papers_each() == b.papers_each()
+  claim a.pinpointed_boundary() == b.pinpointed_boundary() and a.papers_each() == b.papers_each()
   claim a.levels_given_by(seat) == b.levels_given_by(seat)
   claim a.can_take_back(seat) == b.can_take_back(seat)
   claim a.has_heard_from_a_person() == b.has_heard_from_a_person()
@@ -291,10 +292,10 @@ fn Sitting.wants_more(self) -> Bool { not @has_ended and @judged() < @planned() 
 fn Sitting.next_seat(self) -> Size { @verdicts.size / papers_a_turn % @panel.members.size }
 
 // A pinpointing has luck of its own, but its papers are written with its round's seed.
-fn Sitting.paper_seed(self) -> Seed { @pinpoint?.seed else @seed }
+fn Sitting.paper_seed(self) -> Seed { @eight?.seed else @seed }
 
 fn Sitting.waiting_sample(self) -> Sample {
-  match @pinpoint {
+  match @eight {
     some(eight) => next_of_eight(eight, @seed, @verdicts, @next_seat())
     none => next_sample(@seed, @verdicts, @next_seat())
   }

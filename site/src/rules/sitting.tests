@@ -125,8 +125,8 @@ test "a panelist who is sent to the ends of the scale never reads the same answe
 
 // Its papers are scored 11 to 18.
 fn pinpointing_by(readers: [Reader], seed: Seed = 1) -> Sitting {
-  eight = Pinpoint(:proficient, 15, 7, [])
-  Sitting.begin(panel_of(readers, length: :thorough), seed, pinpoint: eight)
+  eight = EightPapers(:proficient, 15, 7, [])
+  Sitting.begin(panel_of(readers, length: :thorough), seed, eight: eight)
     else panic("the panel is valid")
 }
 

@@ -113,7 +113,10 @@ view Evidence(report: Report, boundary: Boundary) {
 view Offer(report: Report, boundary: Boundary) {
   <footer class="offer">
     if report.can_pinpoint(boundary) {
-      <button aria-label="Pinpoint {boundary.level.title}" on.click={study.pinpoint(boundary)}>
+      <button
+        aria-label="Pinpoint {boundary.level.title}"
+        on.click={study.begin_pinpointing(boundary)}
+      >
         "Pinpoint"
       </button>
     } else {

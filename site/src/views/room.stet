@@ -12,7 +12,7 @@ import ./sheet { Sheet }
 pub view Room(sitting: Sitting) {
   <div class="room">
     <div>
-      if sitting.pinpointed() is some(boundary) {
+      if sitting.pinpointed_boundary() is some(boundary) {
         <p class="eyebrow aim swatch level-{boundary.name}">"Pinpointing {boundary.level.title}"</p>
       }
       if judging.reading is some(desk) {

@@ -32,7 +32,7 @@ pub view Rounds(standings: [Standing]) {
       <Icon name={icons.printer}/>"Print"
     </button>
     <button class="ghost" on.click={study.start_over()}>"New panel"</button>
-    <button class="primary" on.click={study.hold_another_round()}>"Next round"</button>
+    <button class="primary" on.click={study.begin_next_round()}>"Next round"</button>
   </div>
   if standings.size == 1 {
     <Results standing={@standing} is_latest={@is_latest} key={@standing.report.seed}/>
@@ -55,20 +55,25 @@ pub view Rounds(standings: [Standing]) {
 
 // A pinpointing goes by the number of its round.
 fn round_number(standings: [Standing], at: Size) -> Size {
-  standings[..at + 1].count(it => it.report.pinpoint() is none)
+  standings[..at + 1].count(it => it.report.latest_eight() is none)
 }
 
 fn title(standings: [Standing], at: Size) -> Text {
   report = standings[at].report
   round = "Round {round_number(standings, at)}"
-  boundary = report.pinpoint()?.boundary else return round
+  boundary = report.latest_eight()?.boundary else return round
   again = if report.times_pinpointed(boundary) > 1 { " again" } else { "" }
   "{round}, {boundary.level.title} pinpointed{again}"
 }
 
 fn download_verdicts(standings: [Standing], at: Size) {
   report = standings[at].report
-  part = if report.pinpointings() == 0 { "" } else { "-pinpointing-{report.pinpointings()}" }
+  part = if report.pinpointing_count() == 0 {
+    ""
+  } else {
+    "-pinpointing-{report.pinpointing_count()}"
+  }
+
   name = "round-{round_number(standings, at)}{part}-verdicts.csv"
   Files.download(File([report.verdicts_as_csv()], name))
 }

@@ -7,7 +7,7 @@ pub view Setup() {
   live members = study.draft.members
   live problem = study.draft.problem()
 
-  <form class="card" aria-labelledby="setup-title" on.submit={study.begin()}>
+  <form class="card" aria-labelledby="setup-title" on.submit={study.begin_first_round()}>
     <hgroup>
       <h2 id="setup-title">"Seat the panel"</h2>
       <p>"People take turns at this screen. Simulated colleagues can fill the other chairs."</p>

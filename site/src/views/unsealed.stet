@@ -11,7 +11,7 @@ import ./sheet { Sheet, Written }
 import ./unsaved { Unsaved }
 
 pub view Unsealed(report: Report, edit opened: Sample?) {
-  live papers = archive.gather(report.verdicts, dealt: report.pinpoint()?.papers else [])
+  live papers = archive.gather(report.verdicts, dealt: report.latest_eight()?.papers else [])
   live disputed = archive.most_disputed(@papers, 4)
 
   <section class="part">

@@ -9,7 +9,7 @@ pub const papers_in_all = 8
 const papers_under = 4
 
 // The seed is that of the round, so a score and a version name one paper throughout it.
-pub type Pinpoint {
+pub type EightPapers {
   pub readonly boundary: Boundary,
   pub readonly seed: Seed,
   pub readonly papers: List<Sample>,
@@ -17,10 +17,15 @@ pub type Pinpoint {
   claim @papers.size == papers_in_all
   claim every at, paper in @papers { paper.score == @papers[0].score + at }
 
-pub Pinpoint is Json
+pub EightPapers is Json
 
 // `known` are the papers whose scores the panel has been shown.
-pub fn Pinpoint.new(boundary: Boundary, cutoff: Score, seed: Seed, known: [Sample]) -> Pinpoint {
+pub fn EightPapers.new(
+  boundary: Boundary,
+  cutoff: Score,
+  seed: Seed,
+  known: [Sample],
+) -> EightPapers {
   claim result.boundary == boundary and result.seed == seed
   claim result.is_around(cutoff) and result.avoids(known)
 
@@ -36,11 +41,11 @@ pub fn Pinpoint.new(boundary: Boundary, cutoff: Score, seed: Seed, known: [Sampl
     papers.push(sample)
   }
 
-  Pinpoint { boundary, seed, papers }
+  EightPapers { boundary, seed, papers }
 }
 
 // The scores run from four under the cutoff to three over it, unless the scale ends first.
-pub spec fn Pinpoint.is_around(self, cutoff: Int) -> Bool {
+pub spec fn EightPapers.is_around(self, cutoff: Int) -> Bool {
   (lowest, highest) = (@papers[0].score, @papers[7].score)
   if cutoff - 4 < 0 {
     lowest == 0
@@ -51,7 +56,7 @@ pub spec fn Pinpoint.is_around(self, cutoff: Int) -> Bool {
   }
 }
 
-pub spec fn Pinpoint.avoids(self, known: [Sample]) -> Bool {
+pub spec fn EightPapers.avoids(self, known: [Sample]) -> Bool {
   every paper in @papers {
     every other in known { not reads_the_same(@seed, other, paper) }
   }
