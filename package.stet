@@ -9,11 +9,11 @@ limits site
   only site/src/rules/sitting may use site/src/rules/sitting.stet except site/src/rules/sitting.Sitting.begin, site/src/rules/sitting.Sitting.sign_in, site/src/rules/sitting.Sitting.judge, site/src/rules/sitting.Sitting.take_back, site/src/rules/sitting.Sitting.end, site/src/rules/sitting.Sitting.reveal, site/src/rules/sitting.Sitting.is_same_as, site/src/rules/sitting.Sitting.desk, site/src/rules/sitting.Sitting.judged, site/src/rules/sitting.Sitting.pinpointed_boundary, site/src/rules/sitting.Sitting.papers_each, site/src/rules/sitting.Sitting.planned, site/src/rules/sitting.Sitting.levels_given_by, site/src/rules/sitting.Sitting.can_take_back, site/src/rules/sitting.Sitting.has_heard_from_a_person
 
   // Nor may a view end a copy of the sitting, deal its papers again, or look up an answer's marks.
-  only site/src/study, site/src/rules/study may use site/src/rules/sitting.Sitting.end
-  only site/src/study may use site/src/rules/study.stet
+  only site/src/store, site/src/rules/study may use site/src/rules/sitting.Sitting.end
+  only site/src/store may use site/src/rules/study.stet
   only site/src/rules/sitting may use site/src/rules/queue.stet
   only site/src/rules/report may use site/src/rules/eight_papers.EightPapers.new
-  only site/src/study may use site/src/rules/report.Report.next_eight
+  only site/src/store may use site/src/rules/report.Report.next_eight
   only site/src/rules/sitting, site/src/rules/queue, site/src/rules/eight_papers, site/src/views/unsealed may use site/src/papers/paper.stet
   only site/src/papers/paper, site/src/views/welcome may use site/src/papers/questions.Question.answers
 

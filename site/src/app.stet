@@ -1,6 +1,6 @@
 import widgets/dialog
 import ./judging
-import ./study
+import ./store
 import ./views/room { Room }
 import ./views/rounds { Rounds }
 import ./views/unsaved { Unsaved }
@@ -14,9 +14,9 @@ view Page() {
       "Where Passing Begins"
     </header>
     <main tabindex="-1">
-      if not study.standings.is_empty() {
-        <Rounds standings={study.standings}/>
-      } else if study.current is some(sitting) {
+      if not store.standings.is_empty() {
+        <Rounds standings={store.standings}/>
+      } else if store.current is some(sitting) {
         <Room sitting={sitting}/>
       } else {
         <Welcome/>

@@ -3,16 +3,16 @@ import widgets/dialog
 import widgets/shortcuts
 import ./rules/levels { Level }
 import ./rules/sitting { Desk, Sitting }
-import ./study
+import ./store
 
-pub live desk = study.current?.desk()
+pub live desk = store.current?.desk()
 
-live at_screen = study.current?.panel.only_person() else study.current?.signed_in
+live at_screen = store.current?.panel.only_person() else store.current?.signed_in
 
 // The paper on the screen, which is none while the screen is being passed on.
 pub live reading = if @desk?.seat == @at_screen { @desk } else { none }
 
-pub live can_take_back = @at_screen is some(seat) and study.current?.can_take_back(seat) == true
+pub live can_take_back = @at_screen is some(seat) and store.current?.can_take_back(seat) == true
 
 // A paper can only be judged once it has been showing for a moment. Otherwise the second half of a
 // double click would judge a paper that nobody has read.
@@ -27,11 +27,11 @@ task show_paper {
 }
 
 pub fn give(level: Level) {
-  if @reading is some(seen) and @ready_to_judge == seen { study.judge(seen, level) }
+  if @reading is some(seen) and @ready_to_judge == seen { store.judge(seen, level) }
 }
 
 pub fn take_back() {
-  if @at_screen is some(seat) { study.take_back(seat) }
+  if @at_screen is some(seat) { store.take_back(seat) }
 }
 
 pub fn noun_for(sitting: Sitting) -> Text {
@@ -41,7 +41,7 @@ pub fn noun_for(sitting: Sitting) -> Text {
 pub action end_sitting() {
   skip if running
 
-  sitting = study.current else return
+  sitting = store.current else return
   left = sitting.planned() - sitting.judged()
   if left > 0 {
     cost = if sitting.pinpointed_boundary() is none {
@@ -56,7 +56,7 @@ pub action end_sitting() {
     if not await dialog.confirm("{end} early?", detail: detail, accept: end) { return }
   }
 
-  study.end(sitting)
+  store.end(sitting)
 }
 
 type Move = give(Level) | take_back
@@ -77,7 +77,7 @@ var listener = shortcuts.Listener()
 pub fn key_for(level: Level) -> shortcuts.Keys { "{Int(level) + 1}" }
 
 pub fn press(key: KeyEvent) {
-  if key.repeat or study.current?.has_ended != false { return }
+  if key.repeat or store.current?.has_ended != false { return }
   move = @listener.press(key, commands()) else return
   match move {
     :give(level) => give(level)

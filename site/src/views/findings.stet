@@ -6,7 +6,7 @@ import ../rules/report { Report }
 import ../rules/standing { Standing }
 import ../rules/students
 import ../rules/support { supports_cutoff, why_unsupported }
-import ../study
+import ../store
 
 // What the headline says. `cutoffs` is none if it can't say where passing begins.
 data Lead { label: Text? = none, cutoffs: Cutoffs?, warning: Text? = none, note: Text? }
@@ -115,7 +115,7 @@ view Offer(report: Report, boundary: Boundary) {
     if report.can_pinpoint(boundary) {
       <button
         aria-label="Pinpoint {boundary.level.title}"
-        on.click={study.begin_pinpointing(boundary)}
+        on.click={store.begin_pinpointing(boundary)}
       >
         "Pinpoint"
       </button>

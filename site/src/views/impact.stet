@@ -7,7 +7,7 @@ import ../rules/report { Report }
 import ../rules/standing { Standing }
 import ../rules/students
 import ../rules/support { supports_level }
-import ../study
+import ../store
 import ./axis { Axis }
 import ./unsaved { Unsaved }
 
@@ -65,18 +65,18 @@ pub view Impact(standing: Standing, is_latest: Bool) {
 
 view Decision(tried: Cutoffs, can_withdraw: Bool) {
   fn adopt() {
-    study.adopt(tried)
+    store.adopt(tried)
     show_any_warning()
   }
 
   fn withdraw() {
-    study.withdraw()
+    store.withdraw()
     Window.focus("adopt")
     show_any_warning()
   }
 
   fn show_any_warning() {
-    if study.is_unsaved { Window.scroll_into_view("decision") }
+    if store.is_unsaved { Window.scroll_into_view("decision") }
   }
 
   <div id="decision" class="row decision">

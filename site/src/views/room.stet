@@ -6,7 +6,7 @@ import widgets/shortcuts
 import ../judging
 import ../rules/levels { Level }
 import ../rules/sitting { Sitting }
-import ../study
+import ../store
 import ./sheet { Sheet }
 
 pub view Room(sitting: Sitting) {
@@ -25,7 +25,7 @@ pub view Room(sitting: Sitting) {
       } else if judging.desk is some(desk) {
         <Folder eyebrow="Pass the screen on to" title={sitting.panel.members[desk.seat].name}>
           <p>"Judge each paper on its own. The others' verdicts stay hidden until the end."</p>
-          <button class="primary" on.click={study.sign_in(desk.seat)}>"Start my turn"</button>
+          <button class="primary" on.click={store.sign_in(desk.seat)}>"Start my turn"</button>
         </Folder>
       } else {
         <Folder eyebrow="The queue is empty" title="All {sitting.judged()} verdicts are in">
@@ -46,7 +46,7 @@ pub view Room(sitting: Sitting) {
         }
       </div>
       if not sitting.has_heard_from_a_person() {
-        <button class="link" on.click={study.cancel_sitting()}>
+        <button class="link" on.click={store.cancel_sitting()}>
           "Cancel this {judging.noun_for(sitting)}"
         </button>
       }

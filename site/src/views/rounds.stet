@@ -5,7 +5,7 @@ import widgets/tabs
 import ../rules/levels { Boundary }
 import ../rules/standing { Standing }
 import ../rules/support { supports_cutoff }
-import ../study
+import ../store
 import ./results { Results }
 
 pub view Rounds(standings: [Standing]) {
@@ -31,8 +31,8 @@ pub view Rounds(standings: [Standing]) {
     <button class="ghost wide-only" on.click={Window.print()}>
       <Icon name={icons.printer}/>"Print"
     </button>
-    <button class="ghost" on.click={study.start_over()}>"New panel"</button>
-    <button class="primary" on.click={study.begin_next_round()}>"Next round"</button>
+    <button class="ghost" on.click={store.start_over()}>"New panel"</button>
+    <button class="primary" on.click={store.begin_next_round()}>"Next round"</button>
   </div>
   if standings.size == 1 {
     <Results standing={@standing} is_latest={@is_latest} key={@standing.report.seed}/>

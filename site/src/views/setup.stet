@@ -1,13 +1,13 @@
 // The form that seats a panel.
 import icons { Icon }
 import ../rules/panel { Length, Panel, Panelist, Problem, Reader, max_members }
-import ../study
+import ../store
 
 pub view Setup() {
-  live members = study.draft.members
-  live problem = study.draft.problem()
+  live members = store.draft.members
+  live problem = store.draft.problem()
 
-  <form class="card" aria-labelledby="setup-title" on.submit={study.begin_first_round()}>
+  <form class="card" aria-labelledby="setup-title" on.submit={store.begin_first_round()}>
     <hgroup>
       <h2 id="setup-title">"Seat the panel"</h2>
       <p>"People take turns at this screen. Simulated colleagues can fill the other chairs."</p>
@@ -29,8 +29,8 @@ pub view Setup() {
         for length in Length.all {
           <button
             type="button"
-            aria-pressed={length == study.draft.length}
-            on.click={study.set_draft(Panel { ..study.draft, length })}
+            aria-pressed={length == store.draft.length}
+            on.click={store.set_draft(Panel { ..store.draft, length })}
           >
             "{length.papers_each}"
           </button>
@@ -74,21 +74,21 @@ view Seat(seat: Size, member: Panelist) {
 }
 
 fn add_member() {
-  members = study.draft.members + [Panelist { name: "", reader: :person }]
-  study.set_draft(Panel { ..study.draft, members })
+  members = store.draft.members + [Panelist { name: "", reader: :person }]
+  store.set_draft(Panel { ..store.draft, members })
   Window.focus("name-{members.size - 1}")
 }
 
 fn set_member(seat: Size, take member: Panelist) {
-  var members = copy study.draft.members
+  var members = copy store.draft.members
   members[seat] = member
-  study.set_draft(Panel { ..study.draft, members })
+  store.set_draft(Panel { ..store.draft, members })
 }
 
 fn remove_member(seat: Size) {
-  var members = copy study.draft.members
+  var members = copy store.draft.members
   _ = members.remove(seat)
-  study.set_draft(Panel { ..study.draft, members })
+  store.set_draft(Panel { ..store.draft, members })
 }
 
 fn explain(problem: Problem) -> Text {

@@ -3,7 +3,7 @@ import ../papers/questions { Points, Question }
 import ../rules/chance { Seed }
 import ../rules/levels { top_score }
 import ../rules/students
-import ../study
+import ../store
 import ./setup { Setup }
 import ./sheet { Written }
 
@@ -27,11 +27,11 @@ pub view Welcome() {
       </figure>
     </section>
     <div class="stack">
-      if study.is_unreadable {
+      if store.is_unreadable {
         <p class="alert warning">"The round that was saved here can't be read."</p>
       }
       <Setup/>
-      <button class="link example" on.click={study.show_example()}>
+      <button class="link example" on.click={store.show_example()}>
         "Or see a simulated panel's report"
       </button>
     </div>
