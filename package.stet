@@ -5,7 +5,7 @@ limits site
   may connect to self
 
   // Scores stay hidden until a sitting ends, so the page may use just these functions of one.
-  // Before you list another that reads one, add it to `hides_its_scores` in sitting.stet.
+  // Before you list another that reads one, add it to `hides_its_scores` in proofs/sitting.stet.
   only site/src/rules/sitting may use site/src/rules/sitting.stet except site/src/rules/sitting.Sitting.begin, site/src/rules/sitting.Sitting.sign_in, site/src/rules/sitting.Sitting.judge, site/src/rules/sitting.Sitting.take_back, site/src/rules/sitting.Sitting.end, site/src/rules/sitting.Sitting.reveal, site/src/rules/sitting.Sitting.is_same_as, site/src/rules/sitting.Sitting.desk, site/src/rules/sitting.Sitting.judged, site/src/rules/sitting.Sitting.pinpointed_boundary, site/src/rules/sitting.Sitting.papers_each, site/src/rules/sitting.Sitting.planned, site/src/rules/sitting.Sitting.levels_given_by, site/src/rules/sitting.Sitting.can_take_back, site/src/rules/sitting.Sitting.has_heard_from_a_person
 
   // Nor may a view end a copy of the sitting, deal its papers again, or look up an answer's marks.
