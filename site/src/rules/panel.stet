@@ -22,6 +22,8 @@ pub table Length | papers_each: Int {
 
 pub data Panelist { name: Text, reader: Reader }
 
+pub fn Panelist.is_person(self) -> Bool { @reader == :person }
+
 // The setup form edits one of these, so it may have a `problem`.
 pub data Panel { members: List<Panelist>, length: Length }
 
@@ -46,8 +48,8 @@ pub fn Panel.problem(self) -> Problem? {
 
 // The seat of the panel's one person, unless it has several or none.
 pub fn Panel.only_person(self) -> Size? {
-  if @members.count(member => member.reader == :person) > 1 { return none }
-  @members.find_where(member => member.reader == :person)
+  if @members.count(member => member.is_person()) > 1 { return none }
+  @members.find_where(member => member.is_person())
 }
 
 // A simulated colleague has cutoffs in mind, and misreads a paper's score by a few points. This is

@@ -142,7 +142,7 @@ pub fn Report.next_eight(self, boundary: Boundary) -> EightPapers? {
 pub fn Report.name(self, seat: Size) -> Text { @panel.members[seat].name }
 
 pub fn Report.simulated_verdicts(self) -> Size {
-  @verdicts.count(verdict => @panel.members[verdict.seat].reader != :person)
+  @verdicts.count(verdict => not @panel.members[verdict.seat].is_person())
 }
 
 const headings: List<Text> = ["Panelist", "Kind", "Score", "Version", "Verdict", "Pinpointing"]

@@ -55,6 +55,7 @@ fn are_once_each(verdicts: [Verdict], papers: [Sample]) -> Bool {
   }
 }
 
+// The claims don't use `Panelist.is_person`, so that a slip there can't change them too.
 spec fn Sitting.is_person(self, seat: Size) -> Bool { @panel.members.get(seat)?.reader == :person }
 
 // No verdict from this position on is in a person's name.
@@ -208,7 +209,7 @@ pub fn Sitting.end(edit self) {
     if @judged() >= @planned() { @verdicts[4 * seat].seat == seat }
   }
 
-  if @has_heard_from_a_person() or @panel.members.all(it => it.reader != :person) {
+  if @has_heard_from_a_person() or not @panel.members.any(it => it.is_person()) {
     @has_ended = true
   }
 }
@@ -244,7 +245,7 @@ fn Sitting.waiting_sample(self) -> Sample {
 }
 
 fn Sitting.latest_by_a_person(self) -> Size? {
-  @verdicts.find_last_where(verdict => @panel.members[verdict.seat].reader == :person)
+  @verdicts.find_last_where(verdict => @panel.members[verdict.seat].is_person())
 }
 
 fn Sitting.record(edit self, level: Level) {

@@ -53,7 +53,7 @@ pub view Panelists(report: Report) {
     <data_table.Table table={@table} label="Cutoffs without each panelist">
       view cell(row, field) {
         influence = report.influences[row.seat]
-        reader = report.panel.members[row.seat].reader
+        member = report.panel.members[row.seat]
         if Boundary.from_name(field) is some(boundary) {
           <Shift
             from={report.proposal.supported(boundary)}
@@ -61,7 +61,7 @@ pub view Panelists(report: Report) {
           />
         } else if field == "name" {
           <strong>{row.name}</strong>
-          if reader != :person { <small class="muted">" {reader.title}"</small> }
+          if not member.is_person() { <small class="muted">" {member.reader.title}"</small> }
         } else if field == "lean" {
           <span style.white-space="normal">
             if @has_cutoffs { {describe_lean(influence)} } else { "Can't tell" }

@@ -97,7 +97,7 @@ view Roster(sitting: Sitting) {
       (done, due) = (sitting.levels_given_by(seat).size, sitting.papers_each())
       <li aria-current={judging.desk?.seat == seat}>
         <span>
-          {member.name} if member.reader != :person { <small>" simulated"</small> }
+          {member.name} if not member.is_person() { <small>" simulated"</small> }
         </span>
         <progress max={due} value={done} aria-label="Papers judged by {member.name}"></progress>
         <small class="done">"{done}/{due}"</small>
