@@ -3,7 +3,7 @@ import random
 import test_tabs { BrowserTab, css, open_tab, wait }
 import ./testing/acting { confirm_if_asked, end_early, give, open_with }
 import ./testing/example_reports { open_rough_example }
-import ./testing/saves { open_report }
+import ./testing/saves { open_report, saved_study }
 
 with test_tabs
 
@@ -163,4 +163,27 @@ test "a browser tab that can't save isn't taken to be behind, and saves once the
   give(tab, :basic)
   tab.reload()
   expect tab.texts(css(".done")) == ["4/12"]
+}
+
+test "trying an unsaved study again from the form erases no verdict from another browser tab" {
+  tab = open_with(["Ana"])
+  other = open_tab("/")
+  tab.set_storage_full(true)
+  tab.click("Cancel this round")
+  tab.set_storage_full(false)
+  give(other, :basic)
+  newer = saved_study(other)
+  tab.click("32")
+  expect warns(tab) and saved_study(tab) == newer
+}
+
+test "trying an unsaved form again replaces another browser tab's, and ends the warning" {
+  tab = open_tab("/")
+  other = open_tab("/")
+  tab.set_storage_full(true)
+  tab.type("Name of panelist 1", "Ana")
+  tab.set_storage_full(false)
+  other.type("Name of panelist 1", "Ben")
+  tab.click("Begin the round")
+  expect not warns(tab) and tab.stored(:local, "passing.panel")?.contains("Ana") == true
 }

@@ -37,12 +37,9 @@ pub live standings: List<Standing> = List.filled_by(@reports.size, at => Standin
   adopted: @saved.value.adopted(at),
 })
 
-// The panel and the study share one warning, so a save of either tries the other again.
 pub fn set_draft(panel: Panel) {
   @saved_draft.set(panel)
-  if @saved.has_failed {
-    @saved.change(_ => {})
-  }
+  retry_study()
 }
 
 pub fn begin_first_round() {
@@ -115,6 +112,19 @@ fn follow_with(next: Sitting) { change(it => it.follow_with(next)) }
 fn change(make_change: pure fn(edit Study)) {
   shown = copy @saved.value
   @saved.change(it => if it == shown { make_change(edit it) })
+  retry_draft()
+}
+
+// The draft and the study share one warning, so a save of either tries the other again. The study
+// is saved by an empty change, since `set` would write over verdicts from another tab.
+fn retry_study() {
+  if @saved.has_failed {
+    @saved.change(_ => {})
+  }
+}
+
+// A draft does replace another tab's. A change would keep failing, and the warning would stay up.
+fn retry_draft() {
   if @saved_draft.has_failed { @saved_draft.set(@draft) }
 }
 
