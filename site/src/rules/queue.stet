@@ -37,7 +37,7 @@ pub fn next_of_eight(eight: EightPapers, seed: Seed, verdicts: [Verdict], seat: 
 
   own = verdicts.filter(verdict => verdict.seat == seat)
   seen = own.map(verdict => make_up(eight.seed, verdict.sample).paper.answers)
-  var order = copy eight.papers, shuffler = dice(seed, :opening, seat)
+  var order = copy eight.papers, shuffler = dice(seed, :shuffling, seat)
   shuffler.shuffle(edit order)
   order.first_where(sample => not seen.has(make_up(eight.seed, sample).paper.answers))
     else panic("nobody is dealt a ninth paper")
@@ -45,7 +45,7 @@ pub fn next_of_eight(eight: EightPapers, seed: Seed, verdicts: [Verdict], seat: 
 
 fn next_score(seed: Seed, verdicts: [Verdict], seat: Size) -> Score {
   var rng = dice(seed, :dealing, verdicts.size)
-  var ranges = copy opening_ranges, shuffler = dice(seed, :opening, seat)
+  var ranges = copy opening_ranges, shuffler = dice(seed, :shuffling, seat)
   shuffler.shuffle(edit ranges)
   if ranges.get(verdicts.count(verdict => verdict.seat == seat)) is some((low, high)) {
     return rng.between(low, high)

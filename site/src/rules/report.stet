@@ -145,27 +145,28 @@ pub fn Report.simulated_verdicts(self) -> Size {
   @verdicts.count(verdict => not @panel.members[verdict.seat].is_person())
 }
 
-const headings: List<Text> = ["Panelist", "Kind", "Score", "Version", "Verdict", "Pinpointing"]
-
 // A row for each verdict, in the order that they were given, so that the fit can be checked
-// elsewhere. A score and a version together name one paper. Only a pinpointing's has the last
-// column.
+// elsewhere. A score and a version together name one paper. Only a pinpointing's report has a
+// column to say which sitting each is from.
 pub fn Report.verdicts_as_csv(self) -> Text {
-  width = if @pinpointing_count() == 0 { 5 } else { 6 }
+  is_pinpointed = @pinpointing_count() > 0
+  var headings: List<Text> = ["Panelist", "Kind", "Score", "Version", "Verdict"]
+  if is_pinpointed { headings.push("Pinpointing") }
+
   var writer = csv.Writer.for_people(',', columns: [:words])
-  writer.write_row(headings[..width])
+  writer.write_row(headings)
   for number, sitting in @sittings {
     for verdict in sitting.verdicts {
       (member, sample) = (@panel.members[verdict.seat], verdict.sample)
-      cells: List<Text> = [
+      var cells: List<Text> = [
         member.name,
         member.reader.title,
         "{sample.score}",
         "{sample.version + 1}",
         verdict.level.title,
-        "{number}",
       ]
-      writer.write_row(cells[..width])
+      if is_pinpointed { cells.push("{number}") }
+      writer.write_row(cells)
     }
   }
 

@@ -1,6 +1,8 @@
 import test_tabs { BrowserTab, css, role }
 import ../testing/acting { end_early, give, pinpoint, proficient_if }
-import ../testing/example_reports { open_largest_report, open_rough_example, open_thin_example, pinpoint_at_17 }
+import ../testing/example_reports {
+  open_largest_report, open_rough_example, open_thin_example, pinpoint_at_17,
+}
 import ../testing/saves { open_report }
 import ../testing/screen { answers, cutoffs, mark }
 

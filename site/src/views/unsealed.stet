@@ -10,9 +10,12 @@ import ../rules/verdicts { Sample, Verdict }
 import ./sheet { Sheet, Written }
 import ./unsaved { Unsaved }
 
+// Each card quotes a different question, so that the cards don't all read alike.
+const quoted: List<Question> = Question.all[..4]
+
 pub view Unsealed(report: Report, edit opened: Sample?) {
   live papers = archive.gather(report.verdicts, dealt: report.latest_eight()?.papers else [])
-  live disputed = archive.most_disputed(@papers, 4)
+  live disputed = archive.most_disputed(@papers, quoted.size)
 
   <section class="part">
     <hgroup>
@@ -28,7 +31,12 @@ pub view Unsealed(report: Report, edit opened: Sample?) {
     if not @disputed.is_empty() {
       <ul class="disputed">
         for at, paper in @disputed key at {
-          <Excerpt report={report} judged={paper} question={at} on.open={@opened = paper.sample}/>
+          <Excerpt
+            report={report}
+            judged={paper}
+            question={quoted[at]}
+            on.open={@opened = paper.sample}
+          />
         }
       </ul>
     }
@@ -41,13 +49,13 @@ pub view Unsealed(report: Report, edit opened: Sample?) {
   }
 }
 
-view Excerpt(report: Report, judged: JudgedPaper, question: Size, on.open) {
+view Excerpt(report: Report, judged: JudgedPaper, question: Question, on.open) {
   live work = make_up(report.seed, judged.sample).paper
 
   <li class="excerpt light">
     <button class="plain scored" on.click={on.open()}>"Scored {judged.sample.score}"</button>
-    <p class="asked">{Question.all[question].prompt}</p>
-    <Written answer={@work.answers[question]} hand={@work.hand}/>
+    <p class="asked">{question.prompt}</p>
+    <Written answer={@work.answers[Int(question)]} hand={@work.hand}/>
     <Said report={report} verdicts={judged.verdicts}/>
   </li>
 }
