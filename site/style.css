@@ -39,24 +39,11 @@ h2 { font-size: 1.6rem; }
 .part th { background: var(--card); }
 .part hgroup p { max-width: 46rem; }
 
-/* A pinpointing's table has a column for each panelist, and even eight have to fit on the paper. */
-.pinpointed table { width: 100%; min-width: 0; table-layout: fixed; }
-.pinpointed :is(th, td), .pinpointed th * { white-space: normal; overflow-wrap: anywhere; }
-
-/* The tabs wrap, since the chosen one is usually the last. */
-[aria-label="Rounds"] { flex-wrap: wrap; row-gap: 0; }
-[aria-label="Rounds"] [role="tab"] { max-width: 100%; height: auto; padding-block: 0.55rem; white-space: normal; text-align: start; }
-
 .by-score { display: grid; grid-auto-flow: column; grid-auto-columns: minmax(0, 1fr); }
 
 .swatch::before { content: ""; display: inline-block; width: 0.75em; height: 0.75em; margin-inline-end: 0.4em; border-radius: 2px; background: var(--level); }
 
-@media (min-width: 48rem) {
-  .pinpointed :is(th, td) { padding-inline: 0.25rem; }
-}
-
 @media print {
   :root { --desk: white; print-color-adjust: exact; }
   .part { padding-inline: 0; break-inside: avoid; }
-  .pinpointed :is(th, td) { height: auto; padding: 0.35rem 0.1rem; font-size: 0.7rem; }
 }

@@ -40,6 +40,7 @@ pub view Rounds(standings: [Standing]) {
     numbers: List<Size> = List.filled_by(standings.size, at => at)
     <tabs.Tabs
       id="rounds"
+      class="report-tabs"
       aria-label="Rounds"
       items={numbers}
       selected={@shown}
