@@ -4,7 +4,6 @@ import widgets/dialog
 import ./rules/chance { Seed }
 import ./rules/levels { Boundary, Cutoffs, Level }
 import ./rules/panel { Panel, Panelist }
-import ./rules/report { Report, reports_on }
 import ./rules/sitting { Desk, Sitting }
 import ./rules/standing { Standing }
 import ./rules/study { Study }
@@ -26,16 +25,9 @@ live saved = storage.slot("passing.study", Study(), shows_notice: false)
 
 pub live draft = @saved_draft.value
 pub live current = @saved.value.current
+pub live standings: List<Standing> = @saved.value.standings()
 pub live is_unreadable = @saved.is_unreadable
 pub live is_unsaved = @saved.has_failed or @saved_draft.has_failed
-
-live reports: List<Report> =
-  @current.map(latest => reports_on(@saved.value.earlier, latest)) else []
-
-pub live standings: List<Standing> = List.filled_by(@reports.size, at => Standing {
-  report: @reports[at],
-  adopted: @saved.value.adopted(at),
-})
 
 pub fn set_draft(panel: Panel) {
   @saved_draft.set(panel)
@@ -63,7 +55,7 @@ pub fn begin_next_round() {
 }
 
 pub fn begin_pinpointing(boundary: Boundary) {
-  latest = @reports.last() else return
+  latest = @standings.last()?.report else return
   eight = latest.next_eight(boundary) else return
   if Sitting.begin(latest.panel, new_seed(), eight: eight) is some(next) { follow_with(next) }
 }
@@ -77,8 +69,9 @@ pub action start_over() {
   skip if running
 
   seen = copy @saved.value
-  has_adopted = @standings.any(standing => standing.adopted is not none)
-  if has_adopted or @reports.any(report => report.simulated_verdicts() < report.verdicts.size) {
+  has_adopted = @standings.any(it => it.adopted is not none)
+  has_judged = @standings.any(it => it.report.simulated_verdicts() < it.report.verdicts.size)
+  if has_adopted or has_judged {
     detail = "This erases the panel's verdicts and reports from this browser."
     is_sure = await dialog.confirm(
       "Start over?",

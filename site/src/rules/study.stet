@@ -1,7 +1,9 @@
 // All that a panel has done, as it's saved.
 import json { Json }
 import ./levels { Cutoffs, Level }
+import ./report { reports_on }
 import ./sitting { Desk, Sitting }
+import ./standing { Standing }
 
 // The sittings are in the order that they were held, so a pinpointing comes after its round.
 pub type Study {
@@ -65,6 +67,17 @@ pub fn Study.end(edit self, meant: Sitting) {
 }
 
 pub fn Study.adopted(self, at: Size) -> Cutoffs? { @adoptions.get(at) }
+
+// Every report so far, each with its own adoption. There are none while a sitting is open.
+pub fn Study.standings(self) -> List<Standing> {
+  latest = @current else return []
+  var standings = List<Standing>()
+  for report in take reports_on(@earlier, latest) {
+    standings.push(Standing { report, adopted: @adopted(standings.size) })
+  }
+
+  standings
+}
 
 // Only the latest report takes an adoption, and not while a sitting is open.
 pub fn Study.adopt(edit self, cutoffs: Cutoffs) {
