@@ -1,4 +1,6 @@
 import test_tabs { css, open_tab, wait }
+import ./rules/levels { Level }
+import ./testing/acting { give }
 import ./testing/example_reports { open_worked_example }
 import ./testing/saves { open_report }
 
@@ -61,4 +63,15 @@ test "random use never breaks the page, or shows a score beside a sealed paper" 
     () => tab.count(css(".room")) == 0 or tab.count(css(".mark, .cutoff, .score strong")) == 0,
     () => tab.run_random_steps(60),
   )
+}
+
+test "README.md's round goes as it says" {
+  tab = open_tab("/")
+  tab.click("Begin the round")
+  expect tab.texts(css("h1")) == ["You Paper 1 of 12"]
+  for level in Level.all { give(tab, level, times: 3) }
+  expect tab.is_visible("All 48 verdicts are in")
+  tab.click("Break the seals")
+  expect tab.is_visible("4 panelists · 48 verdicts, 36 simulated")
+  for button in ["Pinpoint Basic", "Next round", "Adopt"] { expect tab.is_enabled(button) }
 }

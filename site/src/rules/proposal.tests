@@ -84,3 +84,8 @@ test "a cutoff that sits at its curve's crossing is supported just if it has nea
 test "the order of the verdicts makes no difference" (verdicts: List<Verdict>) {
   expect propose(verdicts) == propose(verdicts.reversed())
 }
+
+test "README.md's four verdicts imply the cutoffs that it gives" {
+  verdicts = judged([(4, :below_basic), (11, :basic), (19, :proficient), (27, :advanced)])
+  expect propose(verdicts).cutoffs == Cutoffs(8, 15, 23)
+}
